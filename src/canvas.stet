@@ -1,0 +1,41 @@
+// A strip of the page to draw on. A pixel is how much ink covers it, from 0 to `solid`.
+//
+// Nothing is clipped, so drawing outside the strip panics. Where shapes overlap, a pixel keeps the
+// darker value, so that two soft edges never add up to a blot.
+
+pub const solid: u8 = 255
+
+// `right` and `bottom` are just outside the rectangle.
+pub data Rect { left: Int, top: Int, right: Int, bottom: Int }
+
+pub fn Rect.width(self) -> Int { @right - @left }
+pub fn Rect.height(self) -> Int { @bottom - @top }
+
+pub type Canvas { pub readonly bounds: Rect, pub readonly pixels: List<u8> }
+
+pub fn Canvas.new(bounds: Rect) -> Canvas {
+  Canvas { bounds, pixels: List.filled(bounds.width() * bounds.height(), u8(0)) }
+}
+
+// Where a run of `count` pixels begins in `pixels`.
+fn Canvas.offset(self, x: Int, y: Int, count: Int) -> Int {
+  require @bounds.left <= x, x + count <= @bounds.right, @bounds.top <= y < @bounds.bottom
+
+  (y - @bounds.top) * @bounds.width() + x - @bounds.left
+}
+
+pub fn Canvas.ink(self, x: Int, y: Int) -> u8 { @pixels[@offset(x, y, 1)] }
+
+pub fn Canvas.fill(edit self, area: Rect) {
+  for y in area.top..area.bottom {
+    start = @offset(area.left, y, area.width())
+    @pixels[start..start + area.width()].fill(solid)
+  }
+}
+
+test "a rectangle fills whole pixels, wherever the strip begins" {
+  var canvas = Canvas(Rect { left: 0, top: -1, right: 3, bottom: 1 })
+  canvas.fill(Rect { left: 1, top: -1, right: 3, bottom: 0 })
+  expect canvas.pixels == [0, 255, 255, 0, 0, 0]
+  expect canvas.ink(2, -1) == solid
+}
