@@ -11,6 +11,15 @@ pub data Rect { left: Int, top: Int, right: Int, bottom: Int }
 pub fn Rect.width(self) -> Int { @right - @left }
 pub fn Rect.height(self) -> Int { @bottom - @top }
 
+pub fn Rect.union(self, other: Rect) -> Rect {
+  Rect {
+    left: min(@left, other.left),
+    top: min(@top, other.top),
+    right: max(@right, other.right),
+    bottom: max(@bottom, other.bottom),
+  }
+}
+
 pub type Canvas { pub readonly bounds: Rect, pub readonly pixels: List<u8> }
 
 pub fn Canvas.new(bounds: Rect) -> Canvas {
@@ -31,6 +40,11 @@ pub fn Canvas.fill(edit self, area: Rect) {
     start = @offset(area.left, y, area.width())
     @pixels[start..start + area.width()].fill(solid)
   }
+}
+
+pub fn Canvas.darken(edit self, x: Int, y: Int, ink: u8) {
+  edit pixel = @pixels[@offset(x, y, 1)]
+  pixel = max(pixel, ink)
 }
 
 test "a rectangle fills whole pixels, wherever the strip begins" {
