@@ -11,6 +11,10 @@ pub data Rect { left: Int, top: Int, right: Int, bottom: Int }
 pub fn Rect.width(self) -> Int { @right - @left }
 pub fn Rect.height(self) -> Int { @bottom - @top }
 
+pub fn Rect.moved(self, x: Int, y: Int) -> Rect {
+  Rect { left: @left + x, top: @top + y, right: @right + x, bottom: @bottom + y }
+}
+
 pub fn Rect.union(self, other: Rect) -> Rect {
   Rect {
     left: min(@left, other.left),
@@ -45,6 +49,17 @@ pub fn Canvas.fill(edit self, area: Rect) {
 pub fn Canvas.darken(edit self, x: Int, y: Int, ink: u8) {
   edit pixel = @pixels[@offset(x, y, 1)]
   pixel = max(pixel, ink)
+}
+
+// Draws an image with its origin at (x, y).
+pub fn Canvas.stamp(edit self, image: Canvas, x: Int, y: Int) {
+  area = image.bounds.moved(x, y)
+  width = area.width()
+  for row in 0..area.height() {
+    start = @offset(area.left, area.top + row, width)
+    edit target = @pixels[start..start + width]
+    for column, ink in image.pixels.chunk(row, width) { target[column] = max(target[column], ink) }
+  }
 }
 
 test "a rectangle fills whole pixels, wherever the strip begins" {

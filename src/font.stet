@@ -1,0 +1,35 @@
+// The symbols of the notation, each drawn once for the staff's size and then stamped on the page.
+import ./canvas { Canvas, Rect }
+import ./glyphs { Glyph }
+import ./staff { Staff }
+
+// A glyph on the page. The middle of a line or a space may be on a pixel's edge or in its middle,
+// so the height is in half pixels.
+pub data Symbol { glyph: Glyph, x: Int, y_in_halves: Int }
+
+// `images` has each glyph twice, with its origin on a pixel's edge and then half a pixel lower.
+pub type Font { pub readonly staff: Staff, images: List<Canvas> }
+
+pub fn Font.new(staff: Staff) -> Font {
+  var images = List<Canvas>()
+  for glyph in Glyph.all {
+    for origin in [0.0, 0.5] { images.push(glyphs.draw(glyph, staff, origin).rasterize()) }
+  }
+
+  Font { staff, images }
+}
+
+fn Font.image(self, symbol: Symbol) -> read Canvas {
+  @images[2 * Int(symbol.glyph) + symbol.y_in_halves.floor_mod(2)]
+}
+
+// From the glyph's origin to the end of its ink.
+pub fn Font.width(self, glyph: Glyph) -> Int { @images[2 * Int(glyph)].bounds.right }
+
+pub fn Font.bounds(self, symbol: Symbol) -> Rect {
+  @image(symbol).bounds.moved(symbol.x, symbol.y_in_halves.floor_div(2))
+}
+
+pub fn Font.paint(self, symbol: Symbol, edit strip: Canvas) {
+  strip.stamp(@image(symbol), symbol.x, symbol.y_in_halves.floor_div(2))
+}

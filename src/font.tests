@@ -1,0 +1,43 @@
+import ./staff { Space }
+
+fn Font.on(self, glyph: Glyph, position: Int) -> Symbol {
+  Symbol { glyph, x: 0, y_in_halves: @staff.center_in_halves(position) }
+}
+
+fn Font.alone(self, symbol: Symbol) -> Canvas {
+  var image = Canvas(@bounds(symbol))
+  @paint(symbol, edit image)
+  image
+}
+
+test "a notehead's ink is balanced on its line or space, to a fiftieth of a pixel" {
+  space: Space = each(4..=16)
+  font = Font(Staff { space })
+  for glyph in [Glyph.whole_head, :half_head, :black_head] {
+    for position in -7..=7 {
+      image = font.alone(font.on(glyph, position))
+      var ink = 0.0, moment = 0.0
+      for y in image.bounds.top..image.bounds.bottom {
+        for x in image.bounds.left..image.bounds.right {
+          ink += F64(image.ink(x, y))
+          moment += F64(image.ink(x, y)) * (F64(y) + 0.5)
+        }
+      }
+
+      expected = F64(font.staff.height() - position * space) / 2.0
+      expect (moment / ink - expected).abs() < 0.02
+    }
+  }
+}
+
+test "small symbols don't clog: hollow heads are open, and dots touch no line" {
+  space: Space = each(4..=16)
+  font = Font(Staff { space })
+  for glyph in [Glyph.whole_head, :half_head] {
+    expect font.alone(font.on(glyph, 3)).ink(font.width(glyph) / 2, font.staff.center_row(3)) < 16
+  }
+
+  dot = font.alone(font.on(:dot, 3))
+  expect dot.bounds.top > font.staff.thickness() and dot.bounds.bottom < space
+  expect dot.pixels.has(255)
+}
