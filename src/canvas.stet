@@ -51,12 +51,11 @@ pub fn Canvas.darken(edit self, x: Int, y: Int, ink: u8) {
   pixel = max(pixel, ink)
 }
 
-// Draws an image with its origin at (x, y).
+// Draws an image with its top left corner at (x, y).
 pub fn Canvas.stamp(edit self, image: Canvas, x: Int, y: Int) {
-  area = image.bounds.moved(x, y)
-  width = area.width()
-  for row in 0..area.height() {
-    start = @offset(area.left, area.top + row, width)
+  width = image.bounds.width()
+  for row in 0..image.bounds.height() {
+    start = @offset(x, y + row, width)
     edit target = @pixels[start..start + width]
     for column, ink in image.pixels.chunk(row, width) { target[column] = max(target[column], ink) }
   }

@@ -3,8 +3,8 @@ import ./canvas { Canvas, Rect }
 import ./glyphs { Glyph }
 import ./staff { Staff }
 
-// A glyph on the page. The middle of a line or a space may be on a pixel's edge or in its middle,
-// so the height is in half pixels.
+// A glyph on the page, whose ink begins in column `x`. The middle of a line or a space may be on a
+// pixel's edge or in its middle, so the height is in half pixels.
 pub data Symbol { glyph: Glyph, x: Int, y_in_halves: Int }
 
 // `images` has each glyph twice, with its origin on a pixel's edge and then half a pixel lower.
@@ -23,13 +23,14 @@ fn Font.image(self, symbol: Symbol) -> read Canvas {
   @images[2 * Int(symbol.glyph) + symbol.y_in_halves.floor_mod(2)]
 }
 
-// From the glyph's origin to the end of its ink.
-pub fn Font.width(self, glyph: Glyph) -> Int { @images[2 * Int(glyph)].bounds.right }
+pub fn Font.width(self, glyph: Glyph) -> Int { @images[2 * Int(glyph)].bounds.width() }
 
 pub fn Font.bounds(self, symbol: Symbol) -> Rect {
-  @image(symbol).bounds.moved(symbol.x, symbol.y_in_halves.floor_div(2))
+  bounds = @image(symbol).bounds
+  bounds.moved(symbol.x - bounds.left, symbol.y_in_halves.floor_div(2))
 }
 
 pub fn Font.paint(self, symbol: Symbol, edit strip: Canvas) {
-  strip.stamp(@image(symbol), symbol.x, symbol.y_in_halves.floor_div(2))
+  area = @bounds(symbol)
+  strip.stamp(@image(symbol), area.left, area.top)
 }

@@ -41,3 +41,8 @@ test "small symbols don't clog: hollow heads are open, and dots touch no line" {
   expect dot.bounds.top > font.staff.thickness() and dot.bounds.bottom < space
   expect dot.pixels.has(255)
 }
+
+test "no glyph has ink to the left of its origin" {
+  font = Font(Staff { space: each(4..=12) })
+  for glyph in Glyph.all { expect font.bounds(font.on(glyph, 0)).left >= 0 }
+}

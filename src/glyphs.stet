@@ -18,6 +18,30 @@ pub type Glyph =
   | natural
   | sharp
   | double_sharp
+  | treble_clef
+  | bass_clef
+  | whole_rest
+  | half_rest
+  | quarter_rest
+  | eighth_rest
+  | sixteenth_rest
+  | thirty_second_rest
+  | zero
+  | one
+  | two
+  | three
+  | four
+  | five
+  | six
+  | seven
+  | eight
+  | nine
+
+pub fn digit(number: Int) -> Glyph {
+  require 0 <= number <= 9
+
+  Glyph.all[Int(Glyph.zero) + number]
+}
 
 type Pen { staff: Staff, origin: F64, shape: Shape }
 
@@ -38,6 +62,16 @@ pub fn draw(glyph: Glyph, staff: Staff, origin: F64) -> Shape {
     :natural => pen.natural()
     :sharp => pen.sharp()
     :double_sharp => pen.double_sharp()
+    :treble_clef => pen.treble_clef()
+    :bass_clef => pen.bass_clef()
+    :whole_rest => pen.block_rest(0.0, 0.55)
+    :half_rest => pen.block_rest(-0.55, 0.0)
+    :quarter_rest => pen.trace_all(outlines.quarter_rest)
+    :eighth_rest => pen.hooked_rest(1)
+    :sixteenth_rest => pen.hooked_rest(2)
+    :thirty_second_rest => pen.hooked_rest(3)
+    :zero | :one | :two | :three | :four | :five | :six | :seven | :eight | :nine =>
+      pen.trace_all(outlines.digits[Int(glyph) - Int(Glyph.zero)])
   }
 
   pen.shape
@@ -57,6 +91,10 @@ fn Pen.knot(self, x: F64, y: F64, width: F64) -> Knot {
 
 fn Pen.trace(edit self, outline: Outline) {
   @shape.curve(outline.map(((x, y, width)) => @knot(x, y, width)))
+}
+
+fn Pen.trace_all(edit self, strokes: [Outline]) {
+  for stroke in strokes { @trace(stroke) }
 }
 
 // `left` is in pixels, and the ends are in spaces.
@@ -130,5 +168,33 @@ fn Pen.flat(edit self, left: Int) {
 fn Pen.double_sharp(edit self) {
   for y in [-0.35, 0.35] {
     @trace([(0.16, y, 0.32), (0.51, 0.0, 0.1), (0.86, -y, 0.32)])
+  }
+}
+
+fn Pen.treble_clef(edit self) {
+  @trace(outlines.treble_clef)
+  @shape.disc(@knot(0.92, 2.05, 0.76))
+}
+
+fn Pen.bass_clef(edit self) {
+  @trace(outlines.bass_clef)
+  @shape.disc(@knot(0.52, 0.0, 0.8))
+  for position in [-1, 1] { @dot(@staff.percent(245), position) }
+}
+
+fn Pen.block_rest(edit self, top: F64, bottom: F64) {
+  (from, to) = ((@origin + @pixels(top)).round(), (@origin + @pixels(bottom)).round())
+  @shape.box(0.0, from, F64(@staff.percent(120)), to)
+}
+
+// Each hook's blob is in a space of its own, and the hooks hang from one slanting stroke.
+fn Pen.hooked_rest(edit self, hooks: Int) {
+  slant = 0.3
+  top = if hooks == 3 { -1.5 } else { -0.5 }
+  @trace([(0.8 + slant * F64(hooks), top - 0.2, 0.12), (0.55, top + F64(hooks) + 0.5, 0.14)])
+  for hook in 0..hooks {
+    (x, y) = (slant * F64(hooks - 1 - hook), top + F64(hook))
+    @shape.disc(@knot(x + 0.28, y, 0.54))
+    @trace([(x + 0.28, y + 0.18, 0.14), (x + 0.7, y + 0.14, 0.12), (x + 1.08, y - 0.17, 0.1)])
   }
 }
