@@ -1,5 +1,6 @@
 // How each symbol is drawn. A glyph's origin is at its left edge, in the middle of the line or the
 // space that it stands on. Upright strokes, and the boxes of noteheads and dots, are whole pixels.
+import ./music { Alteration, Value }
 import ./outlines { Outline }
 import ./shape { Ellipse, Knot, Shape }
 import ./staff { Staff }
@@ -36,6 +37,25 @@ pub type Glyph =
   | seven
   | eight
   | nine
+
+pub table head(value: Value) -> Glyph {
+  :whole => :whole_head
+  :half  => :half_head
+  else   => :black_head
+}
+
+pub table rest(value: Value) -> Glyph {
+  :whole         => :whole_rest
+  :half          => :half_rest
+  :quarter       => :quarter_rest
+  :eighth        => :eighth_rest
+  :sixteenth     => :sixteenth_rest
+  :thirty_second => :thirty_second_rest
+}
+
+pub fn accidental(alteration: Alteration) -> Glyph {
+  [Glyph.double_flat, :flat, :natural, :sharp, :double_sharp][alteration + 2]
+}
 
 pub fn digit(number: Int) -> Glyph {
   require 0 <= number <= 9

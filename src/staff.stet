@@ -14,6 +14,17 @@ pub data Staff { space: Space }
 pub const line_count = 5
 pub const top_position = 4
 
+// Which way a stem points or a tie bends. `sign` is the step from one row to the next that way.
+pub table Direction | sign: Int {
+  up                | -1
+  down              | 1
+}
+
+// The way that a lone note's stem points.
+pub fn toward_middle(position: Int) -> Direction {
+  if position < 0 { :up } else { :down }
+}
+
 // Returns the largest staff that's no taller than `height`.
 pub fn Staff.fit(height: StaffHeight) -> Staff {
   claim result.height() <= height
@@ -41,6 +52,11 @@ pub fn Staff.clearance(self) -> Int { (@space + 3) / 4 }
 
 // A length in hundredths of a space, rounded to whole pixels.
 pub fn Staff.percent(self, hundredths: Int) -> Int { (@space * hundredths + 50) / 100 }
+
+// How far a ledger line sticks out on each side of its notehead.
+pub fn Staff.ledger_overhang(self, position: Int) -> Int {
+  if position.abs() >= top_position + 2 { @percent(40) } else { 0 }
+}
 
 // The first row of a line, where line 0 is the top one.
 pub fn Staff.line_top(self, line: Int) -> Int { line * @space }

@@ -1,0 +1,101 @@
+// Breaks a melody into lines, and gives each note a whole-pixel column in its line.
+import ./font { Font }
+import ./glyphs
+import ./notation { BarLine, Event }
+import ./staff { Staff, toward_middle }
+
+// The widths that an event takes up, from left to right.
+data Extent {
+  lead: Int,  // All that comes before the notehead or the rest.
+  body: Int,  // That, with its flag and dots.
+  gap: Int,   // White that shows its length. Only this stretches.
+  bar_line: Int,
+}
+
+fn Extent.total(self) -> Int { @lead + @body + @gap + @bar_line }
+
+// An event's columns: where its notehead or rest begins, and where its room ends.
+pub data Slot { x: Int, end: Int }
+
+pub fn bar_line_width(staff: Staff, bar_line: BarLine?) -> Int {
+  match bar_line {
+    none => 0
+    some(:single) => staff.thickness()
+    some(:final) => staff.thickness() + 2 * staff.percent(45)
+  }
+}
+
+pub fn accidental_room(font: Font, event: Event) -> Int {
+  alteration = event.accidental else return 0
+  font.width(glyphs.accidental(alteration)) + font.staff.clearance()
+}
+
+pub fn dot_pitch(font: Font) -> Int { font.staff.percent(35) + font.width(:dot) }
+
+// The width of a rest, or of a notehead and the ledger lines or flag that stick out to its right.
+pub fn undotted_width(font: Font, line: [Event], index: Int) -> Int {
+  value = line[index].length.value
+  position = line[index].position else return font.width(glyphs.rest(value))
+  has_flag_beside = value.flags > 0 and toward_middle(position) == :up
+  flag = if has_flag_beside { font.width(:short_flag_up) - font.staff.thickness() } else { 0 }
+  font.width(glyphs.head(value)) + max(flag, font.staff.ledger_overhang(position))
+}
+
+fn extent(font: Font, line: [Event], index: Int) -> Extent {
+  (staff, event) = (font.staff, line[index])
+  var lead = accidental_room(font, event)
+  if event.position is some(position) { lead += staff.ledger_overhang(position) }
+  if index == 0 or line[index - 1].bar_line is not none { lead += staff.space }
+
+  Extent {
+    lead,
+    body: undotted_width(font, line, index) + event.length.dots * dot_pitch(font),
+    // Four times as long is twice as far.
+    gap: staff.percent((1000 * event.length.ticks()).isqrt()),
+    bar_line: bar_line_width(staff, event.bar_line),
+  }
+}
+
+// The least width that these events need as a line of their own.
+pub fn natural_width(font: Font, line: [Event]) -> Int {
+  var width = 0
+  for index in 0..line.size { width += extent(font, line, index).total() }
+  width
+}
+
+// How many events fit in `room`. An event's extent may depend on whether the line ends there.
+fn fitting_count(font: Font, events: [Event], room: Int) -> Int {
+  var used = 0
+  for index in 0..events.size {
+    if used + extent(font, events[..index + 1], index).total() > room { return index }
+    used += extent(font, events, index).total()
+  }
+
+  events.size
+}
+
+// How many events go on the next line, which is 0 if not even one fits. A line ends at a bar line
+// if it can.
+pub fn line_length(font: Font, events: [Event], room: Int) -> Int {
+  fitting = events[..fitting_count(font, events, room)]
+  last = fitting.find_last_where(event => event.bar_line is not none) else return fitting.size
+  last + 1
+}
+
+// Spreads a line's events over the columns from `left` up to `right`.
+pub fn justify(font: Font, line: [Event], left: Int, right: Int) -> List<Slot> {
+  extents = List.filled_by(line.size, index => extent(font, line, index))
+  var spare = right - left - extents.sum(each => each.total())
+  var gaps_left = extents.sum(each => each.gap)
+  var slots = List<Slot>(), start = left
+  for each in extents {
+    stretch = spare * each.gap / gaps_left
+    spare -= stretch
+    gaps_left -= each.gap
+    end = start + each.total() + stretch
+    slots.push(Slot { x: start + each.lead, end })
+    start = end
+  }
+
+  slots
+}

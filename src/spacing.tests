@@ -1,0 +1,23 @@
+import ./parse
+
+fn events_of(text: Str) -> List<Event> { notation.notate(parse.parse(text)) }
+
+test "a line ends at the last bar line that fits, and splits a bar only if none does" {
+  font = Font(Staff { space: 6 })
+  events = events_of("G4 A4 B4 C5 | G4 A4 B4 C5 | G4/1")
+  (one_bar, two_bars) = (natural_width(font, events[..4]), natural_width(font, events[..8]))
+  rooms = [5, one_bar - 1, one_bar, two_bars - 1, two_bars, 1000]
+  expect rooms.map(room => line_length(font, events, room)) == [0, 3, 4, 4, 8, 9]
+}
+
+test "a stretched line ends exactly at the margin, with equal notes evenly spaced" {
+  font = Font(Staff { space: 6 })
+  events = events_of("E5/8 D5 B4 C5 D5/2")  // A flag on a rising stem would take more room.
+  for right in 200..300 {
+    slots = justify(font, events, 10, right)
+    steps = List.filled_by(4, index => slots[index + 1].x - slots[index].x).sorted()
+    expect slots[4].end == right
+    expect steps[3] - steps[0] <= 1
+    expect right - slots[4].x > steps[3]
+  }
+}
