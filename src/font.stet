@@ -19,6 +19,10 @@ pub fn Font.new(staff: Staff) -> Font {
   Font { staff, images }
 }
 
+pub fn Font.symbol(self, glyph: Glyph, x: Int, position: Int) -> Symbol {
+  Symbol { glyph, x, y_in_halves: @staff.center_in_halves(position) }
+}
+
 fn Font.image(self, symbol: Symbol) -> read Canvas {
   @images[2 * Int(symbol.glyph) + symbol.y_in_halves.floor_mod(2)]
 }

@@ -1,9 +1,5 @@
 import ./staff { Space }
 
-fn Font.on(self, glyph: Glyph, position: Int) -> Symbol {
-  Symbol { glyph, x: 0, y_in_halves: @staff.center_in_halves(position) }
-}
-
 fn Font.alone(self, symbol: Symbol) -> Canvas {
   var image = Canvas(@bounds(symbol))
   @paint(symbol, edit image)
@@ -15,7 +11,7 @@ test "a notehead's ink is balanced on its line or space, to a fiftieth of a pixe
   font = Font(Staff { space })
   for glyph in [Glyph.whole_head, :half_head, :black_head] {
     for position in -7..=7 {
-      image = font.alone(font.on(glyph, position))
+      image = font.alone(font.symbol(glyph, 0, position))
       var ink = 0.0, moment = 0.0
       for y in image.bounds.top..image.bounds.bottom {
         for x in image.bounds.left..image.bounds.right {
@@ -34,15 +30,16 @@ test "small symbols don't clog: hollow heads are open, and dots touch no line" {
   space: Space = each(4..=16)
   font = Font(Staff { space })
   for glyph in [Glyph.whole_head, :half_head] {
-    expect font.alone(font.on(glyph, 3)).ink(font.width(glyph) / 2, font.staff.center_row(3)) < 16
+    expect font.alone(font.symbol(glyph, 0, 3)).ink(font.width(glyph) / 2, font.staff.center_row(3))
+      < 16
   }
 
-  dot = font.alone(font.on(:dot, 3))
+  dot = font.alone(font.symbol(:dot, 0, 3))
   expect dot.bounds.top > font.staff.thickness() and dot.bounds.bottom < space
   expect dot.pixels.has(255)
 }
 
 test "no glyph has ink to the left of its origin" {
   font = Font(Staff { space: each(4..=12) })
-  for glyph in Glyph.all { expect font.bounds(font.on(glyph, 0)).left >= 0 }
+  for glyph in Glyph.all { expect font.bounds(font.symbol(glyph, 0, 0)).left >= 0 }
 }

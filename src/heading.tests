@@ -1,0 +1,28 @@
+import ./music { Clef, Meter }
+import ./staff { Staff }
+
+test "a key signature marks exactly the letters that its key alters" {
+  font = Font(Staff { space: 6 })
+  (clef, top_line_letter) = each((Clef.treble, 3), (Clef.bass, 5))  // F and A.
+  for key in -7..=7 {
+    var shown = [0; 7]
+    for symbol in Heading(font, Signature { clef, key }, 0, false).symbols[1..] {
+      steps_down = (symbol.y_in_halves - 1) / 6
+      shown[(top_line_letter - steps_down).floor_mod(7)] += if symbol.glyph == :sharp {
+        1
+      } else {
+        -1
+      }
+    }
+
+    for letter in 0..7 { expect shown[letter] == music.alteration_in_key(key, letter) }
+  }
+}
+
+test "only the first line has the time signature" {
+  font = Font(Staff { space: 6 })
+  signature = Signature { meter: Meter { beats: 12, unit: :eighth } }
+  first = Heading(font, signature, 0, true)
+  expect first.symbols.map(symbol => symbol.glyph) == [:treble_clef, :one, :two, :eight]
+  expect Heading(font, signature, 0, false).symbols == first.symbols[..1]
+}
