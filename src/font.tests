@@ -30,7 +30,8 @@ test "small symbols don't clog: hollow heads are open, and dots touch no line" {
   space: Space = each(4..=16)
   font = Font(Staff { space })
   for glyph in [Glyph.whole_head, :half_head] {
-    expect font.alone(font.symbol(glyph, 0, 3)).ink(font.width(glyph) / 2, font.staff.center_row(3))
+    expect font.alone(font.symbol(glyph, 0, 3))
+        .ink(font.width(glyph) / 2, font.staff.center_in_halves(3) / 2)
       < 16
   }
 

@@ -66,8 +66,11 @@ pub fn Staff.center_in_halves(self, position: Int) -> Int {
   (top_position - position) * @space + @thickness()
 }
 
-// The row that holds the middle of a line or a space, or that begins there.
-pub fn Staff.center_row(self, position: Int) -> Int { @center_in_halves(position).floor_div(2) }
+// The edge between rows that's `distance` past the middle of a position, or else half a pixel short
+// of that. Both directions round alike, so the staff looks the same upside down.
+pub fn Staff.edge_past(self, position: Int, direction: Direction, distance: Int) -> Int {
+  direction.sign * ((direction.sign * @center_in_halves(position)).floor_div(2) + distance)
+}
 
 // Rounding never moves a position: each is exactly in the middle of its line, or of the white
 // between two lines. That goes for ledger lines too.

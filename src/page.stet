@@ -1,0 +1,77 @@
+// Wraps a melody to the screen's width, and paints it one line at a time.
+import ./canvas { Canvas }
+import ./drawing { Drawing }
+import ./engrave
+import ./font { Font }
+import ./heading { Heading }
+import ./music { Melody }
+import ./notation
+import ./png
+import ./spacing
+import ./staff { Staff }
+
+pub type Width = Int where 1 <= it <= 16384
+
+pub type LayoutError = too_narrow(needed: Int) | too_tall
+
+pub LayoutError is Shown {
+  fn text(self) -> Text {
+    match self {
+      :too_narrow(needed) => "at this staff height, the melody needs a width of {needed} or more"
+      :too_tall => "the page would be taller than a PNG can be"
+    }
+  }
+}
+
+pub data Page { font: Font, width: Width, height: png.Side, lines: List<Drawing> }
+
+pub fn Page.new(melody: Melody, staff: Staff, width: Width) -> Page {
+  font = Font(staff)
+  lines = wrap(font, melody, width)
+  rows = lines.sum(line => line.strip(font, width).height())
+  Page { font, width, height: png.Side.of(rows) else fail LayoutError.too_tall, lines }
+}
+
+fn wrap(font: Font, melody: Melody, width: Width) -> List<Drawing> {
+  margin = font.staff.space
+  events = notation.notate(melody)
+  first_heading = Heading(font, melody.signature, margin, true)
+  later_heading = Heading(font, melody.signature, margin, false)
+
+  // If each event fits on a line by itself, then no line can come out empty.
+  var needed = 0
+  for index in 0..events.size {
+    start = if index == 0 { first_heading.end } else { later_heading.end }
+    needed = max(needed, start + spacing.natural_width(font, events[index..index + 1]) + margin)
+  }
+
+  if width < needed { fail LayoutError.too_narrow(needed) }
+
+  var lines = List<Drawing>(), done = 0
+  while done < events.size {
+    heading = if done == 0 { first_heading } else { later_heading }
+    room = width - margin - heading.end
+    line = events[done..done + spacing.line_length(font, events[done..], room)]
+    done += line.size
+
+    // A short last line is only stretched by a third.
+    loose = spacing.natural_width(font, line) * 4 / 3
+    used = if done == events.size { min(room, loose) } else { room }
+    lines.push(engrave.engrave(font, heading, line, margin, heading.end + used))
+  }
+
+  lines
+}
+
+pub fn Page.paint(self, line: Drawing) -> Canvas {
+  var strip = Canvas(line.strip(@font, @width))
+  line.paint(@font, edit strip)
+  strip
+}
+
+pub fn Page.write_png<E>(self, write: fn([u8]) fails E) {
+  write(png.header(@width, @height))
+  var encoder = png.Encoder(@width)
+  for line in @lines { write(encoder.encode(@paint(line).pixels)) }
+  write(encoder.finish())
+}
