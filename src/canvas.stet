@@ -5,6 +5,9 @@
 
 pub const solid: u8 = 255
 
+// The edges of beams and ties are placed in these fractions of a row.
+pub const subpixels = 256
+
 // `right` and `bottom` are just outside the rectangle.
 pub data Rect { left: Int, top: Int, right: Int, bottom: Int }
 
@@ -51,6 +54,14 @@ pub fn Canvas.darken(edit self, x: Int, y: Int, ink: u8) {
   pixel = max(pixel, ink)
 }
 
+// `top` and `bottom` are in subpixels. A pixel that's partly covered is gray.
+pub fn Canvas.fill_column(edit self, x: Int, top: Int, bottom: Int) {
+  for y in top.floor_div(subpixels)..bottom.ceil_div(subpixels) {
+    covered = min(bottom, (y + 1) * subpixels) - max(top, y * subpixels)
+    @darken(x, y, u8(covered * solid / subpixels))
+  }
+}
+
 // Draws an image with its top left corner at (x, y).
 pub fn Canvas.stamp(edit self, image: Canvas, x: Int, y: Int) {
   width = image.bounds.width()
@@ -66,4 +77,10 @@ test "a rectangle fills whole pixels, wherever the strip begins" {
   canvas.fill(Rect { left: 1, top: -1, right: 3, bottom: 0 })
   expect canvas.pixels == [0, 255, 255, 0, 0, 0]
   expect canvas.ink(2, -1) == solid
+}
+
+test "a column's ends are as dark as they're covered" {
+  var canvas = Canvas(Rect { left: 0, top: -1, right: 1, bottom: 3 })
+  canvas.fill_column(0, -64, 384)
+  expect canvas.pixels == [63, 255, 127, 0]
 }
