@@ -1,4 +1,5 @@
 // One line of music, with everything in its place and ready to paint.
+import ./beam { Segment }
 import ./canvas { Canvas, Rect }
 import ./font { Font, Symbol }
 
@@ -6,6 +7,7 @@ pub data Drawing {
   symbols: List<Symbol> = [],
   lines: List<Rect> = [],  // Staff lines first, and then ledger lines and bar lines.
   stems: List<Rect> = [],
+  beams: List<Segment> = [],
 }
 
 // The part of the page that this line takes: all of its ink, with a margin above and below.
@@ -17,6 +19,7 @@ pub fn Drawing.strip(self, font: Font, page_width: Int) -> Rect {
   var ink = Rect { left: 0, top: -reserved, right: 0, bottom: staff.height() + reserved }
   for symbol in @symbols { ink = ink.union(font.bounds(symbol)) }
   for stem in @stems { ink = ink.union(stem) }
+  for segment in @beams { ink = ink.union(segment.beam.bounds(staff)) }
 
   Rect { left: 0, top: ink.top - staff.space, right: page_width, bottom: ink.bottom + staff.space }
 }
@@ -25,4 +28,5 @@ pub fn Drawing.paint(self, font: Font, edit strip: Canvas) {
   for line in @lines { strip.fill(line) }
   for stem in @stems { strip.fill(stem) }
   for symbol in @symbols { font.paint(symbol, edit strip) }
+  for segment in @beams { segment.paint(font.staff, edit strip) }
 }

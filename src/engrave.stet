@@ -1,9 +1,11 @@
 // Places every part of one line of music.
+import ./beam { Beam, Segment, Stem }
 import ./canvas { Rect }
 import ./drawing { Drawing }
 import ./font { Font, Symbol }
 import ./glyphs { Glyph }
 import ./heading { Heading }
+import ./music
 import ./notation { BarLine, Event }
 import ./spacing { Slot }
 import ./staff { Direction, Staff, line_count, top_position, toward_middle }
@@ -21,12 +23,22 @@ pub fn engrave(font: Font, heading: Heading, line: [Event], left: Int, right: In
   }
 
   for staff_line in 0..line_count { engraver.add_line(staff_line, left, right) }
+  var group_start = 0
   for index, event in line {
     if event.position is some(position) {
       engraver.add_note(index, position)
-      if event.length.value != :whole { engraver.add_lone_stem(index, position) }
     } else {
       engraver.add_rest(index)
+    }
+
+    if not event.is_beamed_to_next or index + 1 == line.size {
+      if index == group_start {
+        engraver.add_lone_stem(index)
+      } else {
+        engraver.add_beam(group_start, index + 1)
+      }
+
+      group_start = index + 1
     }
 
     if event.bar_line is some(kind) { engraver.add_bar_line(kind, engraver.slots[index].end) }
@@ -72,10 +84,14 @@ fn Engraver.add_note(edit self, index: Int, position: Int) {
     @add_line(number, x - overhang, x + @font.width(head) + overhang)
   }
 
-  if event.accidental is some(alteration) {
-    left = x - overhang - spacing.accidental_room(@font, event)
-    @add_symbol(glyphs.accidental(alteration), left, position)
-  }
+  if @accidental(index) is some(symbol) { @drawing.symbols.push(symbol) }
+}
+
+fn Engraver.accidental(self, index: Int) -> Symbol? {
+  event = @line[index]
+  position = try event.position
+  room = @staff.ledger_overhang(position) + spacing.accidental_room(@font, event)
+  @font.symbol(glyphs.accidental(try event.accidental), @slots[index].x - room, position)
 }
 
 fn Engraver.add_dots(edit self, index: Int, position: Int) {
@@ -98,7 +114,9 @@ fn Engraver.add_stem(edit self, left: Int, position: Int, direction: Direction, 
   @drawing.stems.push(Rect { left, top: min(foot, tip), right, bottom: max(foot, tip) })
 }
 
-fn Engraver.add_lone_stem(edit self, index: Int, position: Int) {
+fn Engraver.add_lone_stem(edit self, index: Int) {
+  position = @line[index].position else return
+  if @line[index].length.value == :whole { return }
   direction = toward_middle(position)
   flags = @line[index].length.value.flags
   flag_pitch = max(4, @staff.percent(80))
@@ -120,4 +138,49 @@ table flag_glyph(direction: Direction, is_nearest_head: Bool) -> Glyph {
   :up   | false => :short_flag_up
   :down | true  => :flag_down
   :down | false => :short_flag_down
+}
+
+// Joins the notes from `start` up to `end`. The one that's farthest from the middle line decides
+// which way all their stems point.
+fn Engraver.add_beam(edit self, start: Int, end: Int) {
+  group = @line[start..end]
+  positions = group.map(event => event.position else panic("a rest is never beamed"))
+  ascending = positions.sorted()
+  direction = toward_middle(ascending[0] + ascending[group.size - 1])
+
+  var stems = List<Stem>(), obstacles = List<Rect>(), bars = 1
+  for offset, position in positions {
+    stems.push(Stem { x: @stem_column(start + offset, direction), position })
+    bars = max(bars, group[offset].length.value.flags)
+    if offset > 0 and @accidental(start + offset) is some(symbol) {
+      obstacles.push(@font.bounds(symbol))
+    }
+  }
+
+  fitted = beam.fit(@staff, stems, direction, bars, obstacles)
+  for stem in stems {
+    @add_stem(stem.x, stem.position, direction, fitted.stem_tip(@staff, stem.x))
+  }
+
+  for flag in 0..bars { @add_segments(fitted, flag, group, stems) }
+}
+
+// Draws one bar over each run of notes that have that flag. A run of one note gets a stub.
+fn Engraver.add_segments(edit self, fitted: Beam, flag: Int, group: [Event], stems: [Stem]) {
+  var end = 0
+  for run in group.chunks_by(event => event.length.value.flags > flag) {
+    start = end
+    end += run.size
+    if run[0].length.value.flags <= flag { continue }
+
+    var left = stems[start].x, right = stems[end - 1].x + @staff.thickness()
+    if run.size == 1 {
+      // A stub points into its group, or else at the note that completes the next longer value.
+      is_leading = run[0].onset % (music.whole_note_ticks / (4 << flag)) == 0
+      points_right = start == 0 or (end < group.size and is_leading)
+      if points_right { right += @staff.space } else { left -= @staff.space }
+    }
+
+    @drawing.beams.push(Segment { beam: fitted, bar: fitted.bar_for_flag(flag), left, right })
+  }
 }

@@ -19,3 +19,19 @@ test accidentals {
   "F#4/1~ F#4/4 F#4"        => "# - #"
   "F#4/1~ F#4/4 F4"         => "# - n"
 }
+
+// Each note or rest is an o, and a beam is a dash.
+fn beams(text: Str) -> Text {
+  notate(parse.parse(text)).map(event => if event.is_beamed_to_next { "o-" } else { "o " }).join("")
+}
+
+test beams {
+  "C4/8 C4 C4 C4 C4 C4 C4 C4 | C4"      => "o-o-o-o o-o-o-o o "
+  "C4/4 C4/8 C4 C4 C4 C4/4"             => "o o-o o-o o "
+  "C4/8 C4/16 C4 C4/8 C4 C4/16 r C4 C4" => "o-o-o o-o o o o-o "
+  "C4/8 C4 C4 | C4/1"                   => "o o-o o "
+  "time 3/4 C4/8 C4 C4 C4 C4 C4"        => "o-o o-o o-o "
+  "time 6/8 C4/8 C4 C4 C4 C4 C4"        => "o-o-o o-o-o "
+  "time 7/8 C4/8 C4 C4 C4 C4 C4 C4"     => "o-o o-o o-o-o "
+  "time 1/8 C4/16 C4 C4 C4"             => "o-o o-o "
+}

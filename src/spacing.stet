@@ -32,11 +32,18 @@ pub fn accidental_room(font: Font, event: Event) -> Int {
 
 pub fn dot_pitch(font: Font) -> Int { font.staff.percent(35) + font.width(:dot) }
 
+// A beam doesn't carry on to the next line, so a note that's cut off from its beam gets flags.
+fn is_beamed(line: [Event], index: Int) -> Bool {
+  (index > 0 and line[index - 1].is_beamed_to_next)
+    or (index + 1 < line.size and line[index].is_beamed_to_next)
+}
+
 // The width of a rest, or of a notehead and the ledger lines or flag that stick out to its right.
 pub fn undotted_width(font: Font, line: [Event], index: Int) -> Int {
   value = line[index].length.value
   position = line[index].position else return font.width(glyphs.rest(value))
-  has_flag_beside = value.flags > 0 and toward_middle(position) == :up
+  has_flag_beside =
+    value.flags > 0 and not is_beamed(line, index) and toward_middle(position) == :up
   flag = if has_flag_beside { font.width(:short_flag_up) - font.staff.thickness() } else { 0 }
   font.width(glyphs.head(value)) + max(flag, font.staff.ledger_overhang(position))
 }
@@ -75,11 +82,12 @@ fn fitting_count(font: Font, events: [Event], room: Int) -> Int {
 }
 
 // How many events go on the next line, which is 0 if not even one fits. A line ends at a bar line
-// if it can.
+// if it can, and failing that, between beams.
 pub fn line_length(font: Font, events: [Event], room: Int) -> Int {
   fitting = events[..fitting_count(font, events, room)]
-  last = fitting.find_last_where(event => event.bar_line is not none) else return fitting.size
-  last + 1
+  if fitting.find_last_where(event => event.bar_line is not none) is some(last) { return last + 1 }
+  if fitting.find_last_where(event => not event.is_beamed_to_next) is some(last) { return last + 1 }
+  fitting.size
 }
 
 // Spreads a line's events over the columns from `left` up to `right`.

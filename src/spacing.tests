@@ -21,3 +21,10 @@ test "a stretched line ends exactly at the margin, with equal notes evenly space
     expect right - slots[4].x > steps[3]
   }
 }
+
+test "a beam is only split if it's wider than the line" {
+  font = Font(Staff { space: 6 })
+  events = events_of("G4/16 A4 B4 C5 G4 A4 B4 C5")
+  expect line_length(font, events, natural_width(font, events[..7])) == 4
+  expect line_length(font, events, natural_width(font, events[..3])) == 3
+}
