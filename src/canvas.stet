@@ -18,6 +18,11 @@ pub fn Rect.moved(self, x: Int, y: Int) -> Rect {
   Rect { left: @left + x, top: @top + y, right: @right + x, bottom: @bottom + y }
 }
 
+// Whether there's at least one whole row or column between the two.
+pub fn Rect.is_apart_from(self, other: Rect) -> Bool {
+  @right < other.left or other.right < @left or @bottom < other.top or other.bottom < @top
+}
+
 pub fn Rect.union(self, other: Rect) -> Rect {
   Rect {
     left: min(@left, other.left),

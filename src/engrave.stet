@@ -9,8 +9,16 @@ import ./music
 import ./notation { BarLine, Event }
 import ./spacing { Slot }
 import ./staff { Direction, Staff, line_count, top_position, toward_middle }
+import ./tie
 
-type Engraver { font: read Font, staff: Staff, line: [Event], slots: List<Slot>, drawing: Drawing }
+type Engraver {
+  font: read Font,
+  staff: Staff,
+  line: [Event],
+  slots: List<Slot>,
+  directions: List<Direction>,
+  drawing: Drawing,
+}
 
 // The staff runs from `left` up to `right`, and the events are spread over what the heading leaves.
 pub fn engrave(font: Font, heading: Heading, line: [Event], left: Int, right: Int) -> Drawing {
@@ -19,11 +27,11 @@ pub fn engrave(font: Font, heading: Heading, line: [Event], left: Int, right: In
     staff: font.staff,
     line,
     slots: spacing.justify(font, line, heading.end, right),
+    directions: stem_directions(line),
     drawing: Drawing { symbols: heading.symbols },
   }
 
   for staff_line in 0..line_count { engraver.add_line(staff_line, left, right) }
-  var group_start = 0
   for index, event in line {
     if event.position is some(position) {
       engraver.add_note(index, position)
@@ -31,20 +39,41 @@ pub fn engrave(font: Font, heading: Heading, line: [Event], left: Int, right: In
       engraver.add_rest(index)
     }
 
-    if not event.is_beamed_to_next or index + 1 == line.size {
-      if index == group_start {
-        engraver.add_lone_stem(index)
-      } else {
-        engraver.add_beam(group_start, index + 1)
-      }
-
-      group_start = index + 1
-    }
-
     if event.bar_line is some(kind) { engraver.add_bar_line(kind, engraver.slots[index].end) }
   }
 
+  each_group(line, (start, end) => {
+    if end - start == 1 { engraver.add_lone_stem(start) } else { engraver.add_beam(start, end) }
+  })
+
   engraver.drawing
+}
+
+// Calls `visit` with the start and end of each run of beamed notes, and of each other event.
+fn each_group(line: [Event], visit: fn(Int, Int)) {
+  var start = 0
+  for index, event in line {
+    if event.is_beamed_to_next and index + 1 < line.size { continue }
+    visit(start, index + 1)
+    start = index + 1
+  }
+}
+
+// In each group, the note that's farthest from the middle line decides for all. A whole note has a
+// direction too, for the sake of its tie.
+fn stem_directions(line: [Event]) -> List<Direction> {
+  var directions = List<Direction>()
+  each_group(line, (start, end) => {
+    var lowest = 0, highest = 0
+    for event in line[start..end] {
+      position = event.position else continue
+      (lowest, highest) = (min(lowest, position), max(highest, position))
+    }
+
+    directions.grow_to(end, toward_middle(lowest + highest))
+  })
+
+  directions
 }
 
 fn Engraver.add_symbol(edit self, glyph: Glyph, x: Int, position: Int) {
@@ -69,14 +98,15 @@ fn Engraver.add_bar_line(edit self, kind: BarLine, end: Int) {
 fn Engraver.add_rest(edit self, index: Int) {
   value = @line[index].length.value
   @add_symbol(glyphs.rest(value), @slots[index].x, if value == :whole { 2 } else { 0 })
-  @add_dots(index, 1)
+  @add_dots(index, 0)
 }
 
 fn Engraver.add_note(edit self, index: Int, position: Int) {
   (event, x) = (@line[index], @slots[index].x)
   head = glyphs.head(event.length.value)
   @add_symbol(head, x, position)
-  @add_dots(index, if position % 2 == 0 { position + 1 } else { position })
+  @add_dots(index, position)
+  @add_ties(index, position)
 
   overhang = @staff.ledger_overhang(position)
   for distance in top_position + 2..=position.abs() by 2 {
@@ -94,11 +124,50 @@ fn Engraver.accidental(self, index: Int) -> Symbol? {
   @font.symbol(glyphs.accidental(try event.accidental), @slots[index].x - room, position)
 }
 
+// The dots of a note on a line go in the space above it. They're numbered from 1.
+fn Engraver.dot(self, index: Int, position: Int, number: Int) -> Symbol {
+  start = @slots[index].x + spacing.undotted_width(@font, @line, index)
+  x = start + number * spacing.dot_pitch(@font) - @font.width(:dot)
+  @font.symbol(:dot, x, if position % 2 == 0 { position + 1 } else { position })
+}
+
 fn Engraver.add_dots(edit self, index: Int, position: Int) {
-  start = @slots[index].x + spacing.undotted_width(@font, @line, index) - @font.width(:dot)
-  for dot in 1..=@line[index].length.dots {
-    @add_symbol(:dot, start + dot * spacing.dot_pitch(@font), position)
+  for number in 1..=@line[index].length.dots {
+    @drawing.symbols.push(@dot(index, position, number))
   }
+}
+
+fn Engraver.head_bounds(self, index: Int, position: Int) -> Rect {
+  @font.bounds(@font.symbol(glyphs.head(@line[index].length.value), @slots[index].x, position))
+}
+
+// A tie bends away from its first note's stem. One that's split between lines is drawn on both.
+fn Engraver.add_ties(edit self, index: Int, position: Int) {
+  (event, slot) = (@line[index], @slots[index])
+  direction = @directions[index].opposite()
+  head = @head_bounds(index, position)
+  if index == 0 and event.ends_tie {
+    @drawing.ties.push(tie.fit(@staff, position, direction, @wall(slot.start, head), head))
+  }
+
+  if not event.starts_tie { return }
+  has_dots_in_way = event.length.dots > 0 and position % 2 == 0 and direction == :up
+  dots = @font.bounds(@dot(index, position, event.length.dots))
+  first = if has_dots_in_way { @wall(dots.right, head) } else { head }
+  second = if index + 1 == @line.size {
+    @wall(slot.end - spacing.bar_line_width(@staff, event.bar_line), head)
+  } else if @directions[index + 1] == direction {
+    @wall(@slots[index + 1].x, head)  // The next note's stem is on the tie's side.
+  } else {
+    @head_bounds(index + 1, position)
+  }
+
+  @drawing.ties.push(tie.fit(@staff, position, direction, first, second))
+}
+
+// An obstacle at column `x` that's too tall for a tie from this notehead to pass over.
+fn Engraver.wall(self, x: Int, head: Rect) -> Rect {
+  Rect { left: x, top: head.top - @staff.height(), right: x, bottom: head.bottom + @staff.height() }
 }
 
 // A stem shares its notehead's last columns if it points up, and its first if it points down.
@@ -117,7 +186,7 @@ fn Engraver.add_stem(edit self, left: Int, position: Int, direction: Direction, 
 fn Engraver.add_lone_stem(edit self, index: Int) {
   position = @line[index].position else return
   if @line[index].length.value == :whole { return }
-  direction = toward_middle(position)
+  direction = @directions[index]
   flags = @line[index].length.value.flags
   flag_pitch = max(4, @staff.percent(80))
   usual_length = @staff.percent(350) + max(flags - 1, 0) * flag_pitch
@@ -140,18 +209,15 @@ table flag_glyph(direction: Direction, is_nearest_head: Bool) -> Glyph {
   :down | false => :short_flag_down
 }
 
-// Joins the notes from `start` up to `end`. The one that's farthest from the middle line decides
-// which way all their stems point.
+// Joins the notes from `start` up to `end`.
 fn Engraver.add_beam(edit self, start: Int, end: Int) {
   group = @line[start..end]
-  positions = group.map(event => event.position else panic("a rest is never beamed"))
-  ascending = positions.sorted()
-  direction = toward_middle(ascending[0] + ascending[group.size - 1])
-
+  direction = @directions[start]
   var stems = List<Stem>(), obstacles = List<Rect>(), bars = 1
-  for offset, position in positions {
+  for offset, event in group {
+    position = event.position else panic("a rest is never beamed")
     stems.push(Stem { x: @stem_column(start + offset, direction), position })
-    bars = max(bars, group[offset].length.value.flags)
+    bars = max(bars, event.length.value.flags)
     if offset > 0 and @accidental(start + offset) is some(symbol) {
       obstacles.push(@font.bounds(symbol))
     }

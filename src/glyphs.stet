@@ -123,11 +123,9 @@ fn Pen.upright(edit self, left: Int, top: F64, bottom: F64) {
   @shape.box(F64(left), from, F64(left + @staff.thickness()), to)
 }
 
-// On a line, a notehead has the same whole number of rows above the line as below it.
 fn Pen.head(self, width_percent: Int, lean: F64) -> Ellipse {
   x_radius = F64(@staff.percent(width_percent)) / 2.0
-  height = @staff.thickness() + (@staff.space - @staff.thickness()).round_up(2)
-  Ellipse { x: x_radius, y: @origin, x_radius, y_radius: F64(height) / 2.0, lean }
+  Ellipse { x: x_radius, y: @origin, x_radius, y_radius: F64(@staff.head_height()) / 2.0, lean }
 }
 
 fn Pen.half_head(edit self) {

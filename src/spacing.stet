@@ -14,8 +14,9 @@ data Extent {
 
 fn Extent.total(self) -> Int { @lead + @body + @gap + @bar_line }
 
-// An event's columns: where its notehead or rest begins, and where its room ends.
-pub data Slot { x: Int, end: Int }
+// An event's columns: where its room starts, where its notehead or rest does, and where its room
+// ends.
+pub data Slot { start: Int, x: Int, end: Int }
 
 pub fn bar_line_width(staff: Staff, bar_line: BarLine?) -> Int {
   match bar_line {
@@ -54,11 +55,15 @@ fn extent(font: Font, line: [Event], index: Int) -> Extent {
   if event.position is some(position) { lead += staff.ledger_overhang(position) }
   if index == 0 or line[index - 1].bar_line is not none { lead += staff.space }
 
+  tie_room = staff.percent(260)
+  if index == 0 and event.ends_tie { lead = max(lead, tie_room) }
+
+  // A note that's four times as long gets twice the white.
+  gap = staff.percent((1000 * event.length.ticks()).isqrt())
   Extent {
     lead,
     body: undotted_width(font, line, index) + event.length.dots * dot_pitch(font),
-    // Four times as long is twice as far.
-    gap: staff.percent((1000 * event.length.ticks()).isqrt()),
+    gap: if event.starts_tie { max(gap, tie_room) } else { gap },
     bar_line: bar_line_width(staff, event.bar_line),
   }
 }
@@ -101,7 +106,7 @@ pub fn justify(font: Font, line: [Event], left: Int, right: Int) -> List<Slot> {
     spare -= stretch
     gaps_left -= each.gap
     end = start + each.total() + stretch
-    slots.push(Slot { x: start + each.lead, end })
+    slots.push(Slot { start, x: start + each.lead, end })
     start = end
   }
 

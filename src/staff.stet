@@ -20,6 +20,10 @@ pub table Direction | sign: Int {
   down              | 1
 }
 
+pub fn Direction.opposite(self) -> Direction {
+  if self == :up { :down } else { :up }
+}
+
 // The way that a lone note's stem points.
 pub fn toward_middle(position: Int) -> Direction {
   if position < 0 { :up } else { :down }
@@ -52,6 +56,9 @@ pub fn Staff.clearance(self) -> Int { (@space + 3) / 4 }
 
 // A length in hundredths of a space, rounded to whole pixels.
 pub fn Staff.percent(self, hundredths: Int) -> Int { (@space * hundredths + 50) / 100 }
+
+// About one space, with the same whole number of rows above a line as below it.
+pub fn Staff.head_height(self) -> Int { @thickness() + (@space - @thickness()).round_up(2) }
 
 // How far a ledger line sticks out on each side of its notehead.
 pub fn Staff.ledger_overhang(self, position: Int) -> Int {
