@@ -58,12 +58,13 @@ pub fn Beam.bounds(self, staff: Staff) -> Rect {
 pub fn Beam.stem_tip(self, staff: Staff, x: Int) -> Int {
   require @left <= x < @right
 
-  // The stem reaches into the bar, and doesn't come out on the other side.
+  // The stem's last pixel is wholly inside the bar, so it neither stops short nor comes out.
   spec outermost = @edges(staff, @bar_for_flag(0), x)
-  claim outermost.0 < result * subpixels < outermost.1
+  spec last_row = if @direction == :up { result } else { result - 1 }
+  claim outermost.0 <= last_row * subpixels and (last_row + 1) * subpixels <= outermost.1
 
   (top, bottom) = @edges(staff, @bar_for_flag(0), x)
-  (top + bottom + subpixels).floor_div(2 * subpixels)
+  @direction.sign * (@direction.sign * (top + bottom)).ceil_div(2 * subpixels)
 }
 
 fn Beam.is_clean(self, staff: Staff) -> Bool {

@@ -188,15 +188,14 @@ fn Engraver.add_lone_stem(edit self, index: Int) {
   if @line[index].length.value == :whole { return }
   direction = @directions[index]
   flags = @line[index].length.value.flags
-  flag_pitch = max(4, @staff.percent(80))
-  usual_length = @staff.percent(350) + max(flags - 1, 0) * flag_pitch
+  usual_length = @staff.percent(350) + max(flags - 1, 0) * @staff.space
   length_to_middle = (position.abs() * @staff.space + @staff.thickness()).ceil_div(2)
   tip = @staff.edge_past(position, direction, max(usual_length, length_to_middle))
   x = @stem_column(index, direction)
   @add_stem(x, position, direction, tip)
 
   for number in 0..flags {
-    y = tip - direction.sign * number * flag_pitch
+    y = tip - direction.sign * number * @staff.space
     glyph = flag_glyph(direction, number == flags - 1)
     @drawing.symbols.push(Symbol { glyph, x, y_in_halves: 2 * y })
   }

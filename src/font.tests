@@ -44,3 +44,12 @@ test "no glyph has ink to the left of its origin" {
   font = Font(Staff { space: each(4..=12) })
   for glyph in Glyph.all { expect font.bounds(font.symbol(glyph, 0, 0)).left >= 0 }
 }
+
+test "a flag grows out of its stem, and is no wider than a notehead" {
+  font = Font(Staff { space: each(4..=16) })
+  for glyph in [Glyph.flag_up, :flag_down, :short_flag_up, :short_flag_down] {
+    image = font.alone(Symbol { glyph, x: 0, y_in_halves: 0 })
+    expect image.bounds.height().any_below(row => image.ink(0, image.bounds.top + row) >= 128)
+    expect font.width(glyph) <= font.width(:black_head)
+  }
+}

@@ -7,19 +7,18 @@ pub fn upside_down(outline: Outline) -> Outline { outline.map(((x, y, width)) =>
 
 // A flag's origin is the tip of its stem. The short one goes outside another flag.
 pub const flag: Outline = [
-  (0.08, 0.15, 0.14),
-  (0.24, 0.75, 0.4),
-  (0.75, 1.4, 0.26),
-  (1.0, 2.05, 0.14),
-  (0.82, 2.7, 0.08),
+  (0.08, 0.15, 0.16),
+  (0.36, 0.72, 0.36),
+  (0.8, 1.3, 0.24),
+  (1.0, 1.95, 0.14),
+  (0.85, 2.55, 0.08),
 ]
 
 pub const short_flag: Outline = [
-  (0.08, 0.15, 0.14),
-  (0.24, 0.65, 0.36),
-  (0.75, 1.2, 0.24),
-  (1.02, 1.8, 0.13),
-  (0.95, 2.25, 0.08),
+  (0.08, 0.15, 0.16),
+  (0.38, 0.65, 0.34),
+  (0.82, 1.15, 0.2),
+  (1.0, 1.75, 0.08),
 ]
 
 pub const flat_bowl: Outline = [

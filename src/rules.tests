@@ -1,0 +1,159 @@
+// The rules in NOTES.md, checked on whole pages of made-up melodies.
+import random
+import ./canvas { Canvas, Rect }
+import ./composer { Piece, Written }
+import ./drawing { Drawing }
+import ./glyphs { Glyph }
+import ./page { Page }
+import ./parse
+import ./staff { Staff }
+
+// Most pages are small, where a pixel matters most. Some are so narrow that bars and beams split.
+fn made_up_page(seed: u32) -> (Piece, Page) {
+  var rng = random.new(seed)
+  piece = composer.compose(edit rng, 30)
+  space = 4 + rng.below(if rng.chance(0.8) { 6 } else { 20 })
+  width = 32 * space + rng.below(60 * space)
+  (piece, Page(parse.parse(piece.text), Staff { space }, width))
+}
+
+// Paints just some parts of a line.
+fn Page.layer(self, line: Drawing, parts: Drawing) -> Canvas {
+  var strip = Canvas(line.strip(@font, @width))
+  parts.paint(@font, edit strip)
+  strip
+}
+
+fn Canvas.darkest_in(self, area: Rect) -> u8 {
+  var darkest = u8(0)
+  for y in area.top..area.bottom {
+    for x in area.left..area.right { darkest = max(darkest, @ink(x, y)) }
+  }
+
+  darkest
+}
+
+// Whether any of this layer's ink in `area` is on or next to the other's, even diagonally.
+fn Canvas.touches(self, other: Canvas, area: Rect) -> Bool {
+  for y in area.top..area.bottom {
+    for x in area.left..area.right {
+      around = Rect { left: x - 1, top: y - 1, right: x + 2, bottom: y + 2 }
+      if @ink(x, y) > 0 and other.darkest_in(around) > 0 { return true }
+    }
+  }
+
+  false
+}
+
+test "staff lines are solid, equally thick and evenly spaced, inside white margins" (seed: u32) {
+  (_, sheet) = made_up_page(seed)
+  (space, thickness) = (sheet.font.staff.space, sheet.font.staff.thickness())
+  for line in sheet.lines {
+    strip = sheet.paint(line)
+    all = strip.bounds
+    for y in all.top..all.bottom {
+      if 0 <= y < 5 * space and y % space < thickness {
+        for x in space..line.lines[0].right { expect strip.ink(x, y) == 255 }
+      } else {
+        expect strip.ink(space, y) == 0
+      }
+    }
+
+    expect strip.darkest_in(Rect { ..all, right: space }) == 0
+    expect strip.darkest_in(Rect { ..all, left: all.right - space }) == 0
+    expect strip.darkest_in(Rect { ..all, bottom: all.top + space }) == 0
+    expect strip.darkest_in(Rect { ..all, top: all.bottom - space }) == 0
+  }
+}
+
+test "every stem meets its notehead and each bar of its beam, and ends inside the beam" (
+  seed: u32,
+) {
+  (_, sheet) = made_up_page(seed)
+  for line in sheet.lines {
+    heads = line.symbols.filter(symbol => symbol.glyph is :half_head | :black_head)
+    expect heads.size == line.stems.size
+    head_layer = sheet.layer(line, Drawing { symbols: heads })
+    for index, stem in line.stems {
+      head = sheet.font.bounds(heads[index])
+      expect stem.left == head.left or stem.right == head.right
+      expect head_layer.darkest_in(stem) >= 128
+    }
+
+    for segment in line.beams {
+      var bar = Canvas(Rect { ..head_layer.bounds, left: segment.left, right: segment.right })
+      segment.paint(sheet.font.staff, edit bar)
+      stems = line.stems.filter(stem => segment.left <= stem.left < segment.right)
+      expect stems.size > 0 and stems.all(stem => bar.darkest_in(stem) == 255)
+      if segment.bar != segment.beam.bar_for_flag(0) { continue }
+      for stem in stems {
+        tip = if segment.beam.direction == :up { stem.top } else { stem.bottom - 1 }
+        for x in stem.left..stem.right { expect bar.ink(x, tip) == 255 }
+      }
+    }
+  }
+}
+
+test "no white between beams, staff lines or ledger lines is a sliver" (seed: u32) {
+  (_, sheet) = made_up_page(seed)
+  for line in sheet.lines {
+    strip = sheet.layer(line, Drawing { lines: line.lines, beams: line.beams })
+    for segment in line.beams {
+      for x in segment.left..segment.right {
+        // These measure the white since the last solid pixel.
+        var total = 0, brightest = 0
+        for y in strip.bounds.top..strip.bounds.bottom {
+          white = 255 - Int(strip.ink(x, y))
+          if white > 0 {
+            (total, brightest) = (total + white, max(brightest, white))
+          } else if total > 0 {
+            expect brightest == 255 and 4 * total >= 255 * sheet.font.staff.space
+            (total, brightest) = (0, 0)
+          }
+        }
+      }
+    }
+  }
+}
+
+test "a tie touches no symbol, stem, beam or other tie, and a beam touches no symbol" (seed: u32) {
+  (_, sheet) = made_up_page(seed)
+  for line in sheet.lines {
+    ties = sheet.layer(line, Drawing { ties: line.ties })
+    others = sheet.layer(line, Drawing { ..line, lines: [], ties: [] })
+    for index, tie in line.ties {
+      expect tie.bounds.width() >= 2 * sheet.font.staff.space - 1
+      expect not ties.touches(others, tie.bounds)
+      expect line.ties[..index].all(earlier => earlier.bounds.is_apart_from(tie.bounds))
+    }
+
+    beams = sheet.layer(line, Drawing { beams: line.beams })
+    symbols = sheet.layer(line, Drawing { symbols: line.symbols })
+    for segment in line.beams {
+      expect not beams.touches(symbols, segment.beam.bounds(sheet.font.staff))
+    }
+  }
+}
+
+test "there's white between symbols, and between each of them and a bar line" (seed: u32) {
+  (_, sheet) = made_up_page(seed)
+  for line in sheet.lines {
+    // A time signature's digits are stacked, and a flag is part of its note.
+    var boxes = line.lines.filter(rect => rect.height() > rect.width())
+    for symbol in line.symbols {
+      if Int(symbol.glyph) >= Int(Glyph.zero) { continue }
+      box = sheet.font.bounds(symbol)
+      if symbol.glyph.name.contains("flag") {
+        edit head = boxes.first_where(head => head.left <= box.left < head.right)
+          else panic("a flag has a note")
+        head = head.union(box)
+      } else {
+        boxes.push(box)
+      }
+    }
+
+    for box in boxes {
+      expect boxes.filter(other => not other.is_apart_from(box)) == [box]
+    }
+  }
+}
