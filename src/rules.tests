@@ -9,7 +9,7 @@ import ./parse
 import ./staff { Staff }
 
 // Most pages are small, where a pixel matters most. Some are so narrow that bars and beams split.
-fn made_up_page(seed: u32) -> (Piece, Page) {
+pub fn made_up_page(seed: u32) -> (Piece, Page) {
   var rng = random.new(seed)
   piece = composer.compose(edit rng, 30)
   space = 4 + rng.below(if rng.chance(0.8) { 6 } else { 20 })
@@ -18,9 +18,9 @@ fn made_up_page(seed: u32) -> (Piece, Page) {
 }
 
 // Paints just some parts of a line.
-fn Page.layer(self, line: Drawing, parts: Drawing) -> Canvas {
-  var strip = Canvas(line.strip(@font, @width))
-  parts.paint(@font, edit strip)
+pub fn layer(sheet: Page, line: Drawing, parts: Drawing) -> Canvas {
+  var strip = Canvas(line.strip(sheet.font, sheet.width))
+  parts.paint(sheet.font, edit strip)
   strip
 }
 
@@ -73,7 +73,7 @@ test "every stem meets its notehead and each bar of its beam, and ends inside th
   for line in sheet.lines {
     heads = line.symbols.filter(symbol => symbol.glyph is :half_head | :black_head)
     expect heads.size == line.stems.size
-    head_layer = sheet.layer(line, Drawing { symbols: heads })
+    head_layer = layer(sheet, line, Drawing { symbols: heads })
     for index, stem in line.stems {
       head = sheet.font.bounds(heads[index])
       expect stem.left == head.left or stem.right == head.right
@@ -97,7 +97,7 @@ test "every stem meets its notehead and each bar of its beam, and ends inside th
 test "no white between beams, staff lines or ledger lines is a sliver" (seed: u32) {
   (_, sheet) = made_up_page(seed)
   for line in sheet.lines {
-    strip = sheet.layer(line, Drawing { lines: line.lines, beams: line.beams })
+    strip = layer(sheet, line, Drawing { lines: line.lines, beams: line.beams })
     for segment in line.beams {
       for x in segment.left..segment.right {
         // These measure the white since the last solid pixel.
@@ -119,16 +119,16 @@ test "no white between beams, staff lines or ledger lines is a sliver" (seed: u3
 test "a tie touches no symbol, stem, beam or other tie, and a beam touches no symbol" (seed: u32) {
   (_, sheet) = made_up_page(seed)
   for line in sheet.lines {
-    ties = sheet.layer(line, Drawing { ties: line.ties })
-    others = sheet.layer(line, Drawing { ..line, lines: [], ties: [] })
+    ties = layer(sheet, line, Drawing { ties: line.ties })
+    others = layer(sheet, line, Drawing { ..line, lines: [], ties: [] })
     for index, tie in line.ties {
       expect tie.bounds.width() >= 2 * sheet.font.staff.space - 1
       expect not ties.touches(others, tie.bounds)
       expect line.ties[..index].all(earlier => earlier.bounds.is_apart_from(tie.bounds))
     }
 
-    beams = sheet.layer(line, Drawing { beams: line.beams })
-    symbols = sheet.layer(line, Drawing { symbols: line.symbols })
+    beams = layer(sheet, line, Drawing { beams: line.beams })
+    symbols = layer(sheet, line, Drawing { symbols: line.symbols })
     for segment in line.beams {
       expect not beams.touches(symbols, segment.beam.bounds(sheet.font.staff))
     }
