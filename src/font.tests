@@ -35,6 +35,11 @@ test "small symbols don't clog: hollow heads are open, and dots touch no line" {
       < 16
   }
 
+  // On a line, the hole still shows above the line.
+  for glyph in [Glyph.whole_head, :half_head] {
+    expect font.alone(font.symbol(glyph, 0, 4)).ink(font.width(glyph) / 2, -1) < 32
+  }
+
   dot = font.alone(font.symbol(:dot, 0, 3))
   expect dot.bounds.top > font.staff.thickness() and dot.bounds.bottom < space
   expect dot.pixels.has(255)

@@ -131,7 +131,10 @@ fn Pen.head(self, width_percent: Int, lean: F64) -> Ellipse {
 fn Pen.half_head(edit self) {
   outer = @head(130, 0.25)
   (x_radius, y_radius) = (outer.x_radius - @weight(0.14), outer.y_radius - @weight(0.19))
-  @shape.ring(outer, Ellipse { ..outer, x_radius, y_radius, lean: 0.55 })
+
+  // A small hole is made rounder, since a slim one would vanish behind a staff line.
+  lean = if @staff.space < 8 { outer.lean } else { 0.55 }
+  @shape.ring(outer, Ellipse { ..outer, x_radius, y_radius, lean })
 }
 
 fn Pen.whole_head(edit self) {

@@ -95,18 +95,29 @@ pub fn line_length(font: Font, events: [Event], room: Int) -> Int {
   fitting.size
 }
 
+// A rest that has a bar to itself stands in the middle of it.
+fn is_silent_bar(event: Event) -> Bool {
+  event.position is none and event.onset == 0 and event.bar_line is not none
+}
+
 // Spreads a line's events over the columns from `left` up to `right`.
 pub fn justify(font: Font, line: [Event], left: Int, right: Int) -> List<Slot> {
   extents = List.filled_by(line.size, index => extent(font, line, index))
   var spare = right - left - extents.sum(each => each.total())
   var gaps_left = extents.sum(each => each.gap)
   var slots = List<Slot>(), start = left
-  for each in extents {
+  for index, each in extents {
     stretch = spare * each.gap / gaps_left
     spare -= stretch
     gaps_left -= each.gap
     end = start + each.total() + stretch
-    slots.push(Slot { start, x: start + each.lead, end })
+    x = if is_silent_bar(line[index]) {
+      (start + end - each.bar_line - each.body) / 2
+    } else {
+      start + each.lead
+    }
+
+    slots.push(Slot { start, x, end })
     start = end
   }
 

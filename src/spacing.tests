@@ -28,3 +28,9 @@ test "a beam is only split if it's wider than the line" {
   expect line_length(font, events, natural_width(font, events[..7])) == 4
   expect line_length(font, events, natural_width(font, events[..3])) == 3
 }
+
+test "a rest that fills its bar is centered" {
+  font = Font(Staff { space: 10 })
+  rest = justify(font, events_of("r/1 | C4/1")[..1], 0, 101)[0]
+  expect (rest.x, rest.x + font.width(:whole_rest)) == (44, 56)
+}
