@@ -56,11 +56,17 @@ inline fn Compressor.put(edit self, code: Code) {
 }
 
 pub fn Compressor.add(edit self, bytes: [u8]) {
-  var start = 0
-  while start < bytes.size {
-    end = end_of_run(bytes, start)
-    @add_run(bytes[start], end - start)
-    start = end
+  // Within a piece of this size the sums fit in 48 bits, so they're only reduced at its end.
+  for piece in bytes.chunks(1 << 20) {
+    var start = 0
+    while start < piece.size {
+      end = end_of_run(piece, start)
+      @add_run(piece[start], end - start)
+      start = end
+    }
+
+    @sum_of_sums %= adler_modulus
+    @byte_sum %= adler_modulus
   }
 }
 
@@ -79,9 +85,8 @@ inline fn end_of_run(bytes: [u8], start: Int) -> Int {
 }
 
 inline fn Compressor.add_run(edit self, byte: u8, length: Int) {
-  added = length * @byte_sum + Int(byte) * (length * (length + 1) / 2)
-  @sum_of_sums = (@sum_of_sums + added) % adler_modulus
-  @byte_sum = (@byte_sum + length * byte) % adler_modulus
+  @sum_of_sums += length * @byte_sum + Int(byte) * (length * (length + 1) / 2)
+  @byte_sum += length * byte
 
   @put(literal_codes[byte])
   var left = length - 1

@@ -27,6 +27,8 @@ pub fn Encoder.new(width: Side) -> Encoder {
 
 // Takes whole rows of ink, where 0 is white, and returns the next bytes of the file.
 pub fn Encoder.encode(edit self, ink: [u8]) -> List<u8> {
+  require ink.size % @row_above.size == 0
+
   var filtered = List.filled(1 + @row_above.size, up_filter)
   for row in ink.chunks(@row_above.size) {
     subtract(@row_above, row, edit filtered[1..])
