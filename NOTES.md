@@ -12,3 +12,14 @@
 4. No beam leaves a sliver of white against a staff line.
 5. A tie never touches a notehead, and its crown never merges with a staff line.
 6. All my notes are on the page, in order. Nothing is cut off at an edge, and no note runs into another.
+
+## Other rules
+- Short notes are beamed by the quarter note. Where the time signature counts eighths or less, they go in threes if the bar divides by three, and otherwise in twos with a last group of three. Four plain eighths that fill half a bar of 4/4, or a beat of 2/2, share one beam. A rest breaks a beam.
+- A beam slants a quarter of a space for each step between its outer notes, up to one space and a slope of one in five. It's flat if an inner note is nearer to it than both outer ones.
+- A stem points toward the middle line, and down from the middle line itself. Under a beam, the farthest note decides. A tie bends away from its first note's stem.
+- An accidental lasts to the end of its bar, even if the bar is split between lines. A tied-over note doesn't repeat it. A note gets a reminder after the same letter was altered in another octave, or by a tie from the bar before.
+- A line ends at a bar line. A bar is split only if it's wider than a line, and a beam only if it's wider too. If even one note can't fit, the command says what width it needs.
+- Lines are stretched to the margin, but the last by no more than a third.
+- A rest that has a bar to itself is centered, and keeps the duration that was written.
+- On the smallest staff, of 17 pixels, a tie's tips may rest against a staff line, since a space has only three white rows.
+- The limits on the staff's height and the page's width keep one line of music to about 150 MB.

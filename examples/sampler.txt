@@ -1,4 +1,4 @@
-# Beams, ties and every other symbol.
+# Beams, ties, flags, rests and accidentals.
 key Bb
 time 4/4
 
