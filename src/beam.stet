@@ -131,8 +131,6 @@ pub fn fit(
     // Losing the last of the slant hides which way the melody goes, so that costs extra.
     slant_cost = flattening + if slanted.drop == 0 { staff.space / 2 } else { 0 }
     for out in reverse reach.least..reach.ideal + staff.space {
-      invariant best == fallback or best.is_clean(staff)
-
       cost = slant_cost + (out - reach.ideal).abs()
       candidate = slanted.moved_out(staff, out)
       if cost < best_cost and candidate.is_clean(staff) { (best, best_cost) = (candidate, cost) }

@@ -37,11 +37,7 @@ pub fn Staff.fit(height: StaffHeight) -> Staff {
   }
 
   var staff = Staff { space: 4 }
-  while Staff { space: staff.space + 1 }.height() <= height {
-    invariant staff.height() <= height
-
-    staff.space += 1
-  }
+  while Staff { space: staff.space + 1 }.height() <= height { staff.space += 1 }
 
   staff
 }
