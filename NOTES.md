@@ -22,4 +22,4 @@
 - Lines are stretched to the margin, but the last by no more than a third.
 - A rest that has a bar to itself is centered, and keeps the duration that was written.
 - On the smallest staff, of 17 pixels, a tie's tips may rest against a staff line, since a space has only three white rows.
-- The limits on the staff's height and the page's width keep one line of music to about 150 MB.
+- The limits on the staff's height and the page's width keep one line of music under 200 MB.
