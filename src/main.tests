@@ -28,6 +28,8 @@ test "each refusal has its message and exit code, and writes nothing" with scena
   with_tool(() => {
     expect run_command("-o a.png", input: "C4\nD4~ E4")
       == refusal(1, "line 2: D4~: a tie has to lead to a note of the same pitch")
+    expect run_command("-s 25 -w 170 -o a.png", input: "r/2 D5/8 C5 B4 A4~ | G4/1\n")
+      == refusal(1, "line 1: A4~: a tie has to lead to a note of the same pitch")
     expect run_command("-o a.png") == refusal(1, "there are no notes to draw")
     expect run_command("tune -o a.png -w 40")
       == refusal(1, "at this staff height, the melody needs a width of 102 or more")
