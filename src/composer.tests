@@ -33,7 +33,7 @@ fn next_length(edit rng: Rng, room: Int) -> (Int, Int) {
   }
 }
 
-pub fn compose(edit rng: Rng, count: Int) -> Piece {
+pub fn compose(edit rng: Rng, count: Int, tie_chance: F64 = 0.2) -> Piece {
   (beats, unit) = meters[rng.below(meters.size)]
   (clef, middle) = if rng.chance(0.7) { ("treble", 34) } else { ("bass", 22) }
   key = rng.below(15) - 7
@@ -46,7 +46,7 @@ pub fn compose(edit rng: Rng, count: Int) -> Piece {
 
     is_rest = not is_tied and rng.chance(0.1)
     if not is_tied { pitch = next_pitch(edit rng, pitch.0, middle) }
-    is_tied = not is_rest and index + 1 < count and rng.chance(0.2)
+    is_tied = not is_rest and index + 1 < count and rng.chance(tie_chance)
     notes.push(Written { pitch: if is_rest { none } else { pitch }, denominator, dots, is_tied })
 
     sign = ["bb", "b", "", "#", "##"][pitch.1 + 2]

@@ -5,7 +5,7 @@ import ./composer { Written }
 import ./drawing { Drawing }
 import ./font { Symbol }
 import ./page { Page }
-import ./rules { layer, made_up_page }
+import ./rules { layer, made_up_page, tied_page }
 
 const accidentals = ["double_flat", "flat", "natural", "sharp", "double_sharp"]
 const rests = ["whole", "half", "quarter", "eighth", "sixteenth", "thirty_second"]
@@ -102,7 +102,7 @@ fn SightReader.play(edit self, step: Int, accidental: (Int, Int)?, is_held: Bool
 }
 
 test "every pitch, duration and tie reads back as it was written" (seed: u32) {
-  (piece, sheet) = made_up_page(seed)
+  (piece, sheet) = if each(false, true) { tied_page(seed) } else { made_up_page(seed) }
   var reader = SightReader {}
   for line in sheet.lines { reader.read_line(sheet, line, piece.key.abs()) }
   expect reader.notes == piece.notes

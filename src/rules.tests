@@ -6,7 +6,8 @@ import ./drawing { Drawing }
 import ./glyphs { Glyph }
 import ./page { Page }
 import ./parse
-import ./staff { Staff }
+import ./staff { Direction, Staff }
+import ./tie { Tie }
 
 // Most pages are small, where a pixel matters most. Some are so narrow that bars and beams split.
 pub fn made_up_page(seed: u32) -> (Piece, Page) {
@@ -15,6 +16,19 @@ pub fn made_up_page(seed: u32) -> (Piece, Page) {
   space = 4 + rng.below(if rng.chance(0.8) { 6 } else { 20 })
   width = 32 * space + rng.below(60 * space)
   (piece, Page(parse.parse(piece.text), Staff { space }, width))
+}
+
+// Half of the notes are tied, and a line holds only a few, so ties split at every kind of break.
+pub fn tied_page(seed: u32) -> (Piece, Page) {
+  var rng = random.new(seed)
+  piece = composer.compose(edit rng, 30, tie_chance: 0.5)
+  staff = Staff { space: 4 + rng.below(if rng.chance(0.8) { 6 } else { 20 }) }
+  melody = parse.parse(piece.text)
+  sheet = Page(melody, staff, (14 + rng.below(26)) * staff.space) catch :too_narrow(needed) {
+    Page(melody, staff, needed)
+  }
+
+  (piece, sheet)
 }
 
 // Paints just some parts of a line.
@@ -117,10 +131,13 @@ test "no white between beams, staff lines or ledger lines is a sliver" (seed: u3
 }
 
 test "a tie touches no symbol, stem, beam or other tie, and a beam touches no symbol" (seed: u32) {
-  (_, sheet) = made_up_page(seed)
+  (_, sheet) = if each(false, true) { tied_page(seed) } else { made_up_page(seed) }
   for line in sheet.lines {
     ties = layer(sheet, line, Drawing { ties: line.ties })
-    others = layer(sheet, line, Drawing { ..line, lines: [], ties: [] })
+
+    // A tie crosses bar lines, and on the smallest staff its tips may rest against the others.
+    lines = line.lines.filter(rect => rect.width() > rect.height() and sheet.font.staff.space > 4)
+    others = layer(sheet, line, Drawing { ..line, lines, ties: [] })
     for index, tie in line.ties {
       expect tie.bounds.width() >= 2 * sheet.font.staff.space - 1
       expect not ties.touches(others, tie.bounds)
@@ -132,6 +149,68 @@ test "a tie touches no symbol, stem, beam or other tie, and a beam touches no sy
     for segment in line.beams {
       expect not beams.touches(symbols, segment.beam.bounds(sheet.font.staff))
     }
+  }
+}
+
+// A notehead, and the side of it that its stem is drawn on.
+data SeenNote { head: Rect, stem: Direction }
+
+// A whole note counts as having the stem that a half note would: up from below the middle line.
+fn seen_notes(sheet: Page, line: Drawing) -> List<SeenNote> {
+  heads = line.symbols.filter(symbol => symbol.glyph is :whole_head | :half_head | :black_head)
+  heads.map(symbol => {
+    head = sheet.font.bounds(symbol)
+    is_up = if symbol.glyph == :whole_head {
+      head.top + head.bottom > line.lines[2].top + line.lines[2].bottom
+    } else {
+      stem =
+        line.stems.first_where(stem => head.left <= stem.left < head.right) else panic("no stem")
+      stem.top < head.top
+    }
+
+    SeenNote { head, stem: if is_up { :up } else { :down } }
+  })
+}
+
+// Judges by the pixels: the crown is on that side of both tips, and they're on that side of the
+// notehead's middle.
+fn bends(tie: Tie, staff: Staff, side: Direction, head: Rect) -> Bool {
+  var image = Canvas(tie.bounds)
+  tie.paint(staff, edit image)
+  (left, right) = (tie.bounds.left, tie.bounds.right - 1)
+  crown = side.sign * image.middle_of_ink((left + right) / 2)
+  [left, right].all(x => {
+    side.sign * (head.top + head.bottom) < side.sign * image.middle_of_ink(x) < crown
+  })
+}
+
+// Halfway between a column's first ink and its last, in half pixels.
+fn Canvas.middle_of_ink(self, x: Int) -> Int {
+  rows = List.filled_by(@bounds.height(), row => @bounds.top + row).filter(y => @ink(x, y) > 0)
+  rows[0] + rows[rows.size - 1] + 1
+}
+
+test "a tie bends away from its first note's stem, and stops short of one on its own side" (
+  seed: u32,
+) {
+  (_, sheet) = if each(false, true) { tied_page(seed) } else { made_up_page(seed) }
+  var last_note: SeenNote? = none
+  for line in sheet.lines {
+    notes = seen_notes(sheet, line)
+    for tie in line.ties {
+      // A split tie has only one of its notes on each line.
+      before = notes.last_where(note => note.head.left < tie.bounds.left)
+      after = notes.first_where(note => note.head.left > tie.bounds.left)
+      first = before else last_note else panic("a tie comes from a note")
+      side = first.stem.opposite()
+      nearest = before else after else panic("a tie has a note on its line")
+      expect bends(tie, sheet.font.staff, side, nearest.head)
+      if after is some(second) and second.stem == side {
+        expect tie.bounds.right < second.head.left
+      }
+    }
+
+    last_note = notes.last()
   }
 }
 
