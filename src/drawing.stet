@@ -2,6 +2,7 @@
 import ./beam { Segment }
 import ./canvas { Canvas, Rect }
 import ./font { Font, Symbol }
+import ./staff { Direction }
 import ./tie { Tie }
 
 pub data Drawing {
@@ -10,6 +11,7 @@ pub data Drawing {
   stems: List<Rect> = [],
   beams: List<Segment> = [],
   ties: List<Tie> = [],
+  leaving_tie: Direction? = none,  // The bend of a tie that goes on to the next line.
 }
 
 // The part of the page that this line takes: all of its ink, with a margin above and below.

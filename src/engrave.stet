@@ -21,7 +21,15 @@ type Engraver {
 }
 
 // The staff runs from `left` up to `right`, and the events are spread over what the heading leaves.
-pub fn engrave(font: Font, heading: Heading, line: [Event], left: Int, right: Int) -> Drawing {
+// `arriving_tie` is the bend of a tie that began on the line before.
+pub fn engrave(
+  font: Font,
+  heading: Heading,
+  line: [Event],
+  arriving_tie: Direction?,
+  left: Int,
+  right: Int,
+) -> Drawing {
   var engraver = Engraver {
     font,
     staff: font.staff,
@@ -32,6 +40,7 @@ pub fn engrave(font: Font, heading: Heading, line: [Event], left: Int, right: In
   }
 
   for staff_line in 0..line_count { engraver.add_line(staff_line, left, right) }
+  if arriving_tie is some(direction) { engraver.add_arriving_tie(direction) }
   for index, event in line {
     if event.position is some(position) {
       engraver.add_note(index, position)
@@ -106,7 +115,7 @@ fn Engraver.add_note(edit self, index: Int, position: Int) {
   head = glyphs.head(event.length.value)
   @add_symbol(head, x, position)
   @add_dots(index, position)
-  @add_ties(index, position)
+  if event.starts_tie { @add_tie(index, position) }
 
   overhang = @staff.ledger_overhang(position)
   for distance in top_position + 2..=position.abs() by 2 {
@@ -141,28 +150,37 @@ fn Engraver.head_bounds(self, index: Int, position: Int) -> Rect {
   @font.bounds(@font.symbol(glyphs.head(@line[index].length.value), @slots[index].x, position))
 }
 
-// A tie bends away from its first note's stem. One that's split between lines is drawn on both.
-fn Engraver.add_ties(edit self, index: Int, position: Int) {
+// A tie bends away from its first note's stem. From a line's last note, this is its first half.
+fn Engraver.add_tie(edit self, index: Int, position: Int) {
   (event, slot) = (@line[index], @slots[index])
   direction = @directions[index].opposite()
   head = @head_bounds(index, position)
-  if index == 0 and event.ends_tie {
-    @drawing.ties.push(tie.fit(@staff, position, direction, @wall(slot.start, head), head))
-  }
-
-  if not event.starts_tie { return }
   has_dots_in_way = event.length.dots > 0 and position % 2 == 0 and direction == :up
   dots = @font.bounds(@dot(index, position, event.length.dots))
   first = if has_dots_in_way { @wall(dots.right, head) } else { head }
-  second = if index + 1 == @line.size {
+  is_split = index + 1 == @line.size
+  second = if is_split {
     @wall(slot.end - spacing.bar_line_width(@staff, event.bar_line), head)
-  } else if @directions[index + 1] == direction {
-    @wall(@slots[index + 1].x, head)  // The next note's stem is on the tie's side.
   } else {
-    @head_bounds(index + 1, position)
+    @obstacle_at_end(index + 1, position, direction)
   }
 
   @drawing.ties.push(tie.fit(@staff, position, direction, first, second))
+  if is_split { @drawing.leaving_tie = direction }
+}
+
+// The second half of a split tie, which leads to the line's first note.
+fn Engraver.add_arriving_tie(edit self, direction: Direction) {
+  position = @line[0].position else panic("a tie never leads to a rest")
+  first = @wall(@slots[0].start, @head_bounds(0, position))
+  second = @obstacle_at_end(0, position, direction)
+  @drawing.ties.push(tie.fit(@staff, position, direction, first, second))
+}
+
+// A tie may end over its second notehead, but stops short of it if the stem is on the tie's side.
+fn Engraver.obstacle_at_end(self, index: Int, position: Int, direction: Direction) -> Rect {
+  head = @head_bounds(index, position)
+  if @directions[index] == direction { @wall(head.left, head) } else { head }
 }
 
 // An obstacle at column `x` that's too tall for a tie from this notehead to pass over.

@@ -57,7 +57,8 @@ fn wrap(font: Font, melody: Melody, width: Width) -> List<Drawing> {
     // A short last line is only stretched by a third.
     loose = spacing.natural_width(font, line) * 4 / 3
     used = if done == events.size { min(room, loose) } else { room }
-    lines.push(engrave.engrave(font, heading, line, margin, heading.end + used))
+    arriving_tie = lines.last()?.leaving_tie
+    lines.push(engrave.engrave(font, heading, line, arriving_tie, margin, heading.end + used))
   }
 
   lines

@@ -34,6 +34,11 @@ test "both halves of a split tie bend away from the first note's stem" {
   expect tie_bends("r/2 r/4 C5~ | C5/8 G4 E4 C4 D4/2", 33, 240) == [[:up], [:up]]
 }
 
+test "a half that arrives on its note's stem side stops short of the stem" {
+  line = page_of("r/2 F4/8 G4 A4 B4~ | B4/2 r", 170).lines[1]
+  expect line.ties[0].bounds.right < line.stems[0].left
+}
+
 test "a split tie from a whole note bends as it would from a half note" {
   expect tie_bends("G4/1~ | G4/8 C5 E5 F5 E5/4 D5", 17, 130) == [[:down], [:down]]
 }
