@@ -30,7 +30,7 @@ It exits with 1 if the melody has a mistake or can't fit the width, 2 for a wron
 
 ## How it stays crisp
 - **Beams.** A white wedge opens where a slanted beam pulls away from a staff line. So each bar of a beam either touches a line all the way along, or stays a quarter of a space clear of it. The beam is moved or flattened as little as that takes.
-- **Ties.** A tie bends inside one space and never crosses a staff line. Its tips go over the noteheads where there's room, and otherwise beside them.
+- **Ties.** A tie bends inside one space and never crosses a staff line. Its tips go over the noteheads where there's room, and otherwise beside them. One that's split between lines bends the same way on both.
 - **Noteheads** never move up or down to make room for either.
 
 ## What's proved
@@ -43,6 +43,7 @@ These are proved of the places and sizes that are chosen. Turning those into pix
 
 ## What's only tested
 - On pages of made-up melodies, pixel by pixel: staff lines are solid and even, stems meet their noteheads and beams, beams leave no slivers, ties and beams touch no symbol, symbols stay apart, and the margins are white.
+- On those pages, and on narrow ones that are full of ties: each tie, and each half of a split one, bends away from its first note's stem, stops short of a stem on its own side, and touches no symbol, stem or beam.
 - A separate sight-reader gets every pitch, duration and tie back from the symbols and lines on those pages.
 - Reading the text, grouping beams, wrapping lines, and saving a page whole or not at all. The PNG is read back by a plain decoder, and by Python's zlib.
 
