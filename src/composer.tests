@@ -2,12 +2,20 @@
 import random { Rng }
 
 // A pitch is (white keys above C0, semitones of alteration), and a rest has none.
-pub data Written { pitch: (Int, Int)?, denominator: Int, dots: Int, is_tied: Bool }
+pub data Written {
+  pitch: (Int, Int)?,
+  denominator: Int,
+  dots: Int = 0,
+  is_tied: Bool = false,
+  ends_bar: Bool = false,
+}
 
-// `key` is the number of sharps, or minus the number of flats.
-pub data Piece { text: Text, key: Int, notes: List<Written> }
+// `key` is the number of sharps, or minus the number of flats. `first_onset` is how much of its bar
+// a pickup leaves out, in 128ths of a whole note.
+pub data Piece { text: Text, key: Int, meter: (Int, Int), first_onset: Int, notes: List<Written> }
 
-const key_names = "Cb Gb Db Ab Eb Bb F C G D A E B F# C#"
+const major_keys = "Cb Gb Db Ab Eb Bb F C G D A E B F# C#"
+const minor_keys = "Abm Ebm Bbm Fm Cm Gm Dm Am Em Bm F#m C#m G#m D#m A#m"
 const meters = [(4, 4), (3, 4), (2, 2), (6, 8), (7, 8), (12, 8), (9, 16), (4, 2)]
 
 fn ticks(denominator: Int, dots: Int) -> Int { 32 * [4, 6, 7][dots] / denominator }
@@ -23,36 +31,88 @@ fn next_pitch(edit rng: Rng, last: Int, middle: Int) -> (Int, Int) {
   (step, if rng.chance(0.7) { 0 } else { rng.below(5) - 2 })
 }
 
-// What's left of the bar has to be something that thirty-second notes can fill.
+// Mostly a usual one, and now and then any that can be written.
+fn next_meter(edit rng: Rng) -> (Int, Int) {
+  if rng.chance(0.8) { return meters[rng.below(meters.size)] }
+  (1 + rng.below(if rng.chance(0.7) { 12 } else { 99 }), 1 << rng.below(6))
+}
+
+// The shortest notes last 4, 6 and 7 ticks, and no mix of those makes up the others.
+fn can_be_filled(room: Int) -> Bool { room >= 0 and room is not 1 | 2 | 3 | 5 | 9 }
+
 fn next_length(edit rng: Rng, room: Int) -> (Int, Int) {
   loop {
     denominator = [1, 2, 4, 8, 8, 8, 16, 16, 32][rng.below(9)]
     dots = [0, 0, 0, 0, 1, 2][rng.below(6)]
     length = ticks(denominator, dots)
-    if length <= room and length % 4 == 0 { return (denominator, dots) }
+
+    // An odd length puts the rest of its bar off the beat, so most are turned down.
+    if can_be_filled(room - length) and (length % 4 == 0 or rng.chance(0.3)) {
+      return (denominator, dots)
+    }
   }
 }
 
+// A duration that repeats may be left out.
+fn spelling(edit rng: Rng, note: Written, last: Written?) -> Text {
+  var word = "r"
+  if note.pitch is some((step, alteration)) {
+    word = "{Char("CDEFGAB"[step % 7])}{["bb", "b", "", "#", "##"][alteration + 2]}{step / 7}"
+  }
+
+  is_repeat = (last?.denominator else 4) == note.denominator and (last?.dots else 0) == note.dots
+  if not is_repeat or rng.chance(0.5) { word.add("/{note.denominator}{".".repeat(note.dots)}") }
+  if note.is_tied { word.add("~") }
+  word
+}
+
 pub fn compose(edit rng: Rng, count: Int, tie_chance: F64 = 0.2) -> Piece {
-  (beats, unit) = meters[rng.below(meters.size)]
+  (beats, unit) = next_meter(edit rng)
   (clef, middle) = if rng.chance(0.7) { ("treble", 34) } else { ("bass", 22) }
   key = rng.below(15) - 7
-  var text = "clef {clef} key {key_names.words().list()[key + 7]} time {beats}/{unit}"
-  var notes = List<Written>(), pitch = (middle, 0), is_tied = false, room = 0
+  key_names = if rng.chance(0.5) { major_keys } else { minor_keys }
+  var text = "clef {clef} key {key_names.words().list()[key + 7]} time {beats}/{unit}\n"
+
+  // A pickup is short enough for the notes to fill it.
+  bar = beats * ticks(unit, 0)
+  first_bar = if rng.chance(0.4) { min(4 + 4 * rng.below(count - 1), bar) } else { bar }
+  var is_in_pickup = first_bar < bar, room = first_bar
+  var notes = List<Written>(), pitch = (middle, 0), is_tied = false
   for index in 0..count {
-    if room == 0 { room = beats * ticks(unit, 0) }
     (denominator, dots) = next_length(edit rng, room)
     room -= ticks(denominator, dots)
 
-    is_rest = not is_tied and rng.chance(0.1)
+    is_rest = not is_tied and rng.chance(if denominator <= 2 { 0.3 } else { 0.1 })
     if not is_tied { pitch = next_pitch(edit rng, pitch.0, middle) }
-    is_tied = not is_rest and index + 1 < count and rng.chance(tie_chance)
-    notes.push(Written { pitch: if is_rest { none } else { pitch }, denominator, dots, is_tied })
+    is_last = index + 1 == count
+    is_tied = not is_rest and not is_last and rng.chance(tie_chance)
+    ends_bar = room == 0 or is_last
+    note = Written {
+      pitch: if is_rest { none } else { pitch },
+      denominator,
+      dots,
+      is_tied,
+      ends_bar,
+    }
 
-    sign = ["bb", "b", "", "#", "##"][pitch.1 + 2]
-    text.add(if is_rest { " r" } else { " {Char("CDEFGAB"[pitch.0 % 7])}{sign}{pitch.0 / 7}" })
-    text.add("/{denominator}{".".repeat(dots)}{if is_tied { "~" } else { "" }}")
+    text.add(" {spelling(edit rng, note, notes.last())}")
+    notes.push(note)
+
+    // Only a pickup needs its bar line written.
+    if ends_bar {
+      if is_in_pickup or rng.chance(0.5) { text.add(" |\n") }
+      (is_in_pickup, room) = (false, bar)
+    }
   }
 
-  Piece { text, key, notes }
+  Piece { text, key, meter: (beats, unit), first_onset: bar - first_bar, notes }
+}
+
+test "made-up melodies have pickups, whole rests and the shortest dotted notes" {
+  var rng = random.new(0)
+  pieces = List.filled_by(50, _ => compose(edit rng, 30))
+  notes = pieces.flat_map(piece => piece.notes)
+  expect 10 <= pieces.count(piece => piece.first_onset > 0) <= 30
+  expect notes.any(note => note.pitch is none and note.denominator == 1)
+  expect notes.any(note => note.denominator == 32 and note.dots == 2)
 }

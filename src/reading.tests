@@ -9,9 +9,11 @@ import ./rules { layer, made_up_page, tied_page }
 
 const accidentals = ["double_flat", "flat", "natural", "sharp", "double_sharp"]
 const rests = ["whole", "half", "quarter", "eighth", "sixteenth", "thirty_second"]
+const digits = ["zero", "one", "two", "three", "four", "five", "six", "seven", "eight", "nine"]
 
 type SightReader {
   notes: List<Written> = [],
+  meter: (Int, Int) = (0, 0),
   top_line_step: Int = 0,
   key: [Int; 7] = [0; 7],
   in_this_bar: Map<Int, Int> = Map(),
@@ -56,35 +58,46 @@ fn SightReader.read_line(edit self, sheet: Page, line: Drawing, key_size: Int) {
     @key[letter] = if symbol.glyph == :sharp { 1 } else { -1 }
   }
 
-  var accidental: (Int, Int)? = none, last_x = 0
+  var accidental: (Int, Int)? = none, last_x = 0, read_up_to = 0
   for symbol in symbols[1 + key_size..] {
     (name, box) = (symbol.glyph.name, sheet.font.bounds(symbol))
-    if accidentals.find(name) is some(index) {
+    @pass_bar_lines(line, read_up_to, symbol.x)
+    read_up_to = symbol.x
+    if digits.find(name) is some(digit) {
+      steps = steps_down(sheet, line, symbol)
+      expect steps is 2 | 6
+      edit number = if steps == 2 { @meter.0 } else { @meter.1 }
+      number = 10 * number + digit
+    } else if accidentals.find(name) is some(index) {
       accidental = (@top_line_step - steps_down(sheet, line, symbol), index - 2)
     } else if name == "dot" {
       @notes[@notes.size - 1].dots += 1
     } else if rests.find(name.trim_suffix("_rest")) is some(index) {
-      @notes.push(Written { pitch: none, denominator: 1 << index, dots: 0, is_tied: false })
+      @notes.push(Written { pitch: none, denominator: 1 << index })
     } else if name.ends_with("_head") {
       steps = steps_down(sheet, line, symbol)
       expect_ledger_lines(strip, sheet.font.staff.space, box, steps)
       is_held = @pass_over(line, last_x, symbol.x)
       pitch = @play(@top_line_step - steps, accidental.take(), is_held)
       denominator = denominator_of(line, name, box)
-      @notes.push(Written { pitch, denominator, dots: 0, is_tied: false })
+      @notes.push(Written { pitch, denominator })
       last_x = symbol.x
     }
   }
 
+  @pass_bar_lines(line, read_up_to, sheet.width)
   _ = @pass_over(line, last_x, sheet.width)
 }
 
-// Takes in the bar lines and ties between two columns, and returns whether there's a tie.
-fn SightReader.pass_over(edit self, line: Drawing, from: Int, to: Int) -> Bool {
+fn SightReader.pass_bar_lines(edit self, line: Drawing, from: Int, to: Int) {
   if line.lines.any(rect => rect.height() > rect.width() and from < rect.left < to) {
     @in_this_bar.clear()
+    @notes[@notes.size - 1].ends_bar = true
   }
+}
 
+// Takes in the ties between two columns, and returns whether there's a tie.
+fn SightReader.pass_over(edit self, line: Drawing, from: Int, to: Int) -> Bool {
   has_tie = line.ties.any(tie => from < tie.bounds.left < to)
   if from == 0 {
     expect has_tie == (@notes.last()?.is_tied == true)  // A split tie shows on both lines.
@@ -101,9 +114,10 @@ fn SightReader.play(edit self, step: Int, accidental: (Int, Int)?, is_held: Bool
   (step, @in_this_bar.get(step) else @key[step % 7])
 }
 
-test "every pitch, duration and tie reads back as it was written" (seed: u32) {
+test "every pitch, duration, tie and bar line reads back as it was written" (seed: u32) {
   (piece, sheet) = if each(false, true) { tied_page(seed) } else { made_up_page(seed) }
   var reader = SightReader {}
   for line in sheet.lines { reader.read_line(sheet, line, piece.key.abs()) }
   expect reader.notes == piece.notes
+  expect reader.meter == piece.meter
 }
