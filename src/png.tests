@@ -45,7 +45,9 @@ fn inflate(stream: [u8]) -> List<u8> {
   output
 }
 
-fn decode_grays(file: [u8], width: Int) -> List<u8> {
+// Returns the picture's rows of grays, one after another.
+pub fn decode_grays(file: [u8]) -> List<u8> {
+  (width, height) = (Int(file.load_be32(16)), Int(file.load_be32(20)))
   var at = 8, stream = List<u8>()
   while at < file.size {
     end = at + 8 + file.load_be32(at)
@@ -62,6 +64,7 @@ fn decode_grays(file: [u8], width: Int) -> List<u8> {
     grays.extend(row)
   }
 
+  expect grays.size == width * height
   grays
 }
 
@@ -71,7 +74,8 @@ fn expect_round_trip(row: [u8]) {
   var encoder = Encoder(row.size), file = header(row.size, 3)
   for strip in strips { file.append(encoder.encode(strip)) }
   file.append(encoder.finish())
-  expect decode_grays(file, row.size) == strips.flatten().map(ink => 255 - ink)
+  expect file.be32(16) == u32(row.size)
+  expect decode_grays(file) == strips.flatten().map(ink => 255 - ink)
 }
 
 test "any runs of ink read back as their grays" (first: u8, runs: List<(u8, u8)>) {

@@ -6,6 +6,7 @@ import ./drawing { Drawing }
 import ./glyphs { Glyph }
 import ./page { Page }
 import ./parse
+import ./png { decode_grays }
 import ./staff { Direction, Staff }
 import ./tie { Tie }
 
@@ -31,10 +32,14 @@ pub fn tied_page(seed: u32) -> (Piece, Page) {
   (piece, sheet)
 }
 
-// Paints just some parts of a line.
+// Paints just some parts of a line. It doesn't call Drawing.paint, since the page is checked
+// against it.
 pub fn layer(sheet: Page, line: Drawing, parts: Drawing) -> Canvas {
   var strip = Canvas(line.strip(sheet.font, sheet.width))
-  parts.paint(sheet.font, edit strip)
+  for tie in parts.ties { tie.paint(sheet.font.staff, edit strip) }
+  for segment in parts.beams { segment.paint(sheet.font.staff, edit strip) }
+  for symbol in parts.symbols { sheet.font.paint(symbol, edit strip) }
+  for rect in parts.stems + parts.lines { strip.fill(rect) }
   strip
 }
 
@@ -57,6 +62,21 @@ fn Canvas.touches(self, other: Canvas, area: Rect) -> Bool {
   }
 
   false
+}
+
+// The other tests look at layers, so this is what makes them true of the file.
+test "the saved page has each line in order, with all of its layers and nothing else" (seed: u32) {
+  (_, sheet) = made_up_page(seed)
+  var file = List<u8>()
+  sheet.write_png(bytes => file.extend(bytes))
+
+  var expected = List<u8>()
+  for line in sheet.lines {
+    for ink in layer(sheet, line, line).pixels { expected.push(255 - ink) }
+  }
+
+  expect file.be32(16) == u32(sheet.width)
+  expect decode_grays(file) == expected
 }
 
 test "staff lines are solid, equally thick and evenly spaced, inside white margins" (seed: u32) {
