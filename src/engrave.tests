@@ -1,0 +1,151 @@
+// The conventions in NOTES.md for dots, rests, stems, flags, beams and bar lines.
+import ./composer { Piece }
+import ./page { Page }
+import ./parse
+import ./rules { layer, made_up_page, tied_page }
+
+fn either_page(seed: u32) -> (Piece, Page) {
+  if each(false, true) { tied_page(seed) } else { made_up_page(seed) }
+}
+
+fn is_head(symbol: Symbol) -> Bool { symbol.glyph.name.ends_with("_head") }
+fn is_rest(symbol: Symbol) -> Bool { symbol.glyph.name.ends_with("_rest") }
+
+// Counts lines and spaces from the top line down to the middle of a box.
+fn steps_down(staff: Staff, box: Rect) -> Int {
+  (box.top + box.bottom - staff.thickness()) / staff.space
+}
+
+test "a dot is in its note's space, or in the space above its note's line" (seed: u32) {
+  (_, sheet) = made_up_page(seed)
+  staff = sheet.font.staff
+  for line in sheet.lines {
+    notes = line.symbols.filter(symbol => is_head(symbol) or is_rest(symbol))
+    for dot in line.symbols.filter(symbol => symbol.glyph == :dot) {
+      note = notes.last_where(note => note.x < dot.x) else panic("a dot follows a note")
+      steps = if is_rest(note) { 4 } else { steps_down(staff, sheet.font.bounds(note)) }
+      line_above = (steps - 1).floor_div(2) * staff.space
+      box = sheet.font.bounds(dot)
+      expect line_above + staff.thickness() < box.top and box.bottom < line_above + staff.space
+    }
+  }
+}
+
+fn only_line(text: Str, space: Int) -> (Page, Drawing) {
+  sheet = Page(parse.parse(text), Staff { space }, 100 * space)
+  expect sheet.lines.size == 1
+  (sheet, sheet.lines[0])
+}
+
+test "a whole rest hangs from the second line down, and a half rest sits on the middle one" {
+  space = each(4..=16)
+  (sheet, line) = only_line("r/1 | r/2 r/4 r/8 r/16 r/32", space)
+  boxes = line.symbols.filter(is_rest).map(rest => sheet.font.bounds(rest))
+  (second, middle) = (line.lines[1], line.lines[2])
+  (whole, half) = (boxes[0], boxes[1])
+  expect second.top <= whole.top <= second.bottom < whole.bottom < middle.top
+  expect second.bottom < half.top < middle.top <= half.bottom <= middle.bottom
+
+  // The others cross the middle line.
+  expect boxes[2..].all(box => box.top < middle.top and middle.bottom < box.bottom)
+}
+
+data StemmedNote { head: Rect, stem: Rect }
+
+fn StemmedNote.points_up(self) -> Bool { @stem.top < @head.top }
+
+// The notes that share each beam, and each other note that has a stem.
+fn stem_groups(sheet: Page, line: Drawing) -> List<List<StemmedNote>> {
+  var groups = List<List<StemmedNote>>(), last_x = 0
+  for stem in line.stems.sorted_by(stem => stem.left) {
+    symbol = line.symbols.last_where(symbol => is_head(symbol) and symbol.x <= stem.left)
+    head = sheet.font.bounds(symbol else panic("a stem has a notehead"))
+    if not line.beams.any(bar => bar.left <= last_x and stem.left < bar.right) { groups.push([]) }
+    groups[groups.size - 1].push(StemmedNote { head, stem })
+    last_x = stem.left
+  }
+
+  groups
+}
+
+test "stems point toward the middle line from their farthest note, and down if it's a draw" (
+  seed: u32,
+) {
+  (_, sheet) = either_page(seed)
+  for line in sheet.lines {
+    for group in stem_groups(sheet, line) {
+      depths = group.map(note => steps_down(sheet.font.staff, note.head) - 4)
+      is_up = depths.any(low => depths.all(other => low > -other))
+      for note in group {
+        expect note.points_up() == is_up
+        expect if is_up {
+          note.stem.right == note.head.right
+        } else {
+          note.stem.left == note.head.left
+        }
+
+        // However far out its note is, a stem gets to about the middle line.
+        (middle, reach) = (line.lines[2], sheet.font.staff.space)
+        expect if is_up {
+          note.stem.top < middle.bottom + reach
+        } else {
+          note.stem.bottom > middle.top - reach
+        }
+      }
+    }
+  }
+}
+
+test "a stem on the middle line points down, and so do stems that are as far above as below" {
+  (sheet, line) = only_line("A4/4 B4 C5 G4/8 D5 | G4 C5", 6)
+  expect stem_groups(sheet, line).flatten().map(note => note.points_up())
+    == [true, false, false, false, false, true, true]
+}
+
+test "flags hang from the tip of their stem toward its note, a space apart" {
+  space = each(4..=12)
+  (sheet, line) = only_line("G4/8 r G4/16 r G4/32 r D5/8 r D5/16 r D5/32", space)
+  for index, note in stem_groups(sheet, line).flatten() {
+    flags =
+      line.symbols.filter(flag => flag.glyph.name.contains("flag") and flag.x == note.stem.left)
+    expect flags.size == 1 + index % 3
+    for number, flag in flags {
+      box = sheet.font.bounds(flag)
+      from_tip = if note.points_up() {
+        box.top - note.stem.top
+      } else {
+        note.stem.bottom - box.bottom
+      }
+
+      expect (from_tip - number * space).abs() <= 1
+      expect note.stem.top - 1 <= box.top and box.bottom <= note.stem.bottom + 1
+    }
+  }
+}
+
+// Shows each beamed note as the way that its stubs point, or as an o if it has none.
+fn stubs(text: Str) -> Text {
+  (_, line) = only_line(text, 6)
+  line.stems
+    .map(stem => {
+      bars = line.beams.filter(
+        bar => line.stems.filter(other => bar.left <= other.left < bar.right) == [stem]
+      )
+      if bars.is_empty() { return "o" }
+      bars.map(bar => if bar.left < stem.left { "<" } else { ">" }).join("")
+    })
+    .join(" ")
+}
+
+test stubs {
+  "C5/8. C5/16"                      => "o <"
+  "C5/16 C5/8 C5/16"                 => "> o <"
+  "C5/8.. C5/32 C5/32 C5/8.."        => "o << >> o"
+  "time 6/8 C5/8. C5/16 C5/8"        => "o < o"
+  "time 6/8 C5/8 C5/16 C5/8."        => "o > o"
+  "time 6/8 r/16 C5/16 C5/8 C5/16 r" => "> o <"
+  "time 6/8 C5/16 C5/8 | C5/4."      => "> o o"
+  "time 6/8 C5/8 C5/16 C5/8 | C5/4." => "o < o o"
+  "C5/16. C5/32 C5/8"                => "o < o"
+  "C5/16 C5/32 C5/16. C5/16"         => "o > o o"
+}
