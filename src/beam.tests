@@ -22,6 +22,14 @@ test "a flat beam that would float in a space is moved to a line" {
   expect (beam.top, beam.drop) == (1, 0)
 }
 
+test "a beam slants a quarter of a space for each step, up to one space and one in five" {
+  expect [4, 5, 6, 7, 8, 12].map(last => fit(small, stems_at([4, last]), :up, 1, []).drop)
+    == [0, -2, -4, -6, -8, -8]
+
+  close = [Stem { x: 0, position: 4 }, Stem { x: 19, position: 12 }]
+  expect fit(small, close, :up, 1, []).drop == -4
+}
+
 test "a beam is flat over a peak" { expect fit(small, stems_at([2, 8, 4]), :up, 1, []).drop == 0 }
 
 test "for any two notes, a beam never slants against them, and its shorter stem is ordinary" {

@@ -18,7 +18,7 @@ const major_keys = "Cb Gb Db Ab Eb Bb F C G D A E B F# C#"
 const minor_keys = "Abm Ebm Bbm Fm Cm Gm Dm Am Em Bm F#m C#m G#m D#m A#m"
 const meters = [(4, 4), (3, 4), (2, 2), (6, 8), (7, 8), (12, 8), (9, 16), (4, 2)]
 
-fn ticks(denominator: Int, dots: Int) -> Int { 32 * [4, 6, 7][dots] / denominator }
+pub fn ticks(denominator: Int, dots: Int) -> Int { 32 * [4, 6, 7][dots] / denominator }
 
 // Mostly steps, with some leaps, and now and then a note from anywhere at all.
 fn next_pitch(edit rng: Rng, last: Int, middle: Int) -> (Int, Int) {

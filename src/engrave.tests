@@ -1,5 +1,5 @@
 // The conventions in NOTES.md for dots, rests, stems, flags, beams and bar lines.
-import ./composer { Piece }
+import ./composer { Piece, Written }
 import ./page { Page }
 import ./parse
 import ./rules { layer, made_up_page, tied_page }
@@ -148,4 +148,86 @@ test stubs {
   "time 6/8 C5/8 C5/16 C5/8 | C5/4." => "o < o o"
   "C5/16. C5/32 C5/8"                => "o < o"
   "C5/16 C5/32 C5/16. C5/16"         => "o > o o"
+}
+
+// Where each note starts in its bar, in 128ths of a whole note.
+fn onsets(piece: Piece) -> List<Int> {
+  var starts = List<Int>(), onset = piece.first_onset
+  for note in piece.notes {
+    starts.push(onset)
+    onset = if note.ends_bar { 0 } else { onset + composer.ticks(note.denominator, note.dots) }
+  }
+
+  starts
+}
+
+// Where each beat that's beamed by itself starts in the bar.
+fn beat_starts(beats: Int, unit: Int) -> List<Int> {
+  (bar, tick) = (beats * 128 / unit, 128 / unit)
+  step = if unit <= 4 { 32 } else if beats % 3 == 0 { 3 * tick } else { 2 * tick }
+  List.filled_by(if unit <= 4 { bar / step } else { max(bar / step, 1) }, index => index * step)
+}
+
+fn is_short(note: Written) -> Bool { note.pitch is not none and note.denominator >= 8 }
+
+// Whether each note should share a beam with the next, if they're on one line.
+fn expected_joins(piece: Piece) -> List<Bool> {
+  (notes, starts) = (piece.notes, onsets(piece))
+  beats = beat_starts(piece.meter.0, piece.meter.1)
+  var joins = List.filled_by(notes.size, at => {
+    not notes[at].ends_bar
+      and is_short(notes[at])
+      and is_short(notes[at + 1])
+      and not beats.any(beat => starts[at] < beat <= starts[at + 1])
+  })
+
+  if piece.meter is (4, 4) | (_, 2) {
+    for at in 0..notes.size - 3 {
+      are_eighths =
+        notes[at..at + 4].all(note => is_short(note) and note.denominator == 8 and note.dots == 0)
+      if are_eighths and starts[at] % 64 == 0 { joins[at..at + 3].fill(true) }
+    }
+  }
+
+  joins
+}
+
+test "beams follow the beats, and a line ends at the best break that it has" (seed: u32) {
+  (piece, sheet) = either_page(seed)
+  joins = expected_joins(piece)
+  var done = 0
+  for line in sheet.lines {
+    notes = line.symbols.filter(symbol => is_head(symbol) or is_rest(symbol))
+    for at in 0..notes.size - 1 {
+      (left, right) = (sheet.font.bounds(notes[at]), sheet.font.bounds(notes[at + 1]))
+      is_joined = line.beams.any(bar => bar.left < left.right and right.left < bar.right)
+      expect is_joined == joins[done + at]
+    }
+
+    // A bar or a beam is only split on a line that has nowhere else to end.
+    end = done + notes.size
+    if not piece.notes[end - 1].ends_bar {
+      expect piece.notes[done..end].all(note => not note.ends_bar)
+    }
+
+    if joins[end - 1] { expect not joins[done..end].has(false) }
+    done = end
+  }
+}
+
+test "bar lines span the staff, the last is double, and other lines reach the margin" (seed: u32) {
+  (piece, sheet) = either_page(seed)
+  staff = sheet.font.staff
+  var bar_lines = List<Rect>()
+  for index, line in sheet.lines {
+    expect line.lines[0].right == sheet.width - staff.space or index + 1 == sheet.lines.size
+    bar_lines.append(line.lines.filter(rect => rect.height() > rect.width()))
+  }
+
+  expect bar_lines.size == piece.notes.count(note => note.ends_bar) + 1
+  expect bar_lines.all(rect => rect.top == 0 and rect.bottom == staff.height())
+  [.., thin, thick] = bar_lines[..] else panic("the last bar line is double")
+  expect bar_lines[..bar_lines.size - 1].all(rect => rect.width() == staff.thickness())
+  expect thin.right < thick.left and thick.width() > thin.width()
+  expect thick.right == sheet.lines[sheet.lines.size - 1].lines[0].right
 }

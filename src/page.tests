@@ -10,6 +10,13 @@ test "every line but a short last one reaches the right margin" {
   expect page.height == page.lines.sum(line => page.paint(line).bounds.height())
 }
 
+test "a short last line is stretched by a third" {
+  page = page_of("G4 A4 B4 C5", 600)
+  natural = spacing.natural_width(page.font, notation.notate(parse.parse("G4 A4 B4 C5")))
+  heading = Heading(page.font, Melody {}.signature, 6, true)
+  expect page.lines[0].lines[0].right == heading.end + natural + natural / 3
+}
+
 test "a screen that's too narrow is told the width that works" {
   text = "key C# C4/8 Dbb6/16.. E4/2"
   _ = page_of(text, 1) catch e {
