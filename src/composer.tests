@@ -76,7 +76,7 @@ pub fn compose(edit rng: Rng, count: Int, tie_chance: F64 = 0.2) -> Piece {
   // A pickup is short enough for the notes to fill it.
   bar = beats * ticks(unit, 0)
   first_bar = if rng.chance(0.4) { min(4 + 4 * rng.below(count - 1), bar) } else { bar }
-  var is_in_pickup = first_bar < bar, room = first_bar
+  var is_first_bar = true, first_onset = bar - first_bar, room = first_bar
   var notes = List<Written>(), pitch = (middle, 0), is_tied = false
   for index in 0..count {
     (denominator, dots) = next_length(edit rng, room)
@@ -98,14 +98,19 @@ pub fn compose(edit rng: Rng, count: Int, tie_chance: F64 = 0.2) -> Piece {
     text.add(" {spelling(edit rng, note, notes.last())}")
     notes.push(note)
 
-    // Only a pickup needs its bar line written.
+    // Only a pickup needs its bar line written. One after a melody of less than a bar makes a
+    // pickup of it all.
     if ends_bar {
-      if is_in_pickup or rng.chance(0.5) { text.add(" |\n") }
-      (is_in_pickup, room) = (false, bar)
+      if (is_first_bar and first_onset > 0) or rng.chance(0.5) {
+        text.add(" |\n")
+        if is_first_bar { first_onset += room }
+      }
+
+      (is_first_bar, room) = (false, bar)
     }
   }
 
-  Piece { text, key, meter: (beats, unit), first_onset: bar - first_bar, notes }
+  Piece { text, key, meter: (beats, unit), first_onset, notes }
 }
 
 test "made-up melodies have pickups, whole rests and the shortest dotted notes" {
