@@ -2,11 +2,7 @@
 import ./composer { Piece, Written }
 import ./page { Page }
 import ./parse
-import ./rules { layer, made_up_page, tied_page }
-
-fn either_page(seed: u32) -> (Piece, Page) {
-  if each(false, true) { tied_page(seed) } else { made_up_page(seed) }
-}
+import ./rules { any_page }
 
 fn is_head(symbol: Symbol) -> Bool { symbol.glyph.name.ends_with("_head") }
 fn is_rest(symbol: Symbol) -> Bool { symbol.glyph.name.ends_with("_rest") }
@@ -17,7 +13,7 @@ fn steps_down(staff: Staff, box: Rect) -> Int {
 }
 
 test "a dot is in its note's space, or in the space above its note's line" (seed: u32) {
-  (_, sheet) = made_up_page(seed)
+  (_, sheet) = any_page(seed)
   staff = sheet.font.staff
   for line in sheet.lines {
     notes = line.symbols.filter(symbol => is_head(symbol) or is_rest(symbol))
@@ -71,7 +67,7 @@ fn stem_groups(sheet: Page, line: Drawing) -> List<List<StemmedNote>> {
 test "stems point toward the middle line from their farthest note, and down if it's a draw" (
   seed: u32,
 ) {
-  (_, sheet) = either_page(seed)
+  (_, sheet) = any_page(seed)
   for line in sheet.lines {
     for group in stem_groups(sheet, line) {
       depths = group.map(note => steps_down(sheet.font.staff, note.head) - 4)
@@ -193,7 +189,7 @@ fn expected_joins(piece: Piece) -> List<Bool> {
 }
 
 test "beams follow the beats, and a line ends at the best break that it has" (seed: u32) {
-  (piece, sheet) = either_page(seed)
+  (piece, sheet) = any_page(seed)
   joins = expected_joins(piece)
   var done = 0
   for line in sheet.lines {
@@ -216,7 +212,7 @@ test "beams follow the beats, and a line ends at the best break that it has" (se
 }
 
 test "bar lines span the staff, the last is double, and other lines reach the margin" (seed: u32) {
-  (piece, sheet) = either_page(seed)
+  (piece, sheet) = any_page(seed)
   staff = sheet.font.staff
   var bar_lines = List<Rect>()
   for index, line in sheet.lines {

@@ -5,7 +5,7 @@ import ./composer { Written }
 import ./drawing { Drawing }
 import ./font { Symbol }
 import ./page { Page }
-import ./rules { layer, made_up_page, tied_page }
+import ./rules { any_page, layer }
 
 const accidentals = ["double_flat", "flat", "natural", "sharp", "double_sharp"]
 const rests = ["whole", "half", "quarter", "eighth", "sixteenth", "thirty_second"]
@@ -115,7 +115,7 @@ fn SightReader.play(edit self, step: Int, accidental: (Int, Int)?, is_held: Bool
 }
 
 test "every pitch, duration, tie and bar line reads back as it was written" (seed: u32) {
-  (piece, sheet) = if each(false, true) { tied_page(seed) } else { made_up_page(seed) }
+  (piece, sheet) = any_page(seed)
   var reader = SightReader {}
   for line in sheet.lines { reader.read_line(sheet, line, piece.key.abs()) }
   expect reader.notes == piece.notes

@@ -11,7 +11,7 @@ import ./staff { Direction, Staff }
 import ./tie { Tie }
 
 // Most pages are small, where a pixel matters most. Some are so narrow that bars and beams split.
-pub fn made_up_page(seed: u32) -> (Piece, Page) {
+fn made_up_page(seed: u32) -> (Piece, Page) {
   var rng = random.new(seed)
   piece = composer.compose(edit rng, 30)
   space = 4 + rng.below(if rng.chance(0.8) { 6 } else { 20 })
@@ -20,7 +20,7 @@ pub fn made_up_page(seed: u32) -> (Piece, Page) {
 }
 
 // Half of the notes are tied, and a line holds only a few, so ties split at every kind of break.
-pub fn tied_page(seed: u32) -> (Piece, Page) {
+fn tied_page(seed: u32) -> (Piece, Page) {
   var rng = random.new(seed)
   piece = composer.compose(edit rng, 30, tie_chance: 0.5)
   staff = Staff { space: 4 + rng.below(if rng.chance(0.8) { 6 } else { 20 }) }
@@ -30,6 +30,10 @@ pub fn tied_page(seed: u32) -> (Piece, Page) {
   }
 
   (piece, sheet)
+}
+
+pub fn any_page(seed: u32) -> (Piece, Page) {
+  if each(false, true) { tied_page(seed) } else { made_up_page(seed) }
 }
 
 // Paints just some parts of a line. It doesn't call Drawing.paint, since the page is checked
@@ -66,7 +70,7 @@ fn Canvas.touches(self, other: Canvas, area: Rect) -> Bool {
 
 // The other tests look at layers, so this is what makes them true of the file.
 test "the saved page has each line in order, with all of its layers and nothing else" (seed: u32) {
-  (_, sheet) = made_up_page(seed)
+  (_, sheet) = any_page(seed)
   var file = List<u8>()
   sheet.write_png(bytes => file.extend(bytes))
 
@@ -80,7 +84,7 @@ test "the saved page has each line in order, with all of its layers and nothing 
 }
 
 test "staff lines are solid, equally thick and evenly spaced, inside white margins" (seed: u32) {
-  (_, sheet) = made_up_page(seed)
+  (_, sheet) = any_page(seed)
   (space, thickness) = (sheet.font.staff.space, sheet.font.staff.thickness())
   for line in sheet.lines {
     strip = sheet.paint(line)
@@ -103,7 +107,7 @@ test "staff lines are solid, equally thick and evenly spaced, inside white margi
 test "every stem meets its notehead and each bar of its beam, and ends inside the beam" (
   seed: u32,
 ) {
-  (_, sheet) = made_up_page(seed)
+  (_, sheet) = any_page(seed)
   for line in sheet.lines {
     heads = line.symbols.filter(symbol => symbol.glyph is :half_head | :black_head)
     expect heads.size == line.stems.size
@@ -129,7 +133,7 @@ test "every stem meets its notehead and each bar of its beam, and ends inside th
 }
 
 test "no white between beams, staff lines or ledger lines is a sliver" (seed: u32) {
-  (_, sheet) = made_up_page(seed)
+  (_, sheet) = any_page(seed)
   for line in sheet.lines {
     strip = layer(sheet, line, Drawing { lines: line.lines, beams: line.beams })
     for segment in line.beams {
@@ -151,7 +155,7 @@ test "no white between beams, staff lines or ledger lines is a sliver" (seed: u3
 }
 
 test "a tie touches no symbol, stem, beam or other tie, and a beam touches no symbol" (seed: u32) {
-  (_, sheet) = if each(false, true) { tied_page(seed) } else { made_up_page(seed) }
+  (_, sheet) = any_page(seed)
   for line in sheet.lines {
     ties = layer(sheet, line, Drawing { ties: line.ties })
 
@@ -213,7 +217,7 @@ fn Canvas.middle_of_ink(self, x: Int) -> Int {
 test "a tie bends away from its first note's stem, and stops short of one on its own side" (
   seed: u32,
 ) {
-  (_, sheet) = if each(false, true) { tied_page(seed) } else { made_up_page(seed) }
+  (_, sheet) = any_page(seed)
   var last_note: SeenNote? = none
   for line in sheet.lines {
     notes = seen_notes(sheet, line)
@@ -235,7 +239,7 @@ test "a tie bends away from its first note's stem, and stops short of one on its
 }
 
 test "there's white between symbols, and between each of them and a bar line" (seed: u32) {
-  (_, sheet) = made_up_page(seed)
+  (_, sheet) = any_page(seed)
   for line in sheet.lines {
     // A time signature's digits are stacked, and a flag is part of its note.
     var boxes = line.lines.filter(rect => rect.height() > rect.width())
