@@ -46,8 +46,19 @@ pub table Clef | middle_step: Step {
   bass         | 22  // D3
 }
 
-// The line or space for a pitch, counted upward from the middle line.
-pub fn Clef.position(self, pitch: Pitch) -> Int { pitch.step - @middle_step }
+// A line or a space, counted upward from the middle line. Any pitch has one under any clef.
+pub type Position = Int where -step_count < it < step_count
+
+// The white key that a position is read as. A treble clef puts G4 on the line below the middle one,
+// and a bass clef puts F3 on the line above it.
+pub spec fn Clef.step_at(self, position: Int) -> Int {
+  match self {
+    :treble => (4 * 7 + 4) + (position + 2)
+    :bass => (3 * 7 + 3) + (position - 2)
+  }
+}
+
+pub fn Clef.position(self, pitch: Pitch) -> Position { pitch.step - @middle_step }
 
 // The number of sharps in a key signature, or minus its number of flats.
 pub type Sharps = Int where -7 <= it <= 7
@@ -55,7 +66,17 @@ pub type Sharps = Int where -7 <= it <= 7
 // Where each letter comes in the order of sharps, F C G D A E B. Flats come in the opposite order.
 const sharp_order = [1, 3, 5, 0, 2, 4, 6]
 
+// Sharps go up by fifths from F, and flats go up by fourths from B.
+pub spec fn signature_alters(key: Int, letter: Int) -> Int {
+  if any number in 0..key { letter == (3 + 4 * number) % 7 } { return 1 }
+  if any number in 0..-key { letter == (6 + 3 * number) % 7 } { -1 } else { 0 }
+}
+
 pub fn alteration_in_key(key: Sharps, letter: Int) -> Alteration {
+  claim result == signature_alters(key, letter)
+
+  prove if 0 <= letter < 7 { letter == (3 + 4 * sharp_order[letter]) % 7 }
+  prove if 0 <= letter < 7 { letter == (6 + 3 * (6 - sharp_order[letter])) % 7 }
   if sharp_order[letter] < key { 1 } else if 6 - sharp_order[letter] < -key { -1 } else { 0 }
 }
 

@@ -1,11 +1,11 @@
 // Decides how a melody is written, apart from anything that depends on pixels.
-import ./music { Alteration, Length, Melody, Meter, Note, Pitch, Sharps }
+import ./music { Alteration, Length, Melody, Meter, Note, Pitch, Position, Sharps, Signature }
 
 pub type BarLine = single | final
 
 // A note or a rest, as it's written.
 pub data Event {
-  position: Int?,  // A rest has none.
+  position: Position?,  // A rest has none.
   accidental: Alteration?,
   length: Length,
   onset: Int,
@@ -15,6 +15,54 @@ pub data Event {
   is_beamed_to_next: Bool,
 }
 
+// Readers differ on whether an accidental also alters the same letter in other octaves.
+pub type Habit = own_octave | every_octave
+
+// How a note with no accidental of its own is played after these events. The last accidental for it
+// in the bar decides, or else the key signature does.
+spec fn in_force(signature: Signature, habit: Habit, before: [Event], step: Int) -> Int {
+  last = before.last() else return music.signature_alters(signature.key, step % 7)
+  if last.bar_line is not none { return music.signature_alters(signature.key, step % 7) }
+  if last.position is some(position) and last.accidental is some(alteration) {
+    marked = signature.clef.step_at(position)
+    if marked == step or (habit == :every_octave and marked % 7 == step % 7) { return alteration }
+  }
+
+  in_force(signature, habit, before[..before.size - 1], step)
+}
+
+// Whether a musician who has read `before` plays this event at the note's pitch. A note that's tied
+// over is just held, and has no accidental.
+pub spec fn sounds_as(signature: Signature, before: [Event], event: Event, note: Note) -> Bool {
+  pitch = note.pitch else return event.position is none and event.accidental is none
+  position = event.position else return false
+  if signature.clef.step_at(position) != pitch.step { return false }
+  if event.accidental is some(alteration) {
+    return alteration == pitch.alteration and not event.ends_tie
+  }
+
+  event.ends_tie or every habit: Habit {
+    in_force(signature, habit, before, pitch.step) == pitch.alteration
+  }
+}
+
+// Whether the event has the length, the ties and the bar line of the note at `index`.
+pub spec fn is_timed_as(event: Event, notes: [Note], index: Int) -> Bool {
+  0 <= index < notes.size
+    and event.length == notes[index].length
+    and event.starts_tie == notes[index].is_tied
+    and event.ends_tie == (index > 0 and notes[index - 1].is_tied)
+    and (event.bar_line is not none) == (index + 1 == notes.size or notes[index + 1].onset == 0)
+}
+
+// Whether the events say just what the melody does, note for note.
+pub spec fn spells(events: [Event], melody: Melody) -> Bool {
+  events.size == melody.notes.size and every index, event in events {
+    sounds_as(melody.signature, events[..index], event, melody.notes[index])
+      and is_timed_as(event, melody.notes, index)
+  }
+}
+
 // What a reader has in mind partway through a bar.
 type Reader {
   // An entry is none if readers would disagree, as they do after a tie brings an accidental in from
@@ -22,7 +70,22 @@ type Reader {
   assumed: [Alteration?; music.step_count],
 }
 
+// Whether all that the reader assumes is so after these events.
+spec fn Reader.is_right(self, signature: Signature, before: [Event]) -> Bool {
+  every step in 0..music.step_count {
+    every habit: Habit {
+      if @assumed[step] is some(alteration) {
+        in_force(signature, habit, before, step) == alteration
+      }
+    }
+  }
+}
+
 fn Reader.new(key: Sharps) -> Reader {
+  claim every step in 0..music.step_count {
+    result.assumed[step] is some(alteration) and alteration == music.signature_alters(key, step % 7)
+  }
+
   var reader = Reader { assumed: [none; music.step_count] }
   for step in 0..music.step_count {
     reader.assumed[step] = music.alteration_in_key(key, step % music.letter_count)
@@ -33,6 +96,23 @@ fn Reader.new(key: Sharps) -> Reader {
 
 // Returns the accidental that the reader needs in order to play this pitch.
 fn Reader.meet(edit self, pitch: Pitch, ends_tie: Bool) -> Alteration? {
+  claim result
+    == if ends_tie or old @assumed[pitch.step] == pitch.alteration {
+      none
+    } else {
+      pitch.alteration
+    }
+
+  claim every step in 0..music.step_count {
+    if @assumed[step] is some(alteration) {
+      if result is some(shown) and step % 7 == pitch.step % 7 {
+        alteration == shown
+      } else {
+        old @assumed[step] == alteration
+      }
+    }
+  }
+
   if @assumed[pitch.step] == pitch.alteration { return none }
   for step in pitch.letter()..music.step_count by music.letter_count {
     if @assumed[step] != pitch.alteration { @assumed[step] = none }
@@ -73,9 +153,19 @@ fn is_beamed_to_next(melody: Melody, index: Int) -> Bool {
 }
 
 pub fn notate(melody: Melody) -> List<Event> {
+  claim spells(result, melody)
+
   fresh_reader = Reader(melody.signature.key)
   var events = List<Event>(), reader = copy fresh_reader, ends_tie = false
   for index, note in melody.notes {
+    invariant events.size == index and ends_tie == (index > 0 and melody.notes[index - 1].is_tied)
+    invariant reader.is_right(melody.signature, events)
+    invariant every at, event in events {
+      sounds_as(melody.signature, events[..at], event, melody.notes[at])
+    }
+
+    invariant every at, event in events { is_timed_as(event, melody.notes, at) }
+
     next = melody.notes.get(index + 1)
     bar_line: BarLine? = if next is none {
       :final

@@ -40,8 +40,22 @@ type Parser {
   open_tie: ParseError? = none,
   short_bar: ParseError? = none,
 }
+  claim ties_keep_their_pitch(@melody.notes)
+  claim (@open_tie is not none) == (@melody.notes.last() is some(last) and last.is_tied)
+
+// A note that's tied over is drawn with no accidental, so it has to have the pitch that's held.
+pub spec fn ties_keep_their_pitch(notes: [Note]) -> Bool {
+  every index, note in notes {
+    if note.is_tied {
+      note.pitch is not none and (index + 1 == notes.size or notes[index + 1].pitch == note.pitch)
+    }
+  }
+}
 
 pub fn parse(text: Str) -> Melody {
+  claim if succeeds { ties_keep_their_pitch(result.notes) }
+  claim if succeeds { result.notes.last() is some(last) and not last.is_tied }
+
   var parser = Parser {}
   for index, line in text.trim_prefix("\u{feff}").lines() {
     var setting: Word? = none
