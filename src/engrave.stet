@@ -30,6 +30,8 @@ pub fn engrave(
   left: Int,
   right: Int,
 ) -> Drawing {
+  proved require spacing.needed_width(font, line, line.size) <= right - heading.end
+
   var engraver = Engraver {
     font,
     staff: font.staff,

@@ -41,6 +41,11 @@ fn wrap(font: Font, melody: Melody, width: Width) -> List<Drawing> {
   // If each event fits on a line by itself, then no line can come out empty.
   var needed = 0
   for index in 0..events.size {
+    invariant every at in 0..index {
+      spacing.needed_width(font, events[at..at + 1], 1)
+        <= needed - margin - if at == 0 { first_heading.end } else { later_heading.end }
+    }
+
     start = if index == 0 { first_heading.end } else { later_heading.end }
     needed = max(needed, start + spacing.natural_width(font, events[index..index + 1]) + margin)
   }
@@ -49,9 +54,13 @@ fn wrap(font: Font, melody: Melody, width: Width) -> List<Drawing> {
 
   var lines = List<Drawing>(), done = 0
   while done < events.size {
+    invariant 0 <= done <= events.size
+
+    prove events[done..][..1] == events[done..done + 1]
     heading = if done == 0 { first_heading } else { later_heading }
     room = width - margin - heading.end
     line = events[done..done + spacing.line_length(font, events[done..], room)]
+    prove line.size > 0 and line == events[done..][..line.size]
     done += line.size
 
     // A short last line is only stretched by a third.
