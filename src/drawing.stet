@@ -2,7 +2,9 @@
 import ./beam { Segment }
 import ./canvas { Canvas, Rect }
 import ./font { Font, Symbol }
-import ./staff { Direction }
+import ./glyphs { Glyph }
+import ./notation { Event }
+import ./staff { Direction, Staff }
 import ./tie { Tie }
 
 pub data Drawing {
@@ -11,7 +13,50 @@ pub data Drawing {
   stems: List<Rect> = [],
   beams: List<Segment> = [],
   ties: List<Tie> = [],
-  leaving_tie: Direction? = none,  // The bend of a tie that goes on to the next line.
+  leaving_tie: Direction? = none,                // The bend of a tie that goes on to the next line.
+  heading_size: ProofOnly<Int> = proof_only(0),  // How many of the symbols come before the music.
+}
+
+// The accidentals, noteheads, rests and dots that follow the heading.
+pub spec fn Drawing.marks(self) -> [Symbol] {
+  @symbols[@heading_size.clamp(0, @symbols.size)..].filter(symbol => not is_flag(symbol.glyph))
+}
+
+pub spec fn is_flag(glyph: Glyph) -> Bool {
+  glyph is :flag_up | :flag_down | :short_flag_up | :short_flag_down
+}
+
+// All that a mark says, wherever it is along the line.
+pub spec data Sign { glyph: Glyph, y_in_halves: Int }
+
+pub spec fn signs(marks: [Symbol]) -> [Sign] {
+  marks.map(mark => Sign { glyph: mark.glyph, y_in_halves: mark.y_in_halves })
+}
+
+spec fn sign_at(staff: Staff, glyph: Glyph, position: Int) -> Sign {
+  Sign { glyph, y_in_halves: (4 - position) * staff.space + staff.thickness() }
+}
+
+// What has to be drawn for an event, from left to right.
+pub spec fn signs_for(staff: Staff, event: Event) -> [Sign] {
+  value = event.length.value
+  dot = sign_at(staff, :dot, 2 * (event.position else 0).floor_div(2) + 1)
+  dots = [dot, dot][..event.length.dots]
+  position = event.position
+    else return [sign_at(staff, glyphs.rest(value), if value == :whole { 2 } else { 0 })] + dots
+
+  note = [sign_at(staff, glyphs.head(value), position)] + dots
+  alteration = event.accidental else return note
+  [sign_at(staff, glyphs.accidental(alteration), position)] + note
+}
+
+// Whether the marks go from left to right between these columns, each with a white column after it.
+pub spec fn are_in_order(font: Font, marks: [Symbol], left: Int, right: Int) -> Bool {
+  every index, mark in marks {
+    left <= mark.x
+      and mark.x + font.width(mark.glyph) < right
+      and (index == 0 or marks[index - 1].x + font.width(marks[index - 1].glyph) < mark.x)
+  }
 }
 
 // The part of the page that this line takes: all of its ink, with a margin above and below.

@@ -1,7 +1,7 @@
 // Places every part of one line of music.
 import ./beam { Beam, Segment, Stem }
 import ./canvas { Rect }
-import ./drawing { Drawing }
+import ./drawing { Drawing, are_in_order, signs, signs_for }
 import ./font { Font, Symbol }
 import ./glyphs { Glyph }
 import ./heading { Heading }
@@ -19,6 +19,9 @@ type Engraver {
   directions: List<Direction>,
   drawing: Drawing,
 }
+  claim @staff == @font.staff and @slots.size == @line.size
+  claim every index, slot in @slots { spacing.has_room(@font, @line, index, slot) }
+  claim 0 <= @drawing.heading_size <= @drawing.symbols.size
 
 // The staff runs from `left` up to `right`, and the events are spread over what the heading leaves.
 // `arriving_tie` is the bend of a tie that began on the line before.
@@ -31,6 +34,8 @@ pub fn engrave(
   right: Int,
 ) -> Drawing {
   proved require spacing.needed_width(font, line, line.size) <= right - heading.end
+  claim signs(result.marks()) == line.flat_map(event => signs_for(font.staff, event))
+  claim are_in_order(font, result.marks(), heading.end, right)
 
   var engraver = Engraver {
     font,
@@ -38,12 +43,22 @@ pub fn engrave(
     line,
     slots: spacing.justify(font, line, heading.end, right),
     directions: stem_directions(line),
-    drawing: Drawing { symbols: heading.symbols },
+    drawing: Drawing { symbols: heading.symbols, heading_size: proof_only(heading.symbols.size) },
   }
 
   for staff_line in 0..line_count { engraver.add_line(staff_line, left, right) }
   if arriving_tie is some(direction) { engraver.add_arriving_tie(direction) }
   for index, event in line {
+    invariant signs(engraver.drawing.marks())
+      == line[..index].flat_map(done => signs_for(font.staff, done))
+    invariant are_in_order(
+      font,
+      engraver.drawing.marks(),
+      heading.end,
+      if index == 0 { heading.end } else { engraver.slots[index - 1].end },
+    )
+    invariant heading.end <= if index == 0 { heading.end } else { engraver.slots[index - 1].end }
+
     if event.position is some(position) {
       engraver.add_note(index, position)
     } else {
@@ -53,7 +68,10 @@ pub fn engrave(
     if event.bar_line is some(kind) { engraver.add_bar_line(kind, engraver.slots[index].end) }
   }
 
+  spec marks = engraver.drawing.marks()
   each_group(line, (start, end) => {
+    invariant engraver.drawing.marks() == marks
+
     if end - start == 1 { engraver.add_lone_stem(start) } else { engraver.add_beam(start, end) }
   })
 
@@ -87,8 +105,19 @@ fn stem_directions(line: [Event]) -> List<Direction> {
   directions
 }
 
-fn Engraver.add_symbol(edit self, glyph: Glyph, x: Int, position: Int) {
-  @drawing.symbols.push(@font.symbol(glyph, x, position))
+// Whether the marks have just gained those of one event, in order and inside its slot.
+spec fn Engraver.has_added(self, before: [Symbol], index: Int) -> Bool {
+  if not (0 <= index < @line.size and before.is_prefix_of(@drawing.marks())) { return false }
+  added = @drawing.marks()[before.size..]
+  signs(added) == signs_for(@staff, @line[index])
+    and are_in_order(@font, added, @slots[index].start, @slots[index].end)
+}
+
+fn Engraver.add_symbol(edit self, symbol: Symbol) {
+  claim @drawing.marks()
+    == (old @drawing).marks() + if drawing.is_flag(symbol.glyph) { [] } else { [symbol] }
+
+  @drawing.symbols.push(symbol)
 }
 
 // Ledger lines carry on the numbers of the staff's lines.
@@ -107,15 +136,24 @@ fn Engraver.add_bar_line(edit self, kind: BarLine, end: Int) {
 }
 
 fn Engraver.add_rest(edit self, index: Int) {
+  proved require 0 <= index < @line.size and @line[index].position is none
+  claim @has_added((old @drawing).marks(), index)
+
   value = @line[index].length.value
-  @add_symbol(glyphs.rest(value), @slots[index].x, if value == :whole { 2 } else { 0 })
+  @add_symbol(
+    @font.symbol(glyphs.rest(value), @slots[index].x, if value == :whole { 2 } else { 0 })
+  )
   @add_dots(index, 0)
 }
 
 fn Engraver.add_note(edit self, index: Int, position: Int) {
+  proved require 0 <= index < @line.size and @line[index].position == position
+  claim @has_added((old @drawing).marks(), index)
+
   (event, x) = (@line[index], @slots[index].x)
   head = glyphs.head(event.length.value)
-  @add_symbol(head, x, position)
+  if @accidental(index) is some(symbol) { @add_symbol(symbol) }
+  @add_symbol(@font.symbol(head, x, position))
   @add_dots(index, position)
   if event.starts_tie { @add_tie(index, position) }
 
@@ -124,8 +162,6 @@ fn Engraver.add_note(edit self, index: Int, position: Int) {
     number = (top_position - position.sign() * distance) / 2
     @add_line(number, x - overhang, x + @font.width(head) + overhang)
   }
-
-  if @accidental(index) is some(symbol) { @drawing.symbols.push(symbol) }
 }
 
 fn Engraver.accidental(self, index: Int) -> Symbol? {
@@ -143,9 +179,7 @@ fn Engraver.dot(self, index: Int, position: Int, number: Int) -> Symbol {
 }
 
 fn Engraver.add_dots(edit self, index: Int, position: Int) {
-  for number in 1..=@line[index].length.dots {
-    @drawing.symbols.push(@dot(index, position, number))
-  }
+  for number in 1..=@line[index].length.dots { @add_symbol(@dot(index, position, number)) }
 }
 
 fn Engraver.head_bounds(self, index: Int, position: Int) -> Rect {
@@ -204,6 +238,8 @@ fn Engraver.add_stem(edit self, left: Int, position: Int, direction: Direction, 
 }
 
 fn Engraver.add_lone_stem(edit self, index: Int) {
+  claim @drawing.marks() == (old @drawing).marks()
+
   position = @line[index].position else return
   if @line[index].length.value == :whole { return }
   direction = @directions[index]
@@ -215,9 +251,11 @@ fn Engraver.add_lone_stem(edit self, index: Int) {
   @add_stem(x, position, direction, tip)
 
   for number in 0..flags {
+    invariant @drawing.marks() == (old @drawing).marks()
+
     y = tip - direction.sign * number * @staff.space
     glyph = flag_glyph(direction, number == flags - 1)
-    @drawing.symbols.push(Symbol { glyph, x, y_in_halves: 2 * y })
+    @add_symbol(Symbol { glyph, x, y_in_halves: 2 * y })
   }
 }
 

@@ -12,6 +12,8 @@ pub data Heading { symbols: List<Symbol>, end: Int }
 
 // Only the first line has the time signature.
 pub fn Heading.new(font: Font, signature: Signature, left: Int, is_first_line: Bool) -> Heading {
+  claim result.end > left
+
   staff = font.staff
   var heading = Heading { symbols: [], end: left + staff.percent(60) }
   match signature.clef {

@@ -1,11 +1,11 @@
 // Wraps a melody to the screen's width, and paints it one line at a time.
 import ./canvas { Canvas }
-import ./drawing { Drawing }
+import ./drawing { Drawing, are_in_order, signs, signs_for }
 import ./engrave
 import ./font { Font }
 import ./heading { Heading }
 import ./music { Melody }
-import ./notation
+import ./notation { Event }
 import ./png
 import ./spacing
 import ./staff { Staff }
@@ -25,7 +25,26 @@ pub LayoutError is Shown {
 
 pub data Page { font: Font, width: Width, height: png.Side, lines: List<Drawing> }
 
+// Whether the lines, read in order, have the signs for these events and no others.
+spec fn shows(staff: Staff, lines: [Drawing], events: [Event]) -> Bool {
+  lines.flat_map(line => signs(line.marks())) == events.flat_map(event => signs_for(staff, event))
+}
+
+// Whether the line's marks are in order, apart, and inside the margins.
+spec fn is_legible(font: Font, line: Drawing, width: Int) -> Bool {
+  are_in_order(font, line.marks(), font.staff.space, width - font.staff.space)
+}
+
 pub fn Page.new(melody: Melody, staff: Staff, width: Width) -> Page {
+  claim if succeeds { result.font.staff == staff and result.width == width }
+  claim if succeeds and notation.notate(melody) returns events {
+    notation.spells(events, melody) and shows(staff, result.lines, events)
+  }
+
+  claim if succeeds {
+    every line in result.lines { is_legible(result.font, line, width) }
+  }
+
   font = Font(staff)
   lines = wrap(font, melody, width)
   rows = lines.sum(line => line.strip(font, width).height())
@@ -33,6 +52,11 @@ pub fn Page.new(melody: Melody, staff: Staff, width: Width) -> Page {
 }
 
 fn wrap(font: Font, melody: Melody, width: Width) -> List<Drawing> {
+  claim if succeeds and notation.notate(melody) returns events { shows(font.staff, result, events) }
+  claim if succeeds {
+    every line in result { is_legible(font, line, width) }
+  }
+
   margin = font.staff.space
   events = notation.notate(melody)
   first_heading = Heading(font, melody.signature, margin, true)
@@ -54,13 +78,16 @@ fn wrap(font: Font, melody: Melody, width: Width) -> List<Drawing> {
 
   var lines = List<Drawing>(), done = 0
   while done < events.size {
-    invariant 0 <= done <= events.size
+    invariant 0 <= done <= events.size and shows(font.staff, lines, events[..done])
+    invariant every line in lines { is_legible(font, line, width) }
+    decreases events.size - done
 
     prove events[done..][..1] == events[done..done + 1]
     heading = if done == 0 { first_heading } else { later_heading }
     room = width - margin - heading.end
     line = events[done..done + spacing.line_length(font, events[done..], room)]
     prove line.size > 0 and line == events[done..][..line.size]
+    prove events[..done + line.size] == events[..done] + line
     done += line.size
 
     // A short last line is only stretched by a third.
