@@ -28,10 +28,16 @@ pub fn Beam.bar_for_flag(self, flag: Int) -> Int {
   if @direction == :up { flag } else { @bars - 1 - flag }
 }
 
+spec fn Beam.exact_drop_at(self, x: Int) -> Int {
+  if @right <= @left { return 0 }
+  @drop * subpixels * (2 * (x - @left) + 1) / (2 * (@right - @left))
+}
+
 // How far the beam has dropped by the middle of a column, in subpixels.
 fn Beam.drop_at(self, x: Int) -> Int {
   require @left <= x < @right
   claim min(@drop, 0) * subpixels <= result <= max(@drop, 0) * subpixels
+  claim result == @exact_drop_at(x)
 
   @drop * subpixels * (2 * (x - @left) + 1) / (2 * (@right - @left))
 }
@@ -62,6 +68,7 @@ pub fn Beam.stem_tip(self, staff: Staff, x: Int) -> Int {
   spec outermost = @edges(staff, @bar_for_flag(0), x)
   spec last_row = if @direction == :up { result } else { result - 1 }
   claim outermost.0 <= last_row * subpixels and (last_row + 1) * subpixels <= outermost.1
+  claim if @bars >= 1 { @direction.sign * result * subpixels > @inner_edge(staff, x) }
 
   (top, bottom) = @edges(staff, @bar_for_flag(0), x)
   @direction.sign * (@direction.sign * (top + bottom)).ceil_div(2 * subpixels)
@@ -89,9 +96,27 @@ spec fn leaves_sliver(staff: Staff, edges: (Int, Int), line: Int) -> Bool {
   0 < white and (white < subpixels or 4 * white < staff.space * subpixels)
 }
 
+// The beam's inner edge in a column, in subpixels times the direction's sign.
+spec fn Beam.inner_edge(self, staff: Staff, x: Int) -> Int {
+  top = @top * subpixels + @exact_drop_at(x)
+  depth = ((@bars - 1) * bar_pitch(staff) + bar_thickness(staff)) * subpixels
+  if @direction == :up { -(top + depth) } else { top }
+}
+
+// Whether the beam is two spaces past the middle of the stem's notehead, to within half a pixel.
+pub spec fn Beam.clears(self, staff: Staff, stem: Stem) -> Bool {
+  middle_in_halves = (4 - stem.position) * staff.space + staff.thickness()
+  2 * @inner_edge(staff, stem.x)
+    >= (@direction.sign * middle_in_halves - 1 + 4 * staff.space) * subpixels
+}
+
 // How far out the beam's inner edge has to be in a column, and how far out it would best be. Both
 // are rows times the direction's sign, so that more is always farther from the notes.
 data Demand { x: Int, least: Int, ideal: Int }
+
+spec fn Beam.meets(self, staff: Staff, demands: [Demand]) -> Bool {
+  every demand in demands { @inner_edge(staff, demand.x) >= demand.least * subpixels }
+}
 
 // Returns the beam that's nearest to the ideal one and leaves no sliver. `stems` go from left to
 // right, and `obstacles` are the accidentals between them.
@@ -105,6 +130,7 @@ pub fn fit(
   require stems.size >= 2, 1 <= bars <= 3
   claim result.left == stems[0].x and result.right == stems[stems.size - 1].x + staff.thickness()
   claim result.bars == bars and result.direction == direction
+  claim every stem in stems { result.clears(staff, stem) }
   claim every bar in 0..bars {
     every line in 0..line_count {
       every x in result.left..result.right {
@@ -121,9 +147,11 @@ pub fn fit(
   // A flat beam outside the staff is always clean, so the search can't end empty-handed.
   outside = staff.clearance() + if direction == :up { 0 } else { staff.height() }
   fallback = flat.moved_out(staff, max(flat.reach(demands).ideal, outside))
+  prove fallback.meets(staff, demands)
   var best = fallback, best_cost = Int.max_value()
   for flattening in 0..=ideal_drop.abs() {
     invariant best == fallback or best.is_clean(staff)
+    invariant best.meets(staff, demands)
 
     slanted = Beam { ..flat, drop: ideal_drop - ideal_drop.sign() * flattening }
     reach = slanted.reach(demands)
@@ -131,10 +159,17 @@ pub fn fit(
     // Losing the last of the slant hides which way the melody goes, so that costs extra.
     slant_cost = flattening + if slanted.drop == 0 { staff.space / 2 } else { 0 }
     for out in reverse reach.least..reach.ideal + staff.space {
+      invariant best.meets(staff, demands)
+
       cost = slant_cost + (out - reach.ideal).abs()
       candidate = slanted.moved_out(staff, out)
+      prove candidate.meets(staff, demands)
       if cost < best_cost and candidate.is_clean(staff) { (best, best_cost) = (candidate, cost) }
     }
+  }
+
+  prove every index, stem in stems {
+    best.inner_edge(staff, stem.x) >= demands[index].least * subpixels
   }
 
   best
@@ -146,6 +181,15 @@ fn Beam.moved_out(self, staff: Staff, out: Int) -> Beam {
 }
 
 fn Beam.demands(self, staff: Staff, stems: [Stem], obstacles: [Rect]) -> List<Demand> {
+  claim result.size >= stems.size and every demand in result { demand.least <= demand.ideal }
+  claim every index, stem in stems {
+    result[index].x == stem.x
+      and 2 * result[index].least
+        >= @direction.sign * ((4 - stem.position) * staff.space + staff.thickness())
+          - 1
+          + 4 * staff.space
+  }
+
   sign = @direction.sign
 
   // Stems from far outside the staff go on to its middle, which keeps beams off ledger lines.
@@ -166,6 +210,12 @@ fn Beam.demands(self, staff: Staff, stems: [Stem], obstacles: [Rect]) -> List<De
 
 // What all the demands come to at the left end, given this beam's slant.
 fn Beam.reach(self, demands: [Demand]) -> Demand {
+  claim if every demand in demands { demand.least <= demand.ideal } { result.least <= result.ideal }
+  claim every demand in demands {
+    result.least * subpixels + @direction.sign * @exact_drop_at(demand.x)
+      >= demand.least * subpixels
+  }
+
   var reach = Demand { x: @left, least: Int.min_value(), ideal: Int.min_value() }
   for demand in demands {
     gained = (@direction.sign * @drop_at(demand.x)).floor_div(subpixels)
