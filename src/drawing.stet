@@ -59,6 +59,29 @@ pub spec fn are_in_order(font: Font, marks: [Symbol], left: Int, right: Int) -> 
   }
 }
 
+pub spec fn has_stem(glyph: Glyph) -> Bool { glyph is :half_head | :black_head }
+
+// Whether the stem starts within a quarter of a space of the notehead's middle, and goes on to two
+// spaces from there or more: up from the notehead's last columns, or down from its first.
+pub spec fn meets(font: Font, stem: Rect, head: Symbol) -> Bool {
+  space = font.staff.space
+  (above, below) = (head.y_in_halves - 2 * stem.top, 2 * stem.bottom - head.y_in_halves)
+  rises = stem.right == head.x + font.width(head.glyph)
+    and 2 * below.abs() <= space
+    and above >= 4 * space
+  falls = stem.left == head.x and 2 * above.abs() <= space and below >= 4 * space
+  stem.right - stem.left == font.staff.thickness() and (rises or falls)
+}
+
+pub spec fn pair_up(font: Font, stems: [Rect], heads: [Symbol]) -> Bool {
+  stems.size == heads.size and every index, stem in stems { meets(font, stem, heads[index]) }
+}
+
+// Whether each notehead but a whole note's has a stem that meets it, and there are no other stems.
+pub spec fn Drawing.stems_meet_heads(self, font: Font) -> Bool {
+  pair_up(font, @stems, @marks().filter(mark => has_stem(mark.glyph)))
+}
+
 // The part of the page that this line takes: all of its ink, with a margin above and below.
 pub fn Drawing.strip(self, font: Font, page_width: Int) -> Rect {
   staff = font.staff

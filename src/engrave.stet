@@ -1,7 +1,7 @@
 // Places every part of one line of music.
 import ./beam { Beam, Segment, Stem }
 import ./canvas { Rect }
-import ./drawing { Drawing, are_in_order, signs, signs_for }
+import ./drawing { Drawing, are_in_order, has_stem, pair_up, signs, signs_for }
 import ./font { Font, Symbol }
 import ./glyphs { Glyph }
 import ./heading { Heading }
@@ -36,6 +36,7 @@ pub fn engrave(
   proved require spacing.needed_width(font, line, line.size) <= right - heading.end
   claim signs(result.marks()) == line.flat_map(event => signs_for(font.staff, event))
   claim are_in_order(font, result.marks(), heading.end, right)
+  claim result.stems_meet_heads(font)
 
   var engraver = Engraver {
     font,
@@ -57,10 +58,13 @@ pub fn engrave(
       heading.end,
       if index == 0 { heading.end } else { engraver.slots[index - 1].end },
     )
+    invariant engraver.drawing.marks().filter(mark => has_stem(mark.glyph))
+      == stemmed_heads(font, line, engraver.slots, index)
     invariant heading.end <= if index == 0 { heading.end } else { engraver.slots[index - 1].end }
 
     if event.position is some(position) {
       engraver.add_note(index, position)
+      if event.starts_tie { engraver.add_tie(index, position) }
     } else {
       engraver.add_rest(index)
     }
@@ -68,13 +72,7 @@ pub fn engrave(
     if event.bar_line is some(kind) { engraver.add_bar_line(kind, engraver.slots[index].end) }
   }
 
-  spec marks = engraver.drawing.marks()
-  each_group(line, (start, end) => {
-    invariant engraver.drawing.marks() == marks
-
-    if end - start == 1 { engraver.add_lone_stem(start) } else { engraver.add_beam(start, end) }
-  })
-
+  engraver.add_stems()
   engraver.drawing
 }
 
@@ -105,12 +103,30 @@ fn stem_directions(line: [Event]) -> List<Direction> {
   directions
 }
 
+// The notehead of the event at `index`, if it has one that takes a stem.
+spec fn stemmed_head(font: Font, line: [Event], slots: [Slot], index: Int) -> [Symbol] {
+  if not (0 <= index < line.size and index < slots.size) { return [] }
+  position = line[index].position else return []
+  value = line[index].length.value
+  if value == :whole { [] } else { [font.symbol(glyphs.head(value), slots[index].x, position)] }
+}
+
+spec fn stemmed_heads(font: Font, line: [Event], slots: [Slot], count: Int) -> [Symbol] {
+  if count <= 0 { return [] }
+  stemmed_heads(font, line, slots, count - 1) + stemmed_head(font, line, slots, count - 1)
+}
+
+spec fn Engraver.has_stems_up_to(self, count: Int) -> Bool {
+  pair_up(@font, @drawing.stems, stemmed_heads(@font, @line, @slots, count))
+}
+
 // Whether the marks have just gained those of one event, in order and inside its slot.
 spec fn Engraver.has_added(self, before: [Symbol], index: Int) -> Bool {
   if not (0 <= index < @line.size and before.is_prefix_of(@drawing.marks())) { return false }
   added = @drawing.marks()[before.size..]
   signs(added) == signs_for(@staff, @line[index])
     and are_in_order(@font, added, @slots[index].start, @slots[index].end)
+    and added.filter(mark => has_stem(mark.glyph)) == stemmed_head(@font, @line, @slots, index)
 }
 
 fn Engraver.add_symbol(edit self, symbol: Symbol) {
@@ -150,17 +166,18 @@ fn Engraver.add_note(edit self, index: Int, position: Int) {
   proved require 0 <= index < @line.size and @line[index].position == position
   claim @has_added((old @drawing).marks(), index)
 
-  (event, x) = (@line[index], @slots[index].x)
-  head = glyphs.head(event.length.value)
+  (x, head) = (@slots[index].x, glyphs.head(@line[index].length.value))
   if @accidental(index) is some(symbol) { @add_symbol(symbol) }
   @add_symbol(@font.symbol(head, x, position))
   @add_dots(index, position)
-  if event.starts_tie { @add_tie(index, position) }
+  @add_ledger_lines(x, @font.width(head), position)
+}
 
+fn Engraver.add_ledger_lines(edit self, x: Int, head_width: Int, position: Int) {
   overhang = @staff.ledger_overhang(position)
   for distance in top_position + 2..=position.abs() by 2 {
     number = (top_position - position.sign() * distance) / 2
-    @add_line(number, x - overhang, x + @font.width(head) + overhang)
+    @add_line(number, x - overhang, x + head_width + overhang)
   }
 }
 
@@ -179,6 +196,13 @@ fn Engraver.dot(self, index: Int, position: Int, number: Int) -> Symbol {
 }
 
 fn Engraver.add_dots(edit self, index: Int, position: Int) {
+  claim @drawing.marks()
+    == (old @drawing).marks() + match @line[index].length.dots {
+      0 => []
+      1 => [@dot(index, position, 1)]
+      else => [@dot(index, position, 1), @dot(index, position, 2)]
+    }
+
   for number in 1..=@line[index].length.dots { @add_symbol(@dot(index, position, number)) }
 }
 
@@ -224,10 +248,24 @@ fn Engraver.wall(self, x: Int, head: Rect) -> Rect {
   Rect { left: x, top: head.top - @staff.height(), right: x, bottom: head.bottom + @staff.height() }
 }
 
+fn Engraver.add_stems(edit self) {
+  claim @drawing.marks() == (old @drawing).marks()
+  claim if (old @drawing).stems.is_empty() { @has_stems_up_to(@line.size) }
+
+  spec var done = 0
+  each_group(@line, (start, end) => {
+    invariant @drawing.marks() == (old @drawing).marks()
+    invariant if (old @drawing).stems.is_empty() { @has_stems_up_to(done) }
+
+    if end - start == 1 { @add_lone_stem(start) } else { @add_beam(start, end) }
+    spec done = end
+  })
+}
+
 // A stem shares its notehead's last columns if it points up, and its first if it points down.
 fn Engraver.stem_column(self, index: Int, direction: Direction) -> Int {
-  x = @slots[index].x
-  if direction == :up { x + @font.width(:black_head) - @staff.thickness() } else { x }
+  (x, head) = (@slots[index].x, glyphs.head(@line[index].length.value))
+  if direction == :up { x + @font.width(head) - @staff.thickness() } else { x }
 }
 
 // Runs from where the leaning notehead is widest to `tip`, which is an edge between rows.
@@ -239,6 +277,7 @@ fn Engraver.add_stem(edit self, left: Int, position: Int, direction: Direction, 
 
 fn Engraver.add_lone_stem(edit self, index: Int) {
   claim @drawing.marks() == (old @drawing).marks()
+  claim if (old self).has_stems_up_to(index) { @has_stems_up_to(index + 1) }
 
   position = @line[index].position else return
   if @line[index].length.value == :whole { return }
@@ -268,11 +307,21 @@ table flag_glyph(direction: Direction, is_nearest_head: Bool) -> Glyph {
 
 // Joins the notes from `start` up to `end`.
 fn Engraver.add_beam(edit self, start: Int, end: Int) {
+  claim if (old self).has_stems_up_to(start) { @has_stems_up_to(end) }
+
   group = @line[start..end]
   direction = @directions[start]
   var stems = List<Stem>(), obstacles = List<Rect>(), bars = 1
   for offset, event in group {
+    invariant stems.size == offset
+    invariant every at, stem in stems {
+      group[at].position == stem.position
+        and group[at].length.value != :whole
+        and stem.x == @stem_column(start + at, direction)
+    }
+
     position = event.position else panic("a rest is never beamed")
+    if event.length.value.flags == 0 { panic("a long note is never beamed") }
     stems.push(Stem { x: @stem_column(start + offset, direction), position })
     bars = max(bars, event.length.value.flags)
     if offset > 0 and @accidental(start + offset) is some(symbol) {
@@ -281,7 +330,9 @@ fn Engraver.add_beam(edit self, start: Int, end: Int) {
   }
 
   fitted = beam.fit(@staff, stems, direction, bars, obstacles)
-  for stem in stems {
+  for offset, stem in stems {
+    invariant if (old self).has_stems_up_to(start) { @has_stems_up_to(start + offset) }
+
     @add_stem(stem.x, stem.position, direction, fitted.stem_tip(@staff, stem.x))
   }
 

@@ -58,3 +58,24 @@ test "a flag grows out of its stem, and is no wider than a notehead" {
     expect font.width(glyph) <= font.width(:black_head)
   }
 }
+
+test "a notehead has ink under any stem that's proved to meet it" {
+  for space in List.filled_by(45, index => 4 + index) + [121, 242] {
+    staff = Staff { space }
+    for (glyph, half) in [
+      (Glyph.half_head, 0),
+      (:half_head, 1),
+      (:black_head, 0),
+      (:black_head, 1),
+    ] {
+      image = glyphs.draw(glyph, staff, F64(half) / 2.0).rasterize()
+      (left, right) = (image.bounds.left, image.bounds.right)
+      expect (left, right) == (0, staff.percent(130))
+
+      // Any other stem that's allowed covers these two, which start as far out as they may.
+      (up_foot, down_foot) = ((2 * half - space).ceil_div(4), (2 * half + space).floor_div(4))
+      expect staff.thickness().any_below(inset => image.ink(right - 1 - inset, up_foot - 1) >= 64)
+      expect staff.thickness().any_below(inset => image.ink(left + inset, down_foot) >= 64)
+    }
+  }
+}

@@ -30,9 +30,10 @@ spec fn shows(staff: Staff, lines: [Drawing], events: [Event]) -> Bool {
   lines.flat_map(line => signs(line.marks())) == events.flat_map(event => signs_for(staff, event))
 }
 
-// Whether the line's marks are in order, apart, and inside the margins.
+// Whether the line's marks are in order, apart and inside the margins, and its stems are in place.
 spec fn is_legible(font: Font, line: Drawing, width: Int) -> Bool {
   are_in_order(font, line.marks(), font.staff.space, width - font.staff.space)
+    and line.stems_meet_heads(font)
 }
 
 pub fn Page.new(melody: Melody, staff: Staff, width: Width) -> Page {
