@@ -21,6 +21,8 @@ type Engraver {
 }
   claim @staff == @font.staff and @slots.size == @line.size
   claim every index, slot in @slots { spacing.has_room(@font, @line, index, slot) }
+  claim every index in 1..@slots.size { @slots[index].start == @slots[index - 1].end }
+  claim every each in @drawing.ties { each.is_legible(@staff) }
   claim 0 <= @drawing.heading_size <= @drawing.symbols.size
 
 // The staff runs from `left` up to `right`, and the events are spread over what the heading leaves.
@@ -34,9 +36,12 @@ pub fn engrave(
   right: Int,
 ) -> Drawing {
   proved require spacing.needed_width(font, line, line.size) <= right - heading.end
+  proved require line.size > 0 and (arriving_tie is none or line[0].ends_tie)
   claim signs(result.marks()) == line.flat_map(event => signs_for(font.staff, event))
   claim are_in_order(font, result.marks(), heading.end, right)
   claim result.stems_meet_heads(font)
+  claim every each in result.ties { each.is_legible(font.staff) }
+  claim result.leaving_tie is none or line[line.size - 1].starts_tie
 
   var engraver = Engraver {
     font,
@@ -60,6 +65,7 @@ pub fn engrave(
     )
     invariant engraver.drawing.marks().filter(mark => has_stem(mark.glyph))
       == stemmed_heads(font, line, engraver.slots, index)
+    invariant engraver.drawing.leaving_tie is none or line[line.size - 1].starts_tie
     invariant heading.end <= if index == 0 { heading.end } else { engraver.slots[index - 1].end }
 
     if event.position is some(position) {
@@ -212,6 +218,10 @@ fn Engraver.head_bounds(self, index: Int, position: Int) -> Rect {
 
 // A tie bends away from its first note's stem. From a line's last note, this is its first half.
 fn Engraver.add_tie(edit self, index: Int, position: Int) {
+  proved require 0 <= index < @line.size and @line[index].position == position
+  proved require @line[index].starts_tie
+  claim index + 1 == @line.size or @drawing.leaving_tie == old @drawing.leaving_tie
+
   (event, slot) = (@line[index], @slots[index])
   direction = @directions[index].opposite()
   head = @head_bounds(index, position)
@@ -231,6 +241,8 @@ fn Engraver.add_tie(edit self, index: Int, position: Int) {
 
 // The second half of a split tie, which leads to the line's first note.
 fn Engraver.add_arriving_tie(edit self, direction: Direction) {
+  proved require @line.size > 0 and @line[0].ends_tie
+
   position = @line[0].position else panic("a tie never leads to a rest")
   first = @wall(@slots[0].start, @head_bounds(0, position))
   second = @obstacle_at_end(0, position, direction)

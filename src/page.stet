@@ -30,10 +30,11 @@ spec fn shows(staff: Staff, lines: [Drawing], events: [Event]) -> Bool {
   lines.flat_map(line => signs(line.marks())) == events.flat_map(event => signs_for(staff, event))
 }
 
-// Whether the line's marks are in order, apart and inside the margins, and its stems are in place.
+// Whether the line's marks are in order inside the margins, and its stems and ties are sound.
 spec fn is_legible(font: Font, line: Drawing, width: Int) -> Bool {
   are_in_order(font, line.marks(), font.staff.space, width - font.staff.space)
     and line.stems_meet_heads(font)
+    and every tie in line.ties { tie.is_legible(font.staff) }
 }
 
 pub fn Page.new(melody: Melody, staff: Staff, width: Width) -> Page {
@@ -81,6 +82,7 @@ fn wrap(font: Font, melody: Melody, width: Width) -> List<Drawing> {
   while done < events.size {
     invariant 0 <= done <= events.size and shows(font.staff, lines, events[..done])
     invariant every line in lines { is_legible(font, line, width) }
+    invariant if lines.last()?.leaving_tie is not none { done > 0 and events[done - 1].starts_tie }
     decreases events.size - done
 
     prove events[done..][..1] == events[done..done + 1]

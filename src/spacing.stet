@@ -3,6 +3,7 @@ import ./font { Font }
 import ./glyphs
 import ./notation { BarLine, Event }
 import ./staff { Staff, toward_middle }
+import ./tie
 
 // The widths that an event takes up, from left to right.
 data Extent {
@@ -49,9 +50,6 @@ pub fn undotted_width(font: Font, line: [Event], index: Int) -> Int {
   font.width(glyphs.head(value)) + max(flag, font.staff.ledger_overhang(position))
 }
 
-// The white that a tie needs between the things that it's fitted between.
-pub fn tie_room(staff: Staff) -> Int { staff.percent(260) }
-
 fn extent(font: Font, line: [Event], index: Int) -> Extent {
   require 0 <= index < line.size
   claim never panics
@@ -63,14 +61,14 @@ fn extent(font: Font, line: [Event], index: Int) -> Extent {
   if event.position is some(position) { lead += staff.ledger_overhang(position) }
   if index == 0 or line[index - 1].bar_line is not none { lead += staff.space }
 
-  if index == 0 and event.ends_tie { lead = max(lead, tie_room(staff)) }
+  if index == 0 and event.ends_tie { lead = max(lead, tie.room(staff)) }
 
   // A note that's four times as long gets twice the white.
   gap = staff.percent((1000 * event.length.ticks()).isqrt())
   Extent {
     lead,
     body: undotted_width(font, line, index) + event.length.dots * dot_pitch(font),
-    gap: if event.starts_tie { max(gap, tie_room(staff)) } else { gap },
+    gap: if event.starts_tie { max(gap, tie.room(staff)) } else { gap },
     bar_line: bar_line_width(staff, event.bar_line),
   }
 }
@@ -145,8 +143,8 @@ pub spec fn has_room(font: Font, line: [Event], index: Int, slot: Slot) -> Bool 
     (slot.x - slot.start, slot.end - bar_line_width(staff, event.bar_line) - slot.x - body)
   position = event.position else return before >= 0 and after > 0
   before >= accidental_room(font, event) + staff.ledger_overhang(position)
-    and (index > 0 or not event.ends_tie or before >= tie_room(staff))
-    and after >= if event.starts_tie { tie_room(staff) } else { 1 }
+    and (index > 0 or not event.ends_tie or before >= tie.room(staff))
+    and after >= if event.starts_tie { tie.room(staff) } else { 1 }
 }
 
 // Whether the slots follow one another from `left` up to `right`, each with room for its event.

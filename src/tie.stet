@@ -25,10 +25,26 @@ spec fn is_clear_of_line(staff: Staff, tie: Tie, line: Int) -> Bool {
     or (tie.bounds.top >= line_bottom and crown_top > line_bottom)
 }
 
+// Whether the tie is about two spaces wide or more, has room to bend, and is clear of every line.
+pub spec fn Tie.is_legible(self, staff: Staff) -> Bool {
+  @bounds.right - @bounds.left >= 2 * staff.space - 1
+    and @bounds.bottom - @bounds.top > crown_thickness(staff)
+    and every line in 0..line_count { is_clear_of_line(staff, self, line) }
+}
+
+// The white that a tie needs between the two things that it's fitted between.
+pub fn room(staff: Staff) -> Int { staff.percent(260) }
+
 // `first` and `second` are the noteheads, each with whatever else is in the tie's way there.
 pub fn fit(staff: Staff, position: Int, direction: Direction, first: Rect, second: Rect) -> Tie {
+  proved require first.left <= first.right and second.left <= second.right
+  proved require second.left - first.right >= room(staff)
+  claim result.is_legible(staff) and result.direction == direction
   claim result.bounds.is_apart_from(first) and result.bounds.is_apart_from(second)
-  claim every line in 0..line_count { is_clear_of_line(staff, result, line) }
+
+  // Each tip is over its box, or just beside it.
+  claim first.left <= result.bounds.left <= first.right + staff.clearance()
+  claim second.left - staff.clearance() <= result.bounds.right <= second.right
 
   (tip, crown) = tip_and_crown(staff, position, direction, second.left - first.right)
 
