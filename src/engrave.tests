@@ -2,7 +2,7 @@
 import ./composer { Piece, Written }
 import ./page { Page }
 import ./parse
-import ./rules { any_page }
+import ./rules { any_page, layer }
 
 fn is_head(symbol: Symbol) -> Bool { symbol.glyph.name.ends_with("_head") }
 fn is_rest(symbol: Symbol) -> Bool { symbol.glyph.name.ends_with("_rest") }
@@ -98,6 +98,31 @@ test "a stem on the middle line points down, and so do stems that are as far abo
     == [true, false, false, false, false, true, true]
 }
 
+test "a lone stem ends three and a half spaces from its note, and one more for each extra flag" {
+  (sheet, line) = only_line("G4/4 D5/8 r G4/16 r D5/32", 8)
+  for index, note in stem_groups(sheet, line).flatten() {
+    tip = if note.points_up() { note.stem.top } else { note.stem.bottom }
+    halves = (2 * tip - note.head.top - note.head.bottom).abs()
+    expect (halves - 8 * [7, 7, 9, 11][index]).abs() <= 1
+  }
+}
+
+test "a ledger line sticks out as far on both sides of its notehead" {
+  (sheet, line) = only_line(each("C4/1", "A5/2", "C4/8"), 10)
+  head = sheet.font.bounds(line.symbols.first_where(is_head) else panic("there's a note"))
+  expect (line.lines[5].left, line.lines[5].right) == (head.left - 4, head.right + 4)
+}
+
+test "a beam makes way for a tall accidental on its second note" {
+  (sheet, line) = only_line("C4/32 Bbb4 C4 C4", each(4..=12))
+  sign = line.symbols.first_where(symbol => symbol.glyph == :double_flat) else panic("it's shown")
+  box = sheet.font.bounds(sign)
+  beams = layer(sheet, line, Drawing { beams: line.beams })
+  for x in box.left..box.right {
+    for y in box.top - sheet.font.staff.clearance()..box.bottom { expect beams.ink(x, y) == 0 }
+  }
+}
+
 test "flags hang from the tip of their stem toward its note, a space apart" {
   space = each(4..=12)
   (sheet, line) = only_line("G4/8 r G4/16 r G4/32 r D5/8 r D5/16 r D5/32", space)
@@ -128,6 +153,7 @@ fn stubs(text: Str) -> Text {
         bar => line.stems.filter(other => bar.left <= other.left < bar.right) == [stem]
       )
       if bars.is_empty() { return "o" }
+      expect bars.all(bar => bar.right - bar.left == stem.width() + 6)  // It sticks out by a space.
       bars.map(bar => if bar.left < stem.left { "<" } else { ">" }).join("")
     })
     .join(" ")

@@ -30,6 +30,7 @@ test beams {
   "C4/4 C4/8 C4 C4 C4 C4/4"             => "o o-o o-o o "
   "C4/8 C4/16 C4 C4/8 C4 C4/16 r C4 C4" => "o-o-o o-o o o o-o "
   "C4/8 C4 C4 | C4/1"                   => "o o-o o "
+  "time 2/2 C4/8 C4 C4 C4 C4 C4 C4/4"   => "o-o-o-o o-o o "
   "time 3/4 C4/8 C4 C4 C4 C4 C4"        => "o-o o-o o-o "
   "time 6/8 C4/8 C4 C4 C4 C4 C4"        => "o-o-o o-o-o "
   "time 7/8 C4/8 C4 C4 C4 C4 C4 C4"     => "o-o o-o o-o-o "

@@ -46,6 +46,11 @@ test "a half that arrives on its note's stem side stops short of the stem" {
   expect line.ties[0].bounds.right < line.stems[0].left
 }
 
+test "a half that leaves a line stops just short of the bar line" {
+  line = page_of("r/2 F4/8 G4 A4 B4~ | B4/2 r", 170).lines[0]
+  expect line.lines[line.lines.size - 1].left - line.ties[0].bounds.right == 2
+}
+
 test "a split tie from a whole note bends as it would from a half note" {
   expect tie_bends("G4/1~ | G4/8 C5 E5 F5 E5/4 D5", 17, 130) == [[:down], [:down]]
 }

@@ -118,15 +118,18 @@ test "every stem meets its notehead and each bar of its beam, and ends inside th
       expect head_layer.darkest_in(stem) >= 128
     }
 
+    beam_layer = layer(sheet, line, Drawing { beams: line.beams })
     for segment in line.beams {
       var bar = Canvas(Rect { ..head_layer.bounds, left: segment.left, right: segment.right })
       segment.paint(sheet.font.staff, edit bar)
       stems = line.stems.filter(stem => segment.left <= stem.left < segment.right)
       expect stems.size > 0 and stems.all(stem => bar.darkest_in(stem) == 255)
-      if segment.bar != segment.beam.bar_for_flag(0) { continue }
       for stem in stems {
         tip = if segment.beam.direction == :up { stem.top } else { stem.bottom - 1 }
-        for x in stem.left..stem.right { expect bar.ink(x, tip) == 255 }
+        for x in stem.left..stem.right {
+          expect beam_layer.ink(x, tip) == 255
+          if segment.bar == segment.beam.bar_for_flag(0) { expect bar.ink(x, tip) == 255 }
+        }
       }
     }
   }

@@ -34,3 +34,9 @@ test "a rest that fills its bar is centered" {
   rest = justify(font, events_of("r/1 | C4/1")[..1], 0, 101)[0]
   expect (rest.x, rest.x + font.width(:whole_rest)) == (44, 56)
 }
+
+test "a rest that only starts or ends its bar is placed as a note would be" {
+  font = Font(Staff { space: 10 })
+  slots = justify(font, events_of("r/2 r/2"), 0, 200)
+  expect slots.map(slot => slot.x - slot.start) == [10, 0]
+}
