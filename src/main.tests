@@ -1,7 +1,8 @@
 // These tests run the real main on a simulated machine.
 import server/scenarios {
-  CommandResult, check_all_or_nothing, read_file, read_file_bytes, run_command,
+  CommandResult, check_all_or_nothing, read_file, read_file_bytes, run_command, write_file,
 }
+import ./png { decode_grays }
 
 const tune = "clef treble key G time 3/4 # A tune\nD4/8 | G4/4.~ G4/16 F#4 r/4 | Bb5/2.\n"
 
@@ -45,4 +46,29 @@ test "each refusal has its message and exit code, and writes nothing" with scena
 
 test "whatever fails, a page is saved whole or not at all" with scenarios {
   with_tool(() => check_all_or_nothing("tune -o a.png -s 17 -w 200"))
+}
+
+const sampler: [u8] = embed "../examples/sampler.txt"
+const pictures = embed "golden/"
+
+// Between them, these have every glyph. The other tests know a glyph only by its name, so it's
+// these that tell a natural from a sharp. After a change that's meant to show, draw each picture
+// again with the same options, and look at it.
+test "pages match pictures that were checked by eye" with scenarios {
+  (name, options, melody) = each(
+    ("sampler-25.png", "sampler", ""),
+    ("sampler-17.png", "sampler -s 17 -w 400", ""),
+    ("sampler-58.png", "sampler -s 58 -w 1000", ""),
+    ("bass.png", "-s 33 -w 300", "clef bass key C# time 10/32 A2/32 r F#3/8."),
+    ("56-8.png", "-s 33 -w 300", "clef bass key Cb time 56/8 r/2."),
+    ("79-16.png", "-s 33 -w 300", "time 79/16 r/4.."),
+  )
+  picture = pictures.first_where(file => file.0 == name) else panic("the picture is in golden/")
+  with_tool(() => {
+    write_file("sampler", sampler)
+    expect run_command("{options} -o a.png", input: melody) == CommandResult {}
+    file = read_file_bytes("a.png") else panic("the page was saved")
+    expect file[16..24] == picture.1[16..24]  // The width and the height.
+    expect decode_grays(file) == decode_grays(picture.1)
+  })
 }
