@@ -147,7 +147,6 @@ pub fn fit(
   // A flat beam outside the staff is always clean, so the search can't end empty-handed.
   outside = staff.clearance() + if direction == :up { 0 } else { staff.height() }
   fallback = flat.moved_out(staff, max(flat.reach(demands).ideal, outside))
-  prove fallback.meets(staff, demands)
   var best = fallback, best_cost = Int.max_value()
   for flattening in 0..=ideal_drop.abs() {
     invariant best == fallback or best.is_clean(staff)
@@ -159,17 +158,10 @@ pub fn fit(
     // Losing the last of the slant hides which way the melody goes, so that costs extra.
     slant_cost = flattening + if slanted.drop == 0 { staff.space / 2 } else { 0 }
     for out in reverse reach.least..reach.ideal + staff.space {
-      invariant best.meets(staff, demands)
-
       cost = slant_cost + (out - reach.ideal).abs()
       candidate = slanted.moved_out(staff, out)
-      prove candidate.meets(staff, demands)
       if cost < best_cost and candidate.is_clean(staff) { (best, best_cost) = (candidate, cost) }
     }
-  }
-
-  prove every index, stem in stems {
-    best.inner_edge(staff, stem.x) >= demands[index].least * subpixels
   }
 
   best

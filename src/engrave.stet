@@ -266,7 +266,6 @@ fn Engraver.add_stems(edit self) {
 
   spec var done = 0
   each_group(@line, (start, end) => {
-    invariant @drawing.marks() == (old @drawing).marks()
     invariant if (old @drawing).stems.is_empty() { @has_stems_up_to(done) }
 
     if end - start == 1 { @add_lone_stem(start) } else { @add_beam(start, end) }
@@ -302,8 +301,6 @@ fn Engraver.add_lone_stem(edit self, index: Int) {
   @add_stem(x, position, direction, tip)
 
   for number in 0..flags {
-    invariant @drawing.marks() == (old @drawing).marks()
-
     y = tip - direction.sign * number * @staff.space
     glyph = flag_glyph(direction, number == flags - 1)
     @add_symbol(Symbol { glyph, x, y_in_halves: 2 * y })

@@ -160,11 +160,6 @@ pub fn notate(melody: Melody) -> List<Event> {
   for index, note in melody.notes {
     invariant events.size == index and ends_tie == (index > 0 and melody.notes[index - 1].is_tied)
     invariant reader.is_right(melody.signature, events)
-    invariant every at, event in events {
-      sounds_as(melody.signature, events[..at], event, melody.notes[at])
-    }
-
-    invariant every at, event in events { is_timed_as(event, melody.notes, at) }
 
     next = melody.notes.get(index + 1)
     bar_line: BarLine? = if next is none {

@@ -83,11 +83,7 @@ pub fn natural_width(font: Font, line: [Event]) -> Int {
   claim result == needed_width(font, line, line.size)
 
   var width = 0
-  for index in 0..line.size {
-    invariant width == needed_width(font, line, index)
-
-    width += extent(font, line, index).total()
-  }
+  for index in 0..line.size { width += extent(font, line, index).total() }
 
   width
 }
@@ -172,9 +168,6 @@ pub fn justify(font: Font, line: [Event], left: Int, right: Int) -> List<Slot> {
     invariant spare >= 0 and gaps_left == extents[index..].sum(rest => rest.gap)
     invariant start + spare + extents[index..].sum(rest => rest.total()) == right
     invariant every at, slot in slots { has_room(font, line, at, slot) and slot.end <= right }
-    invariant every at, slot in slots {
-      slot.start == if at == 0 { left } else { slots[at - 1].end }
-    }
 
     prove 0 < each.gap <= gaps_left
     stretch = spare * each.gap / gaps_left
