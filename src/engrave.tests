@@ -114,7 +114,8 @@ test "a ledger line sticks out as far on both sides of its notehead" {
 }
 
 test "a beam makes way for a tall accidental on its second note" {
-  (sheet, line) = only_line("C4/32 Bbb4 C4 C4", each(4..=12))
+  text = each("C4/8 Bbb4", "G3/16 Dbb5", "A3/16 Abb5", "C4/16 Fbb5")
+  (sheet, line) = only_line(text, each(4..=12))
   sign = line.symbols.first_where(symbol => symbol.glyph == :double_flat) else panic("it's shown")
   box = sheet.font.bounds(sign)
   beams = layer(sheet, line, Drawing { beams: line.beams })
