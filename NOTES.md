@@ -13,7 +13,7 @@
 7. Every tie bends away from its first note's stem, from end to end, wherever the lines wrap.
 
 ## Other rules
-- Short notes are beamed by the quarter note. Where the time signature counts eighths or less, they go in threes if the bar divides by three, and otherwise in twos with a last group of three. Four plain eighths that fill half a bar of 4/4, or a beat of 2/2, share one beam. A rest breaks a beam.
+- Short notes are beamed by the quarter note. Where the time signature counts eighths or less, they go in threes if the bar divides by three, and otherwise in twos with a last group of three. Four plain eighths that fill half a bar of 4/4, or a half note's beat as in 2/2, share one beam. A rest breaks a beam.
 - A beam slants a quarter of a space for each step between its outer notes, up to one space and a slope of one in five. It's flat if an inner note is nearer to it than both outer ones.
 - A stem points toward the middle line, and down from the middle line itself. Under a beam, the farthest note decides, and a draw goes down.
 - A short note between longer ones gets a stub of beam. At either end of a group it points inward. Otherwise it points right if the note starts where one of twice its length could, and left if not.

@@ -34,17 +34,22 @@ It exits with 1 if the melody has a mistake or can't fit the width, 2 for a wron
 - **Noteheads** never move up or down to make room for either.
 
 ## What's proved
-These are proved of the places and sizes that are chosen. Turning those into pixels is only tested.
-- The staff is the largest with whole-pixel spacing that fits the height you gave.
-- Each line's or space's position is exactly in its middle, with no rounding. Putting each note at the right position is only tested.
-- In every column, the white between a beam and a staff line is either nothing, or at least a pixel and a quarter of a space. That beams still follow the melody, with stems of an ordinary length, is only tested.
-- The end that's chosen for a beamed stem is wholly inside the outermost bar, in the stem's first column.
-- A tie shares no row with a staff line, and its crown has a white row on both sides. There's also a white row or column between it and the two boxes that it's fitted between. That those boxes keep it off the noteheads is only tested.
+These are proved of the places and sizes that are chosen, for every melody, staff and width that gives a page. Turning them into pixels is only tested, and so is that a melody which fits is never refused.
+- **The staff** is the largest with whole-pixel spacing that fits the height you gave. Each line's or space's position is exactly in its middle, with no rounding. Drawing the five lines there is only tested.
+- **Pitches.** Each note's position and accidental read as its pitch, given the clef, the key and the earlier accidentals in its bar, whether or not you carry those into other octaves. A note that's tied over has no accidental, and a tie in the text always leads to the same pitch. The rest of reading the text is only tested, and so is drawing the clef, the key signature, ledger lines and bar lines.
+- **Wrapping.** Line after line, the page has just the melody's accidentals, noteheads, rests and dots, in order and each at its height. On a line they go from left to right inside the margins, with a white column between each and the next. That each gets the right shape is only tested, and so is keeping flags, stems and ledger lines out of their way.
+- **Stems.** Every half or black notehead has one stem, and there are no others. It starts within a quarter of a space of the notehead's middle, in its first or last columns, and ends at least two spaces from that middle. Which way it points is only tested.
+- **Beams.** In every column, the white between a beam and a staff line is either nothing, or at least a pixel and a quarter of a space. The end that's chosen for a beamed stem is wholly inside the outermost bar, in the stem's first column. That the bar is drawn over each of its stems, and that beams follow the melody, is only tested.
+- **Ties.** Every tie, and each half of a split one, is at least two spaces wide less a pixel, and is taller than its crown is thick. It shares no row with a staff line, and its crown has a white row on both sides. Its tips reach the two boxes that it's fitted between, to within a quarter of a space rounded up, with a white row or column to spare. That those boxes keep it off the noteheads, that no tie is left out, and which way it bends, are only tested.
 
 ## What's only tested
-- On pages of made-up melodies, pixel by pixel: staff lines are solid and even, stems meet their noteheads and beams, beams leave no slivers, ties and beams touch no symbol, symbols stay apart, and the margins are white.
-- On those pages, and on narrow ones that are full of ties: each tie, and each half of a split one, bends away from its first note's stem, stops short of a stem on its own side, and touches no symbol, stem or beam.
-- A separate sight-reader gets every pitch, duration and tie back from the symbols and lines on those pages.
-- Reading the text, grouping beams, wrapping lines, and saving a page whole or not at all. The PNG is read back by a plain decoder, and by Python's zlib.
+The made-up melodies have pickups, and any key and time signature. Their staves are up to 95 pixels tall, and some of their pages are narrow and full of ties.
+- On those pages, pixel by pixel: staff lines are solid and even, stems meet the ink of their noteheads and beams, beams leave no slivers, ties and beams touch no symbol, symbols stay apart, and the margins are white. The saved file has all of those parts and nothing else.
+- On the same pages: each tie, and each half of a split one, bends away from its first note's stem, and stops short of a stem on its own side. Stems point the right way, beams follow the beats, dots are in their spaces, and a line ends at a bar line if it has one.
+- A separate sight-reader gets every pitch, duration, tie and bar line back from the symbols and lines on those pages, and the time signature too.
+- By examples: reading the text, the places of rests, flags and stubs, and saving a page whole or not at all. The PNG is read back by a plain decoder, and by Python's zlib.
+- What each symbol looks like. Six pages have to match the pictures in src/golden, which were checked by eye.
 
-That nothing is cut off at the page's edge is also checked at run time, for every shape that's painted.
+## What's checked at run time
+- Nothing that's painted is cut off at the page's edge.
+- Each glyph is from a staff line's thickness to four spaces wide, and only eighths and shorter notes are beamed. The proofs rely on both.
