@@ -1,5 +1,6 @@
 #!/usr/bin/env python3
 """Runs the built program from a shell, whose redirections a simulated machine doesn't have."""
+import os
 import pathlib
 import subprocess
 import tempfile
@@ -13,9 +14,20 @@ def run(arguments):
     with tempfile.TemporaryDirectory() as name:
         folder = pathlib.Path(name)
         (folder / "song").write_bytes(MELODY)
+        (folder / "copy").write_bytes(MELODY)
+        (folder / "soft").symlink_to("song")
+        os.link(folder / "song", folder / "hard")
         done = subprocess.run(f'"$PROGRAM" {arguments}', shell=True, cwd=folder, capture_output=True)
         assert (folder / "song").read_bytes() == MELODY, f"the melody was lost: {arguments}"
         return done.returncode, done.stderr
 
 
-assert run("-o song < song") == (2, REFUSAL)
+NAMES = ["song", '"$PWD/song"', "soft", "hard"]
+SOURCES = [way + name for way in ["", "< ", "/dev/stdin < "] for name in NAMES]
+
+# However the melody is given, the page can go anywhere but to one of that file's names.
+for source in SOURCES:
+    for out in NAMES:
+        assert run(f"{source} -o {out}") == (2, REFUSAL), (source, out)
+    for out in ["new", "copy", "/dev/stdout", "/dev/null"]:
+        assert run(f"{source} -o {out}") == (0, b""), (source, out)
