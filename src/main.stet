@@ -26,31 +26,38 @@ table Cause | exit_code: u8 {
 
 data Failure { cause: Cause, message: Text }
 
-fn check_destination(options: Options) {
-  if options.out is none and Terminal.is_terminal(:output) {
-    fail Failure { cause: :usage, message: "name a file for the page with --out, or redirect it" }
+// `origin` is none if standard input isn't a file.
+data Input { bytes: List<u8>, origin: io.Stat? }
+
+fn read_input(file: cli.File?) -> Input {
+  if file is some(named) {
+    return Input { bytes: io.reader(named.path()).read_all(), origin: io.stat(named.path()) }
   }
 
-  if options.file is some(file) and options.out is some(out) {
-    is_input = io.is_same_file(file.path(), out.path()) catch e {
-      fail Failure { cause: :usage, message: "{e}" }
-    }
+  redirected = io.open_stdin() else return Input { bytes: io.read_stdin(), origin: none }
+  Input { bytes: redirected.read_all(), origin: redirected.stat() }
+}
 
-    if is_input {
-      fail Failure { cause: :usage, message: "the page would overwrite the melody" }
-    }
+fn check_destination(out: Path, origin: io.Stat) {
+  existing = io.stat(out) catch e { fail Failure { cause: :usage, message: "{e}" } }
+  if existing is some(file) and file.is_same_file(origin) {
+    fail Failure { cause: :usage, message: "the page would overwrite the melody" }
   }
 }
 
 fn run(options: Options) {
-  check_destination(options)
-  input = (io.reader_or_stdin(options.file?.path()).read_all()) catch e {
-    fail Failure { cause: :usage, message: "{e}" }
+  if options.out is none and Terminal.is_terminal(:output) {
+    fail Failure { cause: :usage, message: "name a file for the page with --out, or redirect it" }
+  }
+
+  input = read_input(options.file) catch e { fail Failure { cause: :usage, message: "{e}" } }
+  if options.out is some(out) and input.origin is some(origin) {
+    check_destination(out.path(), origin)
   }
 
   // Notes are ASCII, so a comment may be in any encoding.
   sheet = Page(
-    parse.parse(input.utf8_lossy()),
+    parse.parse(input.bytes.utf8_lossy()),
     Staff.fit(options.staff_height),
     options.width,
   ) catch e {
