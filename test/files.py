@@ -31,3 +31,5 @@ for source in SOURCES:
         assert run(f"{source} -o {out}") == (2, REFUSAL), (source, out)
     for out in ["new", "copy", "/dev/stdout", "/dev/null"]:
         assert run(f"{source} -o {out}") == (0, b""), (source, out)
+
+assert run(f"song -o {'x' * 300}")[0] == 3
