@@ -16,6 +16,7 @@ def run(arguments):
         (folder / "song").write_bytes(MELODY)
         (folder / "copy").write_bytes(MELODY)
         (folder / "soft").symlink_to("song")
+        (folder / "loop").symlink_to("loop")
         os.link(folder / "song", folder / "hard")
         done = subprocess.run(f'"$PROGRAM" {arguments}', shell=True, cwd=folder, capture_output=True)
         assert (folder / "song").read_bytes() == MELODY, f"the melody was lost: {arguments}"
@@ -32,4 +33,8 @@ for source in SOURCES:
     for out in ["new", "copy", "/dev/stdout", "/dev/null"]:
         assert run(f"{source} -o {out}") == (0, b""), (source, out)
 
-assert run(f"song -o {'x' * 300}")[0] == 3
+# A page that can't be saved is reported as that, whatever the cause. The last source is a pipe.
+for source in ["song", "< song", "<<END\nC4\nEND"]:
+    for out in ["x" * 300, "loop", "loop/page", "song/page", "nowhere/page", ".", "/dev/full"]:
+        code, message = run(f"-o {out} {source}")
+        assert code == 3 and b"couldn't write the page" in message, (source, out[:20], code)
