@@ -26,6 +26,10 @@ table Cause | exit_code: u8 {
 
 data Failure { cause: Cause, message: Text }
 
+fn unsaved(reason: io.Error) -> Failure {
+  Failure { cause: :output, message: "couldn't write the page: {reason}" }
+}
+
 // `origin` is none if standard input isn't a file.
 data Input { bytes: List<u8>, origin: io.Stat? }
 
@@ -39,7 +43,7 @@ fn read_input(file: cli.File?) -> Input {
 }
 
 fn check_destination(out: Path, origin: io.Stat) {
-  existing = io.stat(out) catch e { fail Failure { cause: :usage, message: "{e}" } }
+  existing = io.stat(out) catch e { fail unsaved(e) }
   if existing is some(file) and file.is_same_file(origin) {
     fail Failure { cause: :usage, message: "the page would overwrite the melody" }
   }
@@ -64,9 +68,7 @@ fn run(options: Options) {
     fail Failure { cause: :melody, message: "{e}" }
   }
 
-  io.save_or_print(options.out?.path(), write => sheet.write_png(write)) catch e {
-    fail Failure { cause: :output, message: "couldn't write the page: {e}" }
-  }
+  io.save_or_print(options.out?.path(), write => sheet.write_png(write)) catch e { fail unsaved(e) }
 }
 
 fn main() -> u8 {
