@@ -59,3 +59,5 @@ test "keys follow the circle of fifths" {
   )
   for index, name in names.words().list() { expect parse_key(name) == index - 7 }
 }
+
+test "a comment ends at a carriage return" { expect parse("C4 # verse\rD4 E4\r").notes.size == 3 }
