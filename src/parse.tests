@@ -1,3 +1,6 @@
+import random
+import ./composer
+
 fn mistake_in(text: Str) -> Text {
   _ = parse(text) catch e {
     return match e {
@@ -61,3 +64,16 @@ test "keys follow the circle of fifths" {
 }
 
 test "a comment ends at a carriage return" { expect parse("C4 # verse\rD4 E4\r").notes.size == 3 }
+
+test "however lines end, comments hide no notes, and a mistake has its line's number" (seed: u32) {
+  var rng = random.new(seed)
+  plain = composer.compose(edit rng, 30).text
+  ending = each("\n", "\r\n", "\r", "\u{2028}", "\u{2029}")
+  var text = ""
+  for line in plain.lines() {
+    text.add("{line}{["", " #", " # C4 | key é"][rng.below(3)]}{ending}")
+  }
+
+  expect parse(text) == parse(plain)
+  expect mistake_in("{text}key G") == "late_setting at {plain.lines().size + 1}:key"
+}
