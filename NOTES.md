@@ -26,5 +26,7 @@
 - Lines are stretched to the margin, but the last by no more than a third.
 - A rest that has a bar to itself is centered, and keeps the duration that was written.
 - A sliver is any white between a beam and a staff line that's thinner than a quarter of the distance between lines, or than one pixel.
+- A line of a melody's text ends at LF, CR LF, a lone CR, or Unicode's line or paragraph separator.
+- `--out` is refused if it's the melody's own file, whether that's named or redirected to standard input.
 - There are no chord names, lyrics, triplets or repeats, and a melody has one clef, key and time signature.
 - The limits on the staff's height and the page's width keep one line of music under 200 MB.

@@ -52,12 +52,17 @@ pub spec fn ties_keep_their_pitch(notes: [Note]) -> Bool {
   }
 }
 
+// A comment that ran on past the end of its line would hide the notes after it.
+fn with_line_feeds(text: Str) -> Text {
+  text.replace("\r\n", "\n").replace("\r", "\n").replace("\u{2028}", "\n").replace("\u{2029}", "\n")
+}
+
 pub fn parse(text: Str) -> Melody {
   claim if succeeds { ties_keep_their_pitch(result.notes) }
   claim if succeeds { result.notes.last() is some(last) and not last.is_tied }
 
   var parser = Parser {}
-  for index, line in text.trim_prefix("\u{feff}").lines() {
+  for index, line in with_line_feeds(text).lines() {
     var setting: Word? = none
     for spelling in line.words() {
       if spelling.starts_with("#") { break }
