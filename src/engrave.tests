@@ -171,6 +171,8 @@ test stubs {
   "time 6/8 C5/8 C5/16 C5/8 | C5/4." => "o < o o"
   "C5/16. C5/32 C5/8"                => "o < o"
   "C5/16 C5/32 C5/16. C5/16"         => "o > o o"
+  "time 6/8 C5/8. C5/32 C5/8"        => "o >> o"
+  "C5/16 C5/32 C5/8 C5/32"           => "o < o <<"
 }
 
 // Where each note starts in its bar, in 128ths of a whole note.
