@@ -1,4 +1,5 @@
 // The conventions in NOTES.md for dots, rests, stems, flags, beams and bar lines.
+import random
 import ./composer { Piece, Written }
 import ./page { Page }
 import ./parse
@@ -173,6 +174,21 @@ test stubs {
   "C5/16 C5/32 C5/16. C5/16"         => "o > o o"
   "time 6/8 C5/8. C5/32 C5/8"        => "o >> o"
   "C5/16 C5/32 C5/8 C5/32"           => "o < o <<"
+}
+
+// One long bar of short notes has rhythms that the usual made-up melodies seldom do.
+test "wherever a beam has a second or third bar, it has the ones before that too" (seed: u32) {
+  var rng = random.new(seed), text = "time 99/{each(4, 8)}"
+  for _ in 0..56 {
+    text.add(" {["G4", "C5"][rng.below(2)]}/{8 << rng.below(3)}{["", "", ".", ".."][rng.below(4)]}")
+  }
+
+  for line in Page(parse.parse(text), Staff { space: 6 }, 120 + rng.below(500)).lines {
+    for inner in line.beams.filter(segment => segment.bar != segment.beam.bar_for_flag(0)) {
+      outer = line.beams.filter(segment => segment.bar == inner.bar + inner.beam.direction.sign)
+      expect outer.any(segment => segment.left <= inner.left and inner.right <= segment.right)
+    }
+  }
 }
 
 // Where each note starts in its bar, in 128ths of a whole note.
