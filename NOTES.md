@@ -16,7 +16,7 @@
 - Short notes are beamed by the quarter note. Where the time signature counts eighths or less, they go in threes if the bar divides by three, and otherwise in twos with a last group of three. Four plain eighths that fill half a bar of 4/4, or a half note's beat as in 2/2, share one beam. A rest breaks a beam.
 - A beam slants a quarter of a space for each step between its outer notes, up to one space and a slope of one in five. It's flat if an inner note is nearer to it than both outer ones.
 - A stem points toward the middle line, and down from the middle line itself. Under a beam, the farthest note decides, and a draw goes down.
-- A short note between longer ones gets a stub of beam. At either end of a group it points inward. Otherwise it points right if the note starts where one of twice its length could, and left if not.
+- A short note between longer ones gets a stub of beam. At either end of a group it points inward, and next to a second bar it points along that. Otherwise it points right if the note starts where one of twice its undotted length could, and left if not. A note's two stubs point the same way.
 - A dot is in its note's space, or in the space above its note's line. A rest's is just above the middle line.
 - A whole rest hangs from the second line down, and a half rest sits on the middle line.
 - A tie goes by its first note's stem as that's drawn on its own line, even where a break splits a beam. In a chain, each tie goes by its own first note.

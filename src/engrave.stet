@@ -358,12 +358,18 @@ fn Engraver.add_segments(edit self, fitted: Beam, flag: Int, group: [Event], ste
 
     var left = stems[start].x, right = stems[end - 1].x + @staff.thickness()
     if run.size == 1 {
-      // A stub points into its group, or else at the note that completes the next longer value.
-      is_leading = run[0].onset % (music.whole_note_ticks / (4 << flag)) == 0
-      points_right = start == 0 or (end < group.size and is_leading)
-      if points_right { right += @staff.space } else { left -= @staff.space }
+      if stubs_point_right(group, start) { right += @staff.space } else { left -= @staff.space }
     }
 
     @drawing.beams.push(Segment { beam: fitted, bar: fitted.bar_for_flag(flag), left, right })
   }
+}
+
+// A note's stubs point to the side that has more bars, or else at the note that completes the next
+// longer value.
+fn stubs_point_right(group: [Event], index: Int) -> Bool {
+  before = group.get(index - 1)?.length.value.flags else 0
+  after = group.get(index + 1)?.length.value.flags else 0
+  if before != after { return after > before }
+  group[index].onset % (2 * music.whole_note_ticks / group[index].length.value.denominator) == 0
 }
