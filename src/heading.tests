@@ -26,3 +26,9 @@ test "only the first line has the time signature" {
   expect first.symbols.map(symbol => symbol.glyph) == [:treble_clef, :one, :two, :eight]
   expect Heading(font, signature, 0, false).symbols == first.symbols[..1]
 }
+
+test "there's white between the 1 and the 2 of 12/8" {
+  font = Font(Staff { space: each(4, 6) })
+  symbols = Heading(font, Signature { meter: Meter { beats: 12, unit: :eighth } }, 0, true).symbols
+  expect font.bounds(symbols[1]).is_apart_from(font.bounds(symbols[2]))
+}
