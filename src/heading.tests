@@ -32,3 +32,15 @@ test "there's white between the 1 and the 2 of 12/8" {
   symbols = Heading(font, Signature { meter: Meter { beats: 12, unit: :eighth } }, 0, true).symbols
   expect font.bounds(symbols[1]).is_apart_from(font.bounds(symbols[2]))
 }
+
+test "a heading's symbols only meet where one number stands on the other" (signature: Signature) {
+  font = Font(Staff { space: each(4..=9) })
+  symbols = Heading(font, signature, 0, true).symbols
+  for index, symbol in symbols {
+    for other in symbols[..index] {
+      are_stacked = [symbol, other].all(one => Int(one.glyph) >= Int(Glyph.zero))
+        and symbol.y_in_halves != other.y_in_halves
+      expect are_stacked or font.bounds(symbol).is_apart_from(font.bounds(other))
+    }
+  }
+}
