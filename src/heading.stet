@@ -34,7 +34,10 @@ pub fn Heading.new(font: Font, signature: Signature, left: Int, is_first_line: B
     width = max(total_width(font, upper), total_width(font, lower))
     for (number, position) in [(upper, 2), (lower, -2)] {
       heading.end = start + (width - total_width(font, number)) / 2
-      for digit in number { heading.add(font, digit, position) }
+      for digit in number {
+        heading.add(font, digit, position)
+        heading.end += digit_gap(font)
+      }
     }
 
     heading.end = start + width
@@ -51,4 +54,8 @@ fn Heading.add(edit self, font: Font, glyph: Glyph, position: Int) {
 
 fn digits(number: Int) -> List<Glyph> { "{number}".bytes.map(byte => glyphs.digit(byte - '0')) }
 
-fn total_width(font: Font, number: [Glyph]) -> Int { number.sum(digit => font.width(digit)) }
+fn digit_gap(font: Font) -> Int { font.staff.percent(15) }
+
+fn total_width(font: Font, number: [Glyph]) -> Int {
+  number.sum(digit => font.width(digit)) + (number.size - 1) * digit_gap(font)
+}
