@@ -8,7 +8,7 @@ const scans_per_pixel = 16
 
 data Span { scan: Int, left: F64, right: F64 }
 
-pub type Shape { spans: List<Span> }
+pub type Shape { spans_by_scan: Map<Int, List<Span>> }
 
 // The radii are those of the box around the ellipse, so it can be fitted to the grid however it
 // leans. A `lean` between 0 and 1 raises its right end.
@@ -17,7 +17,22 @@ pub data Ellipse { x: F64, y: F64, x_radius: F64, y_radius: F64, lean: F64 = 0.0
 // A point that a round pen passes through, and the pen's width there.
 pub data Knot { x: F64, y: F64, width: F64 }
 
-pub fn Shape.new() -> Shape { Shape { spans: [] } }
+pub fn Shape.new() -> Shape { Shape { spans_by_scan: Map() } }
+
+// The spans are all on one scan line.
+fn push_or_widen(edit spans: List<Span>, span: Span) {
+  if edit spans.last() is some(last) and span.left <= last.right and last.left <= span.right {
+    last.left = min(last.left, span.left)
+    last.right = max(last.right, span.right)
+  } else {
+    spans.push(span)
+  }
+}
+
+// A stroke's discs nearly all overlap, so merging as they come leaves few spans to sort.
+fn Shape.add(edit self, span: Span) {
+  push_or_widen(edit @spans_by_scan.get_or_insert(span.scan, []), span)
+}
 
 fn whole(number: F64) -> Int {
   number.to_int() else panic("a shape's coordinates are finite")
@@ -42,7 +57,7 @@ fn Ellipse.crossing(self, y: F64) -> (F64, F64)? {
 
 pub fn Shape.ellipse(edit self, ellipse: Ellipse) {
   each_scan(ellipse.y - ellipse.y_radius, ellipse.y + ellipse.y_radius, (scan, y) => {
-    if ellipse.crossing(y) is some((left, right)) { @spans.push(Span { scan, left, right }) }
+    if ellipse.crossing(y) is some((left, right)) { @add(Span { scan, left, right }) }
   })
 }
 
@@ -51,8 +66,8 @@ pub fn Shape.ring(edit self, outer: Ellipse, hole: Ellipse) {
   each_scan(outer.y - outer.y_radius, outer.y + outer.y_radius, (scan, y) => {
     (left, right) = outer.crossing(y) else return
     (hole_left, hole_right) = hole.crossing(y) else (right, right)
-    @spans.push(Span { scan, left, right: hole_left })
-    @spans.push(Span { scan, left: hole_right, right })
+    @add(Span { scan, left, right: hole_left })
+    @add(Span { scan, left: hole_right, right })
   })
 }
 
@@ -61,7 +76,7 @@ pub fn Shape.disc(edit self, knot: Knot) {
 }
 
 pub fn Shape.box(edit self, left: F64, top: F64, right: F64, bottom: F64) {
-  each_scan(top, bottom, (scan, _) => @spans.push(Span { scan, left, right }))
+  each_scan(top, bottom, (scan, _) => @add(Span { scan, left, right }))
 }
 
 // A stroke with upright ends, whose middle is at `y`, and whose right end is higher by `rise`.
@@ -70,7 +85,7 @@ pub fn Shape.rising_bar(edit self, left: F64, right: F64, y: F64, thickness: F64
   run = (right - left) / rise
   each_scan(y - (thickness + rise) / 2.0, y + (thickness + rise) / 2.0, (scan, height) => {
     from = middle + (y - thickness / 2.0 - height) * run
-    @spans.push(Span { scan, left: max(left, from), right: min(right, from + thickness * run) })
+    @add(Span { scan, left: max(left, from), right: min(right, from + thickness * run) })
   })
 }
 
@@ -95,18 +110,12 @@ fn spline(a: F64, b: F64, c: F64, d: F64, t: F64) -> F64 {
   b + 0.5 * t * (c - a + t * (2.0 * a - 5.0 * b + 4.0 * c - d + t * (3.0 * (b - c) + d - a)))
 }
 
-fn Shape.merged_spans(take self) -> List<Span> {
-  @spans.sort_by(span => (span.scan, span.left))
-  var merged = List<Span>()
-  for span in @spans {
-    if edit merged.last() is some(last) and last.scan == span.scan and span.left <= last.right {
-      last.right = max(last.right, span.right)
-    } else {
-      merged.push(span)
-    }
-  }
-
-  merged
+fn Shape.merged_spans(self) -> List<Span> {
+  @spans_by_scan.values().sorted_by(spans => spans[0].scan).flat_map(spans => {
+    var merged = List<Span>()
+    for span in spans.sorted_by(each => each.left) { push_or_widen(edit merged, span) }
+    merged
+  })
 }
 
 fn Span.pixels(self) -> Rect {
@@ -115,7 +124,7 @@ fn Span.pixels(self) -> Rect {
 }
 
 // Returns a canvas that's just large enough. The shape can't be empty.
-pub fn Shape.rasterize(take self) -> Canvas {
+pub fn Shape.rasterize(self) -> Canvas {
   spans = @merged_spans()
   var bounds = spans[0].pixels()
   for span in spans { bounds = bounds.union(span.pixels()) }
