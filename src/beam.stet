@@ -96,6 +96,20 @@ spec fn leaves_sliver(staff: Staff, edges: (Int, Int), line: Int) -> Bool {
   0 < white and (white < subpixels or 4 * white < staff.space * subpixels)
 }
 
+pub spec fn Beam.leaves_no_sliver(self, staff: Staff) -> Bool {
+  every bar in 0..@bars {
+    every line in 0..line_count {
+      every x in @left..@right {
+        if @edges(staff, bar, x) returns edges { not leaves_sliver(staff, edges, line) }
+      }
+    }
+  }
+}
+
+pub spec fn Segment.leaves_no_sliver(self, staff: Staff) -> Bool {
+  0 <= @bar < @beam.bars and @beam.leaves_no_sliver(staff)
+}
+
 // The beam's inner edge in a column, in subpixels times the direction's sign.
 spec fn Beam.inner_edge(self, staff: Staff, x: Int) -> Int {
   top = @top * subpixels + @exact_drop_at(x)
@@ -131,13 +145,7 @@ pub fn fit(
   claim result.left == stems[0].x and result.right == stems[stems.size - 1].x + staff.thickness()
   claim result.bars == bars and result.direction == direction
   claim every stem in stems { result.clears(staff, stem) }
-  claim every bar in 0..bars {
-    every line in 0..line_count {
-      every x in result.left..result.right {
-        if result.edges(staff, bar, x) returns edges { not leaves_sliver(staff, edges, line) }
-      }
-    }
-  }
+  claim result.leaves_no_sliver(staff)
 
   (left, right) = (stems[0].x, stems[stems.size - 1].x + staff.thickness())
   flat = Beam { left, right, top: 0, drop: 0, bars, direction }

@@ -23,6 +23,7 @@ type Engraver {
   claim every index, slot in @slots { spacing.has_room(@font, @line, index, slot) }
   claim every index in 1..@slots.size { @slots[index].start == @slots[index - 1].end }
   claim every each in @drawing.ties { each.is_legible(@staff) }
+  claim every segment in @drawing.beams { segment.leaves_no_sliver(@staff) }
   claim 0 <= @drawing.heading_size <= @drawing.symbols.size
 
 // The staff runs from `left` up to `right`, and the events are spread over what the heading leaves.
@@ -41,6 +42,7 @@ pub fn engrave(
   claim are_in_order(font, result.marks(), heading.end, right)
   claim result.stems_meet_heads(font)
   claim every each in result.ties { each.is_legible(font.staff) }
+  claim every segment in result.beams { segment.leaves_no_sliver(font.staff) }
   claim result.leaving_tie is none or line[line.size - 1].starts_tie
 
   var engraver = Engraver {
@@ -350,6 +352,8 @@ fn Engraver.add_beam(edit self, start: Int, end: Int) {
 
 // Draws one bar over each run of notes that have that flag. A run of one note gets a stub.
 fn Engraver.add_segments(edit self, fitted: Beam, flag: Int, group: [Event], stems: [Stem]) {
+  proved require 0 <= flag < fitted.bars and fitted.leaves_no_sliver(@staff)
+
   var end = 0
   for run in group.chunks_by(event => event.length.value.flags > flag) {
     start = end

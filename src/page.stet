@@ -30,10 +30,12 @@ spec fn shows(staff: Staff, lines: [Drawing], events: [Event]) -> Bool {
   lines.flat_map(line => signs(line.marks())) == events.flat_map(event => signs_for(staff, event))
 }
 
-// Whether the line's marks are in order inside the margins, and its stems and ties are sound.
+// Whether the line's marks are in order inside the margins, and its stems, beams and ties are
+// sound.
 spec fn is_legible(font: Font, line: Drawing, width: Int) -> Bool {
   are_in_order(font, line.marks(), font.staff.space, width - font.staff.space)
     and line.stems_meet_heads(font)
+    and every segment in line.beams { segment.leaves_no_sliver(font.staff) }
     and every tie in line.ties { tie.is_legible(font.staff) }
 }
 
