@@ -60,6 +60,15 @@ pub fn Beam.bounds(self, staff: Staff) -> Rect {
   Rect { left: @left, top: @top + min(@drop, 0), right: @right, bottom }
 }
 
+// Whether the last pixel of the stem's first column is wholly inside this part of a bar.
+pub spec fn Segment.holds_end_of(self, staff: Staff, stem: Rect) -> Bool {
+  top = (@beam.top + @bar * bar_pitch(staff)) * subpixels + @beam.exact_drop_at(stem.left)
+  last_row = if @beam.direction == :up { stem.top } else { stem.bottom - 1 }
+  @left <= stem.left < @right
+    and top <= last_row * subpixels
+    and (last_row + 1) * subpixels <= top + bar_thickness(staff) * subpixels
+}
+
 // The edge between rows where a stem ends, which is near the middle of the outermost bar.
 pub fn Beam.stem_tip(self, staff: Staff, x: Int) -> Int {
   require @left <= x < @right

@@ -320,6 +320,13 @@ table flag_glyph(direction: Direction, is_nearest_head: Bool) -> Glyph {
 fn Engraver.add_beam(edit self, start: Int, end: Int) {
   claim if (old self).has_stems_up_to(start) { @has_stems_up_to(end) }
 
+  // The first bar that's added holds the end of every stem that's added.
+  spec first_bar = (old @drawing).beams.size
+  claim first_bar < @drawing.beams.size
+  claim every index in (old @drawing).stems.size..@drawing.stems.size {
+    @drawing.beams[first_bar].holds_end_of(@staff, @drawing.stems[index])
+  }
+
   group = @line[start..end]
   direction = @directions[start]
   var stems = List<Stem>(), obstacles = List<Rect>(), bars = 1
@@ -341,18 +348,30 @@ fn Engraver.add_beam(edit self, start: Int, end: Int) {
   }
 
   fitted = beam.fit(@staff, stems, direction, bars, obstacles)
+  outermost = Segment {
+    beam: fitted,
+    bar: fitted.bar_for_flag(0),
+    left: fitted.left,
+    right: fitted.right,
+  }
+
   for offset, stem in stems {
     invariant if (old self).has_stems_up_to(start) { @has_stems_up_to(start + offset) }
+    invariant every index in (old @drawing).stems.size..@drawing.stems.size {
+      outermost.holds_end_of(@staff, @drawing.stems[index])
+    }
 
     @add_stem(stem.x, stem.position, direction, fitted.stem_tip(@staff, stem.x))
   }
 
-  for flag in 0..bars { @add_segments(fitted, flag, group, stems) }
+  @drawing.beams.push(outermost)
+  for flag in 1..bars { @add_segments(fitted, flag, group, stems) }
 }
 
 // Draws one bar over each run of notes that have that flag. A run of one note gets a stub.
 fn Engraver.add_segments(edit self, fitted: Beam, flag: Int, group: [Event], stems: [Stem]) {
   proved require 0 <= flag < fitted.bars and fitted.leaves_no_sliver(@staff)
+  claim (old @drawing).beams.is_prefix_of(@drawing.beams)
 
   var end = 0
   for run in group.chunks_by(event => event.length.value.flags > flag) {
