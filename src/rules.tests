@@ -263,3 +263,18 @@ test "there's white between symbols, and between each of them and a bar line" (s
     }
   }
 }
+
+test "stems and ledger lines keep clear of all but their own note" (seed: u32) {
+  (_, sheet) = any_page(seed)
+  for line in sheet.lines {
+    strokes = line.stems + line.lines[5..]
+    boxes = strokes + line.symbols.map(symbol => sheet.font.bounds(symbol))
+    for note in seen_notes(sheet, line) {
+      // A note's stem, flags and ledger lines all share a column with its head.
+      others = boxes.filter(box => box.right <= note.head.left or note.head.right <= box.left)
+      for stroke in strokes.filter(box => not others.has(box)) {
+        expect others.all(box => box.is_apart_from(stroke))
+      }
+    }
+  }
+}
