@@ -146,6 +146,12 @@ test "flags hang from the tip of their stem toward its note, a space apart" {
   }
 }
 
+test "on the smallest staff, a flag stops short of the notehead above it" {
+  (sheet, line) = only_line("C5/8", 4)
+  [.., head, flag] = line.symbols[..] else panic("there's a note")
+  expect sheet.font.bounds(head).bottom < sheet.font.bounds(flag).top
+}
+
 // Shows each beamed note as the way that its stubs point, or as an o if it has none.
 fn stubs(text: Str) -> Text {
   (_, line) = only_line(text, 6)
