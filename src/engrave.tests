@@ -152,6 +152,22 @@ test "on the smallest staff, a flag stops short of the notehead above it" {
   expect sheet.font.bounds(head).bottom < sheet.font.bounds(flag).top
 }
 
+test "no flag touches its notehead, at any pitch or size" {
+  (space, denominator) = (each(4..=24), each(8, 16, 32))
+  var text = ""
+  for step in 0..70 {
+    text.add("{Char("CDEFGAB"[step % 7])}{step / 7}/{denominator} r ")
+  }
+
+  sheet = Page(parse.parse(text), Staff { space }, 100 * space)
+  for line in sheet.lines {
+    heads = line.symbols.filter(is_head).map(head => sheet.font.bounds(head))
+    for flag in line.symbols.filter(symbol => symbol.glyph.name.contains("flag")) {
+      expect heads.all(head => head.is_apart_from(sheet.font.bounds(flag)))
+    }
+  }
+}
+
 // Shows each beamed note as the way that its stubs point, or as an o if it has none.
 fn stubs(text: Str) -> Text {
   (_, line) = only_line(text, 6)
