@@ -288,6 +288,16 @@ fn Engraver.add_stem(edit self, left: Int, position: Int, direction: Direction, 
   @drawing.stems.push(Rect { left, top: min(foot, tip), right, bottom: max(foot, tip) })
 }
 
+// On a small staff, a stem may need a little more for its nearest flag to clear the notehead.
+fn Engraver.usual_stem_length(self, flags: Int) -> Int {
+  plain = @staff.percent(350)
+  if flags == 0 { return plain }
+  flag = @font.bounds(Symbol { glyph: :flag_down, x: 0, y_in_halves: 0 })
+
+  // One more row is for rounding, and one is white.
+  max(plain, @staff.head_height() / 2 + flag.height() + 2) + (flags - 1) * @staff.space
+}
+
 fn Engraver.add_lone_stem(edit self, index: Int) {
   claim @drawing.marks() == (old @drawing).marks()
   claim if (old self).has_stems_up_to(index) { @has_stems_up_to(index + 1) }
@@ -296,9 +306,8 @@ fn Engraver.add_lone_stem(edit self, index: Int) {
   if @line[index].length.value == :whole { return }
   direction = @directions[index]
   flags = @line[index].length.value.flags
-  usual_length = @staff.percent(350) + max(flags - 1, 0) * @staff.space
   length_to_middle = (position.abs() * @staff.space + @staff.thickness()).ceil_div(2)
-  tip = @staff.edge_past(position, direction, max(usual_length, length_to_middle))
+  tip = @staff.edge_past(position, direction, max(@usual_stem_length(flags), length_to_middle))
   x = @stem_column(index, direction)
   @add_stem(x, position, direction, tip)
 
