@@ -166,6 +166,7 @@ pub fn fit(
   fallback = flat.moved_out(staff, max(flat.reach(demands).ideal, outside))
   var best = fallback, best_cost = Int.max_value()
   for flattening in 0..=ideal_drop.abs() {
+    // Either way, it leaves no sliver.
     invariant best == fallback or best.is_clean(staff)
     invariant best.meets(staff, demands)
 
