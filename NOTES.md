@@ -1,7 +1,8 @@
 # Notes
 
 ## Open questions
-- Are staff, ledger and bar lines among the symbols that a tie may never touch? Here they aren't. A tie crosses a bar line, and on the smallest staff, of 17 pixels, its tips may rest against a staff line or a ledger line, since a space has only three white rows.
+- Are staff, ledger and bar lines among the symbols that a tie may never touch? Here they aren't. A tie crosses a bar line, and on the smallest staff, of 17 pixels, its tips may rest against a staff line or a ledger line, since a space has only three white rows. There, `B4/8~ B4` has white under only its middle two columns. To avoid that, the tie would have to be a flat dash, or the smallest staff 21 pixels.
+- Should an accidental be repeated after a line break? Here it isn't. At width 120, `key G F4 G4 A4 F4` splits its bar, and the last F has no natural, though its line begins with the key's sharp. A note that's tied over from the line before has none either. That's correct, but easy to misread at the piano. Repeating it would take a little more room.
 
 ## Rules that always hold
 1. My staff lines are solid black, equally thick, and the same whole number of pixels apart.
@@ -24,9 +25,9 @@
 - An accidental lasts to the end of its bar, even if the bar is split between lines. A tied-over note doesn't repeat it. A note gets a reminder after the same letter was altered in another octave, or by a tie from the bar before.
 - A line ends at a bar line. A bar is split only if it's wider than a line, and a beam only if it's wider too. If even one note can't fit, the command says what width it needs.
 - Lines are stretched to the margin, but the last by no more than a third.
-- A rest that has a bar to itself is centered, and keeps the duration that was written.
+- A rest that has a bar to itself is centered, unless it's a pickup, and keeps the duration that was written.
 - A sliver is any white between a beam and a staff line that's thinner than a quarter of the distance between lines, or than one pixel.
 - A line of a melody's text ends at LF, CR LF, a lone CR, or Unicode's line or paragraph separator.
-- `--out` is refused if it's the melody's own file, whether that's named or redirected to standard input.
+- `--out` is refused if it's the melody's own file, whether that's named or redirected with `<`. A melody that comes through a pipe has no such protection.
 - There are no chord names, lyrics, triplets or repeats, and a melody has one clef, key and time signature.
 - The limits on the staff's height and the page's width keep one line of music under 200 MB.

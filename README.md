@@ -39,7 +39,7 @@ These are proved of the places and sizes that are chosen, for every melody, staf
 - **Pitches.** Each note's position and accidental read as its pitch, given the clef, the key and the earlier accidentals in its bar, whether or not you carry those into other octaves. A note that's tied over has no accidental, and a tie in the text always leads to the same pitch. The rest of reading the text is only tested, and so is drawing the clef, the key signature, ledger lines and bar lines.
 - **Wrapping.** Line after line, the page has just the melody's accidentals, noteheads, rests and dots, in order and each at its height. On a line they go from left to right inside the margins, with a white column between each and the next. That each gets the right shape is only tested, and so is keeping flags, stems and ledger lines out of their way.
 - **Stems.** Every half or black notehead has one stem, and there are no others. It starts within a quarter of a space of the notehead's middle, in its first or last columns, and ends at least two spaces from that middle. Which way it points is only tested.
-- **Beams.** In every column, the white between a beam and a staff line is either nothing, or at least a pixel and a quarter of a space. The end that's chosen for a beamed stem is wholly inside the outermost bar, in the stem's first column. That the bar is drawn over each of its stems, and that beams follow the melody, is only tested.
+- **Beams.** In every column, the white between a beam and a staff line is either nothing, or at least a pixel and a quarter of a space. When notes are beamed, one bar is drawn over all of their stems, and each stem's first column ends wholly inside it. Which notes are beamed, how far second and third bars run, and that beams follow the melody, are only tested.
 - **Ties.** Every tie, and each half of a split one, is at least two spaces wide less a pixel, and is taller than its crown is thick. It shares no row with a staff line, and its crown has a white row on both sides. Its tips reach the two boxes that it's fitted between, to within a quarter of a space rounded up, with a white row or column to spare. That those boxes keep it off the noteheads, that no tie is left out, and which way it bends, are only tested.
 
 ## What's only tested
@@ -47,7 +47,7 @@ The made-up melodies have pickups, and any key and time signature. Their staves 
 - On those pages, pixel by pixel: staff lines are solid and even, stems meet the ink of their noteheads and beams, beams leave no slivers, ties and beams touch no symbol, symbols stay apart, and the margins are white. The saved file has all of those parts and nothing else.
 - On the same pages: each tie, and each half of a split one, bends away from its first note's stem, and stops short of a stem on its own side. Stems point the right way, beams follow the beats, dots are in their spaces, and a line ends at a bar line if it has one.
 - A separate sight-reader gets every pitch, duration, tie and bar line back from the symbols and lines on those pages, and the time signature too.
-- By examples: reading the text, the places of rests, flags and stubs, and saving a page whole or not at all. The PNG is read back by a plain decoder, and by Python's zlib.
+- By examples: reading the text, the places of rests, flags and stubs, and saving a page whole or not at all, and never over its melody's file. The PNG is read back by a plain decoder, and by Python's zlib.
 - What each symbol looks like. Six pages have to match the pictures in src/golden, which were checked by eye.
 
 ## What's checked at run time
