@@ -33,14 +33,24 @@ test "there's white between the 1 and the 2 of 12/8" {
   expect font.bounds(symbols[1]).is_apart_from(font.bounds(symbols[2]))
 }
 
-test "a heading's symbols only meet where one number stands on the other" (signature: Signature) {
-  font = Font(Staff { space: each(4..=9) })
-  symbols = Heading(font, signature, 0, true).symbols
+fn expect_apart(font: Font, symbols: [Symbol]) {
   for index, symbol in symbols {
     for other in symbols[..index] {
       are_stacked = [symbol, other].all(one => Int(one.glyph) >= Int(Glyph.zero))
         and symbol.y_in_halves != other.y_in_halves
       expect are_stacked or font.bounds(symbol).is_apart_from(font.bounds(other))
+    }
+  }
+}
+
+test "a heading's symbols only meet where one number stands on the other" {
+  (font, clef) = (Font(Staff { space: each(4..=9) }), each(Clef.all))
+  for key in -7..=7 {
+    for beats in 1..=99 {
+      for unit in music.Value.all {
+        signature = Signature { clef, key, meter: Meter { beats, unit } }
+        expect_apart(font, Heading(font, signature, 0, true).symbols)
+      }
     }
   }
 }
