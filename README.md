@@ -20,7 +20,7 @@ It exits with 1 if the melody has a mistake or can't fit the width, 2 for a wron
 
 | Write | For |
 |-|-|
-| `C4`, `F#5`, `Bb3`, `G##4`, `Ebb4` | A pitch, from octave 0 to 9, where `C4` is middle C. **Write the pitch that sounds:** F sharp is `F#4` even in G major. Accidentals are worked out for you. |
+| `C4`, `F#5`, `Bb3`, `G##4`, `Ebb4` | A pitch, from octave 0 to 9, where `C4` is middle C. **Write the pitch that sounds:** F sharp is `F#4` even in G major. Accidentals are worked out for you. One lasts to the end of its bar, and isn't repeated after a line break. |
 | `r` | A rest. |
 | `C4/8`, `r/2.`, `D4/4..` | A duration of 1, 2, 4, 8, 16 or 32, with up to two dots. Without one, a note repeats the last duration, dots included, starting from a quarter. |
 | `C4/2~ C4/8` | A tie. A note can't run past the end of its bar, so tie it over. |
@@ -30,7 +30,7 @@ It exits with 1 if the melody has a mistake or can't fit the width, 2 for a wron
 
 ## How it stays crisp
 - **Beams.** A white wedge opens where a slanted beam pulls away from a staff line. So each bar of a beam either touches a line all the way along, or stays a quarter of a space clear of it. The beam is moved or flattened as little as that takes.
-- **Ties.** A tie bends inside one space and never crosses a staff line. Its tips go over the noteheads where there's room, and otherwise beside them. One that's split between lines bends the same way on both.
+- **Ties.** A tie bends inside one space and never crosses a staff line. Its tips go over the noteheads where there's room, and otherwise beside them. One that's split between lines bends the same way on both. Staff, ledger and bar lines aren't symbols, so a tie may cross a bar line, and at 17 pixels its tips may rest against a line.
 - **Noteheads** never move up or down to make room for either.
 
 ## What's proved
