@@ -34,11 +34,15 @@ pub fn Length.ticks(self) -> Int {
   2 * plain - (plain >> @dots)
 }
 
+// A chord's name as it was written, and how many ticks after the start of its note it starts.
+pub data Chord { name: Text, delay: Int }
+
 pub data Note {
   pitch: Pitch?,  // A rest has none.
   length: Length,
   onset: Int,             // Ticks since the downbeat. A pickup's notes are at the end of their bar.
   is_tied: Bool = false,  // Whether it's tied to the next note.
+  chords: List<Chord> = [],
 }
 
 pub table Clef | middle_step: Step {

@@ -1,5 +1,7 @@
 // Decides how a melody is written, apart from anything that depends on pixels.
-import ./music { Alteration, Length, Melody, Meter, Note, Pitch, Position, Sharps, Signature }
+import ./music {
+  Alteration, Chord, Length, Melody, Meter, Note, Pitch, Position, Sharps, Signature,
+}
 
 pub type BarLine = single | final
 
@@ -13,6 +15,7 @@ pub data Event {
   ends_tie: Bool,
   starts_tie: Bool,
   is_beamed_to_next: Bool,
+  chords: List<Chord>,
 }
 
 // Readers differ on whether an accidental also alters the same letter in other octaves.
@@ -46,10 +49,11 @@ pub spec fn sounds_as(signature: Signature, before: [Event], event: Event, note:
   }
 }
 
-// Whether the event has the length, the ties and the bar line of the note at `index`.
+// Whether the event has the length, the ties, the chords and the bar line of the note at `index`.
 pub spec fn is_timed_as(event: Event, notes: [Note], index: Int) -> Bool {
   0 <= index < notes.size
     and event.length == notes[index].length
+    and event.chords == notes[index].chords
     and event.starts_tie == notes[index].is_tied
     and event.ends_tie == (index > 0 and notes[index - 1].is_tied)
     and (event.bar_line is not none) == (index + 1 == notes.size or notes[index + 1].onset == 0)
@@ -179,6 +183,7 @@ pub fn notate(melody: Melody) -> List<Event> {
       ends_tie,
       starts_tie: note.is_tied,
       is_beamed_to_next: bar_line is none and is_beamed_to_next(melody, index),
+      chords: note.chords,
     })
 
     ends_tie = note.is_tied

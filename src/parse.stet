@@ -1,5 +1,7 @@
 // Reads a melody from the text format that README.md describes.
-import ./music { Alteration, Beats, Clef, Dots, Length, Melody, Meter, Note, Pitch, Sharps, Value }
+import ./music {
+  Alteration, Beats, Chord, Clef, Dots, Length, Melody, Meter, Note, Pitch, Sharps, Value,
+}
 
 pub table Problem | message: Str {
   bad_note        | "expected a note such as C4/4, F#5/8. or Bb3/2~, or a rest such as r/4"
@@ -11,6 +13,11 @@ pub table Problem | message: Str {
   crosses_bar     | "this runs past the end of its bar, so split it there"
   short_bar       | "this bar line isn't at the end of a full bar"
   bad_tie         | "a tie has to lead to a note of the same pitch"
+  bad_name        | "expected a chord name of up to 24 characters, such as [Em], [D7/F#] or [N.C.]"
+  bad_beat        | "expected a whole or half beat, such as @3 or @2.5"
+  beat_off_note   | "this beat doesn't fall within the next note or rest"
+  early_name      | "a chord name has to start later than the one before it"
+  stray_name      | "this chord name has no note or rest to start on"
 }
 
 pub data Place { line: Int, word: Text }
@@ -31,6 +38,9 @@ fn Word.mistake(self, problem: Problem) -> ParseError {
   :mistake(problem, Place { line: @line, word: @text })
 }
 
+// A chord name that isn't on its note yet. Its beat is in half beats since the downbeat.
+data Cue { name: Text, half_beats: Int?, note: Int, place: Place }
+
 type Parser {
   melody: Melody = Melody {},
   length: Length = Length { value: :quarter },  // For a note that doesn't give its own.
@@ -39,8 +49,10 @@ type Parser {
   // Whether these are mistakes depends on what follows them.
   open_tie: ParseError? = none,
   short_bar: ParseError? = none,
+  cues: List<Cue> = [],
 }
   claim ties_keep_their_pitch(@melody.notes)
+  claim every note in @melody.notes { has_chords_in_order(note) }
   claim (@open_tie is not none) == (@melody.notes.last() is some(last) and last.is_tied)
 
 // A note that's tied over is drawn with no accidental, so it has to have the pitch that's held.
@@ -52,6 +64,14 @@ pub spec fn ties_keep_their_pitch(notes: [Note]) -> Bool {
   }
 }
 
+// Whether each of the note's chords starts while it lasts, and later than the one before.
+pub spec fn has_chords_in_order(note: Note) -> Bool {
+  every index, chord in note.chords {
+    0 <= chord.delay < note.length.ticks()
+      and (index == 0 or note.chords[index - 1].delay < chord.delay)
+  }
+}
+
 // A comment that ran on past the end of its line would hide the notes after it.
 fn with_line_feeds(text: Str) -> Text {
   text.replace("\r\n", "\n").replace("\r", "\n").replace("\u{2028}", "\n").replace("\u{2029}", "\n")
@@ -60,6 +80,9 @@ fn with_line_feeds(text: Str) -> Text {
 pub fn parse(text: Str) -> Melody {
   claim if succeeds { ties_keep_their_pitch(result.notes) }
   claim if succeeds { result.notes.last() is some(last) and not last.is_tied }
+  claim if succeeds {
+    every note in result.notes { has_chords_in_order(note) }
+  }
 
   var parser = Parser {}
   for index, line in with_line_feeds(text).lines() {
@@ -73,6 +96,8 @@ pub fn parse(text: Str) -> Melody {
         setting = word
       } else if spelling == "|" {
         parser.end_bar(word)
+      } else if spelling.starts_with("[") {
+        parser.add_cue(word)
       } else {
         parser.add_note(word)
       }
@@ -83,6 +108,8 @@ pub fn parse(text: Str) -> Melody {
   }
 
   if parser.open_tie is some(mistake) { fail mistake }
+  parser.start_chords()
+  if parser.cues.first() is some(cue) { fail ParseError.mistake(:stray_name, cue.place) }
   if parser.melody.notes.is_empty() { fail ParseError.no_notes }
   parser.melody
 }
@@ -109,6 +136,7 @@ fn Parser.end_bar(edit self, word: Word) {
   missing = @melody.signature.meter.bar_ticks() - @onset
   for edit note in @melody.notes { note.onset += missing }
   @start_bar()
+  @start_chords()
 }
 
 fn Parser.start_bar(edit self) {
@@ -135,6 +163,77 @@ fn Parser.add_note(edit self, word: Word) {
   bar_ticks = @melody.signature.meter.bar_ticks()
   if @onset > bar_ticks { fail word.mistake(:crosses_bar) }
   if @onset == bar_ticks { @start_bar() }
+
+  // The first bar's beats aren't known until it ends, since it may be a pickup.
+  if not @is_in_first_bar { @start_chords() }
+}
+
+fn Parser.add_cue(edit self, word: Word) {
+  inside = word.text.trim_prefix("[").strip_suffix("]") else fail word.mistake(:bad_name)
+  (name, beat) = inside.cut('@')
+  if not is_chord_name(name) { fail word.mistake(:bad_name) }
+  half_beats = beat.map(text => parse_beat(text) else fail word.mistake(:bad_beat))
+
+  place = Place { line: word.line, word: word.text }
+  @cues.push(Cue { name, half_beats, note: @melody.notes.size, place })
+}
+
+// Puts each name on its note, if that has been read.
+fn Parser.start_chords(edit self) {
+  half_beat = @melody.signature.meter.unit_ticks() / 2
+  var started = 0
+  for cue in @cues {
+    edit note = @melody.notes.get(cue.note) else break
+    delay = cue.half_beats.map(count => count * half_beat - note.onset) else 0
+    if not 0 <= delay < note.length.ticks() { fail ParseError.mistake(:beat_off_note, cue.place) }
+    if note.chords.last() is some(last) and delay <= last.delay {
+      fail ParseError.mistake(:early_name, cue.place)
+    }
+
+    note.chords.push(Chord { name: cue.name, delay })
+    started += 1
+  }
+
+  @cues.remove_range(0, started)
+}
+
+const max_name_size = 24
+
+// Each comes before any shorter one that it starts with.
+const qualities = "maj m dim aug sus add 6/9 0 1 2 3 4 5 6 7 8 9 # b + ( )"
+
+fn is_chord_name(text: Str) -> Bool {
+  if text == "N.C." { return true }
+  if text.size > max_name_size { return false }
+  var rest = after_root(text) else return false
+  while qualities.words().first_where(quality => rest.starts_with(quality)) is some(quality) {
+    rest = rest[quality.size..]
+  }
+
+  bass = rest.strip_prefix("/") else return rest.is_empty()
+  after_root(bass) is some(extra) and extra.is_empty()
+}
+
+// What follows a letter and its sharp or flat, if the text starts with those.
+fn after_root(text: [u8]) -> [u8]? {
+  match text {
+    ['A'..='G', '#' | 'b', ..] => text[2..]
+    ['A'..='G', ..] => text[1..]
+    else => none
+  }
+}
+
+// Returns the half beats from the downbeat to a beat such as "3" or "2.5".
+fn parse_beat(text: Str) -> Int? {
+  (whole, fraction) = text.cut('.')
+  halves = 2 * (try Beats.of(try whole.parse_digits(10)) - 1)
+  digits = fraction else return halves
+  if digits.is_empty() or not digits.bytes[1..].all(digit => digit == '0') { return none }
+  match digits[0] {
+    '0' => halves
+    '5' => halves + 1
+    else => none
+  }
 }
 
 // Reads a letter and its accidental, such as "F#".

@@ -77,3 +77,64 @@ test "however lines end, comments hide no notes, and a mistake has its line's nu
   expect parse(text) == parse(plain)
   expect mistake_in("{text}key G") == "late_setting at {plain.lines().size + 1}:key"
 }
+
+// Each name, with the number of its note and its delay in ticks, or else the mistake.
+fn chords_in(text: Str) -> Text {
+  melody = parse(text) catch _ { return mistake_in(text) }
+  var found = List<Text>()
+  for index, note in melody.notes {
+    for chord in note.chords { found.push("{chord.name} {index}+{chord.delay}") }
+  }
+
+  found.join(", ")
+}
+
+test chords_in {
+  "[Em] E4/4 G4 [D/F#] A4/2"         => "Em 0+0, D/F# 2+0"
+  "[C] [G7@3] G4/1"                  => "C 0+0, G7 0+64"
+  "C4 [F@2.5] r [G@3.0] [A@3.50] C4" => "F 1+16, G 2+0, A 2+16"
+  "C4/1~ [N.C.] | C4"                => "N.C. 1+0"
+  "[C@6.5] time 6/8 C4/2."           => "C 0+88"
+  "time 99/32 [C@1.5] C4/32"         => "C 0+2"
+  "[B7@4.5] B3/4 [E@2] | E4/1"       => "B7 0+16, E 1+32"
+  "time 6/8 [E] [B7@6] B3/4 |"       => "E 0+0, B7 0+16"
+  "[C@1] C4 # [H]"                   => "C 0+0"
+  "[C@1] C4 | C4/1"                  => "beat_off_note at 1:[C@1]"
+  "[C@4] C4"                         => "beat_off_note at 1:[C@4]"
+  "[C] [G7@3] C4/2 D4"               => "beat_off_note at 1:[G7@3]"
+  "C4/1 C4/2\n[C@2.5]\nC4 X"         => "beat_off_note at 2:[C@2.5]"
+  "[C@5] C4/1 C4"                    => "beat_off_note at 1:[C@5]"
+  "[C] [G] C4"                       => "early_name at 1:[G]"
+  "[C@3] [G@2] C4/1"                 => "early_name at 1:[G@2]"
+  "[C@2] [G] C4/1"                   => "early_name at 1:[G]"
+  "[C] [G@4] C4 |"                   => "early_name at 1:[G@4]"
+  "[C] C4/1 | [G]\n[A@2]"            => "stray_name at 1:[G]"
+  "[C]"                              => "stray_name at 1:[C]"
+  "[C] C4/1 |\n[H7] B3/1"            => "bad_name at 2:[H7]"
+  "[C C4"                            => "bad_name at 1:[C"
+  "[C]C4"                            => "bad_name at 1:[C]C4"
+  "[@2] C4/1"                        => "bad_name at 1:[@2]"
+}
+
+test "a name is N.C., or a root, a run of qualities and perhaps a bass" {
+  good = "N.C. A Gb F#m7b5 B7(#9) Ebmaj7/Bb C6/9 C6/9/E C6/E Cmmaj7 Cmadd9 Cmaug Cdimsus E+ Cbb C)("
+  for name in good.words() { expect chords_in("[{name}] C4") == "{name} 0+0" }
+
+  bad = "H c m7 N.C N.C.7 NC Cma CM7 Cmin C7/9 C/9 C6/ C/ C/H C/Ebb C/E7 C/E/G C- CC C♯ [C] C]"
+  for name in bad.words().list() + [""] {
+    expect chords_in("[{name}] C4") == "bad_name at 1:[{name}]"
+  }
+}
+
+test "a name has at most 24 characters, apart from its brackets and its beat" {
+  name = "C{"7".repeat(23)}"
+  expect chords_in("[{name}@1.5] C4") == "{name} 0+16"
+  expect chords_in("[{name}7] C4") == "bad_name at 1:[{name}7]"
+}
+
+test "a beat is a whole or a half one, from the first on" {
+  bad = "0 0.5 .5 2. 2.25 2.05 2.55 2.5.0 2,5 -1 +2 x 2@3 2.é 100 9223372036854775807"
+  for beat in bad.words().list() + ["", "9".repeat(30)] {
+    expect chords_in("[C@{beat}] C4/1") == "bad_beat at 1:[C@{beat}]"
+  }
+}
