@@ -105,6 +105,43 @@ pub fn Shape.curve(edit self, knots: [Knot]) {
   }
 }
 
+// The point that's this share of the way to another.
+fn Knot.toward(self, other: Knot, share: F64) -> Knot {
+  Knot { ..self, x: @x + (other.x - @x) * share, y: @y + (other.y - @y) * share }
+}
+
+fn Knot.distance(self, other: Knot) -> F64 { (other.x - @x).hypot(other.y - @y) }
+
+// A parabola that leaves `start` toward `corner`, and comes to `end` from there.
+fn Shape.bend(edit self, start: Knot, corner: Knot, end: Knot) {
+  length = 2.0 * max(start.distance(corner), corner.distance(end))
+  steps = 1 + whole((length / (start.width.sqrt() / 4.0)).floor())
+  for step in 0..=steps {
+    t = F64(step) / F64(steps)
+    @disc(start.toward(corner, t).toward(corner.toward(end, t), t))
+  }
+}
+
+// Straight strokes from knot to knot, with each corner rounded off for up to `reach` on both sides.
+// Unlike a curve, it never swings out past its knots.
+pub fn Shape.rounded_path(edit self, knots: [Knot], reach: F64) {
+  last = knots.size - 1
+  var pen = knots[0]
+  for i in 1..last {
+    // Two corners share the stroke between them.
+    ends = [i - 1, i + 1].map(other => {
+      most = if other == 0 or other == last { 1.0 } else { 0.5 }
+      knots[i].toward(knots[other], min(most, reach / knots[i].distance(knots[other])))
+    })
+
+    @curve([pen, ends[0]])
+    @bend(ends[0], knots[i], ends[1])
+    pen = ends[1]
+  }
+
+  @curve([pen, knots[last]])
+}
+
 // Goes from b to c as t goes from 0 to 1.
 fn spline(a: F64, b: F64, c: F64, d: F64, t: F64) -> F64 {
   b + 0.5 * t * (c - a + t * (2.0 * a - 5.0 * b + 4.0 * c - d + t * (3.0 * (b - c) + d - a)))
