@@ -36,7 +36,7 @@ pub fn engrave(
   left: Int,
   right: Int,
 ) -> Drawing {
-  proved require spacing.needed_width(font, line, line.size) <= right - heading.end
+  proved require spacing.least_width(font, line) <= right - heading.end
   proved require line.size > 0 and (arriving_tie is none or line[0].ends_tie)
   claim signs(result.marks()) == line.flat_map(event => signs_for(font.staff, event))
   claim are_in_order(font, result.marks(), heading.end, right)
@@ -45,11 +45,12 @@ pub fn engrave(
   claim every segment in result.beams { segment.leaves_no_sliver(font.staff) }
   claim result.leaving_tie is none or line[line.size - 1].starts_tie
 
+  layout = spacing.justify(font, line, heading.end, right)
   var engraver = Engraver {
     font,
     staff: font.staff,
     line,
-    slots: spacing.justify(font, line, heading.end, right),
+    slots: layout.slots,
     directions: stem_directions(line),
     drawing: Drawing { symbols: heading.symbols, heading_size: proof_only(heading.symbols.size) },
   }

@@ -70,12 +70,12 @@ fn wrap(font: Font, melody: Melody, width: Width) -> List<Drawing> {
   var needed = 0
   for index in 0..events.size {
     invariant every at in 0..index {
-      spacing.needed_width(font, events[at..at + 1], 1)
+      spacing.least_width(font, events[at..at + 1])
         <= needed - margin - if at == 0 { first_heading.end } else { later_heading.end }
     }
 
     start = if index == 0 { first_heading.end } else { later_heading.end }
-    needed = max(needed, start + spacing.natural_width(font, events[index..index + 1]) + margin)
+    needed = max(needed, start + spacing.least_width(font, events[index..index + 1]) + margin)
   }
 
   if width < needed { fail LayoutError.too_narrow(needed) }
@@ -95,9 +95,7 @@ fn wrap(font: Font, melody: Melody, width: Width) -> List<Drawing> {
     prove events[..done + line.size] == events[..done] + line
     done += line.size
 
-    // A short last line is only stretched by a third.
-    loose = spacing.natural_width(font, line) * 4 / 3
-    used = if done == events.size { min(room, loose) } else { room }
+    used = if done == events.size { min(room, spacing.loose_width(font, line)) } else { room }
     arriving_tie = lines.last()?.leaving_tie
     lines.push(engrave.engrave(font, heading, line, arriving_tie, margin, heading.end + used))
   }

@@ -1,6 +1,11 @@
 // Breaks a melody into lines, and gives each note a whole-pixel column in its line.
+part crowding
+
+import ./canvas { Rect }
 import ./font { Font }
 import ./glyphs
+import ./label { Label, are_apart }
+import ./lettering
 import ./notation { BarLine, Event }
 import ./staff { Staff, toward_middle }
 import ./tie
@@ -73,12 +78,37 @@ fn extent(font: Font, line: [Event], index: Int) -> Extent {
   }
 }
 
-// The least width that a line's first `count` events need.
+// Whether the two are the same, except that the first may have a wider gap.
+spec fn Extent.is_widened_from(self, other: Extent) -> Bool {
+  @lead == other.lead and @body == other.body and @bar_line == other.bar_line and @gap >= other.gap
+}
+
+spec fn are_widened(font: Font, line: [Event], extents: [Extent]) -> Bool {
+  extents.size == line.size
+    and every index, each in extents { each.is_widened_from(extent(font, line, index)) }
+}
+
+// Shares out pixels in proportion to the gaps.
+fn widen(edit extents: [Extent], pixels: Int) {
+  require pixels >= 0
+  proved require every each in extents { each.gap > 0 }
+  claim every index, each in extents { each.is_widened_from((old extents)[index]) }
+
+  var spare = pixels, gaps_left = extents.sum(each => each.gap)
+  for edit each in extents {
+    stretch = spare * each.gap / gaps_left
+    spare -= stretch
+    gaps_left -= each.gap
+    each.gap += stretch
+  }
+}
+
+// The least width that a line's first `count` events need, apart from their names.
 pub spec fn needed_width(font: Font, line: [Event], count: Int) -> Int {
   range_list(0, min(count, line.size)).sum(index => extent(font, line, index).total())
 }
 
-// The least width that these events need as a line of their own.
+// The least width that these events need as a line of their own, apart from their names.
 pub fn natural_width(font: Font, line: [Event]) -> Int {
   claim result == needed_width(font, line, line.size)
 
@@ -88,7 +118,16 @@ pub fn natural_width(font: Font, line: [Event]) -> Int {
   width
 }
 
-// How many events fit in `room`. An event's extent may depend on whether the line ends there.
+// The least width that these events need as a line of their own, with their names.
+pub fn least_width(font: Font, line: [Event]) -> Int { spread(font, line, 0).width }
+
+// The width of a last line that has room to spare, whose notes are only stretched by a third.
+pub fn loose_width(font: Font, line: [Event]) -> Int {
+  max(least_width(font, line), spread(font, line, natural_width(font, line) / 3).width)
+}
+
+// How many events would fit in `room` without their names. An event's extent may depend on whether
+// the line ends there.
 fn fitting_count(font: Font, events: [Event], room: Int) -> Int {
   claim 0 <= result <= events.size
   claim every count in 1..=result { needed_width(font, events[..count], count) <= room }
@@ -111,14 +150,25 @@ fn fitting_count(font: Font, events: [Event], room: Int) -> Int {
   events.size
 }
 
-// How many events go on the next line, which is 0 if not even one fits. A line ends at a bar line
-// if it can, and failing that, between beams.
+// How many events go on the next line, which is 0 if not even one fits.
 pub fn line_length(font: Font, events: [Event], room: Int) -> Int {
   claim 0 <= result <= events.size
   claim if result > 0 { needed_width(font, events[..result], result) <= room }
-  claim if events.size > 0 and needed_width(font, events[..1], 1) <= room { result > 0 }
+  claim if result > 0 { least_width(font, events[..result]) <= room }
+  claim if events.size > 0 and least_width(font, events[..1]) <= room { result > 0 }
 
-  fitting = events[..fitting_count(font, events, room)]
+  var count = fitting_count(font, events, room)
+  loop {
+    length = best_break(events[..count])
+    row = spread(font, events[..length], 0)
+    if row.width <= room { return length }
+    if length <= 1 { return 0 }
+    count = row.widths_so_far.count(width => width <= room).clamp(1, length - 1)
+  }
+}
+
+// A line ends at a bar line if it can, and failing that, between beams.
+fn best_break(fitting: [Event]) -> Int {
   if fitting.find_last_where(event => event.bar_line is not none) is some(last) { return last + 1 }
   if fitting.find_last_where(event => not event.is_beamed_to_next) is some(last) { return last + 1 }
   fitting.size
@@ -152,29 +202,36 @@ pub spec fn fills(font: Font, line: [Event], slots: [Slot], left: Int, right: In
   }
 }
 
+pub data Layout { slots: List<Slot>, labels: List<Label> }
+
 // Spreads a line's events over the columns from `left` up to `right`.
-pub fn justify(font: Font, line: [Event], left: Int, right: Int) -> List<Slot> {
-  proved require needed_width(font, line, line.size) <= right - left
+pub fn justify(font: Font, line: [Event], left: Int, right: Int) -> Layout {
+  proved require least_width(font, line) <= right - left
+  claim fills(font, line, result.slots, left, right)
+  claim result.labels.map(label => label.name) == names_in(line)
+  claim are_apart(font.staff, result.labels, left, right)
+
+  var row = fullest_row(font, line, right - left)
+  slots = slots_for(font, line, row.extents, left, right)
+  settle(font.staff, edit row.stands, right - left)
+  labels = checked_labels(font.staff, line, slots, row.stands, left, right)
+  Layout { slots, labels }
+}
+
+// The last slot takes any columns that are left over.
+fn slots_for(font: Font, line: [Event], extents: [Extent], left: Int, right: Int) -> List<Slot> {
+  proved require are_widened(font, line, extents)
+  proved require extents.sum(each => each.total()) <= right - left
   claim fills(font, line, result, left, right)
 
-  extents = List.filled_by(line.size, index => extent(font, line, index))
-  var spare = right - left - extents.sum(each => each.total())
-  var gaps_left = extents.sum(each => each.gap)
   var slots = List<Slot>(), start = left
-  prove every each in extents { each.gap >= 3 and each.total() >= 0 }
-  prove extents.sum(each => each.total()) == needed_width(font, line, line.size)
+  prove every each in extents { each.total() >= 0 }
   for index, each in extents {
     invariant slots.size == index and start == if index == 0 { left } else { slots[index - 1].end }
-    invariant spare >= 0 and gaps_left == extents[index..].sum(rest => rest.gap)
-    invariant start + spare + extents[index..].sum(rest => rest.total()) == right
+    invariant start + extents[index..].sum(rest => rest.total()) <= right
     invariant every at, slot in slots { has_room(font, line, at, slot) and slot.end <= right }
 
-    prove 0 < each.gap <= gaps_left
-    stretch = spare * each.gap / gaps_left
-    prove 0 <= stretch <= spare
-    spare -= stretch
-    gaps_left -= each.gap
-    end = start + each.total() + stretch
+    end = if index + 1 == extents.size { right } else { start + each.total() }
     x = if is_silent_bar(line[index]) {
       (start + end - each.bar_line - each.body) / 2
     } else {

@@ -14,7 +14,7 @@ test "a stretched line ends exactly at the margin, with equal notes evenly space
   font = Font(Staff { space: 6 })
   events = events_of("E5/8 D5 B4 C5 D5/2")  // A flag on a rising stem would take more room.
   for right in 200..300 {
-    slots = justify(font, events, 10, right)
+    slots = justify(font, events, 10, right).slots
     steps = List.filled_by(4, index => slots[index + 1].x - slots[index].x).sorted()
     expect slots[4].end == right
     expect steps[3] - steps[0] <= 1
@@ -31,12 +31,76 @@ test "a beam is only split if it's wider than the line" {
 
 test "a rest that fills its bar is centered" {
   font = Font(Staff { space: 10 })
-  rest = justify(font, events_of("r/1 | C4/1")[..1], 0, 101)[0]
+  rest = justify(font, events_of("r/1 | C4/1")[..1], 0, 101).slots[0]
   expect (rest.x, rest.x + font.width(:whole_rest)) == (44, 56)
 }
 
 test "a rest that only starts or ends its bar is placed as a note would be" {
   font = Font(Staff { space: 10 })
-  slots = justify(font, events_of("r/2 r/2"), 0, 200)
+  slots = justify(font, events_of("r/2 r/2"), 0, 200).slots
   expect slots.map(slot => slot.x - slot.start) == [10, 0]
+}
+
+fn layout_of(text: Str, width: Int) -> Layout {
+  justify(Font(Staff { space: 6 }), events_of(text), 0, width)
+}
+
+fn tight_layout_of(text: Str) -> Layout {
+  layout_of(text, least_width(Font(Staff { space: 6 }), events_of(text)))
+}
+
+fn Layout.steps(self) -> List<Int> {
+  List.filled_by(@slots.size - 1, index => @slots[index + 1].x - @slots[index].x)
+}
+
+test "a name reaches over later notes without moving them, even the note of a later name" {
+  expect tight_layout_of(each("[Cmaj7] G4/8 A4 B4/2.", "[Cmaj7] G4/8 A4 [G@4] B4/2.")).slots
+    == tight_layout_of("G4/8 A4 B4/2.").slots
+}
+
+test "names that fit a stretched line move no note, though they'd crowd a tight one" {
+  (named, plain) = ("[Cmaj7] G4 [Dm7] A4 B4 C5", "G4 A4 B4 C5")
+  expect tight_layout_of(named).steps()[0] > tight_layout_of(plain).steps()[0]
+  for width in 210..260 {
+    expect layout_of(named, width).slots == layout_of(plain, width).slots
+  }
+}
+
+test "the notes under a long name share the room that it needs, and the others stay as they were" {
+  layout = tight_layout_of("[Ebmaj7(#11)/Bb] B4 B4 B4 [C] B4 | B4 B4")
+  (steps, plain) = (layout.steps(), tight_layout_of("B4 B4 B4 B4 | B4 B4").steps())
+  expect layout.labels[1].bounds.left - layout.labels[0].bounds.right == 6
+  expect steps[..3].all(step => (step - steps[0]).abs() <= 1) and steps[3..] == plain[3..]
+}
+
+test "a bar is widened until its name ends a column before the bar line" {
+  layout = tight_layout_of("[Ebmaj7(#11)/Bb] G4/2 A4 | G4/1")
+  expect layout.labels[0].bounds.right == layout.slots[1].end - 2
+}
+
+test "later names stand in proportion where there's room, and go by their beats over a rest" {
+  for note in ["G4/1", "r/1"] {
+    layout = layout_of("[C] [D@2] [E@3] [F@4.5] {note} | G4/1", 600)
+    span = layout.slots[0].end - 1 - 6
+    expect layout.labels.map(label => label.bounds.left - 6)
+      == [0, span / 4, span / 2, span * 7 / 8]
+  }
+}
+
+test "a crowded name gives up a quarter of its distance from either end, and no more" {
+  (text, eighths) = each(("[Cmaj7] [G@1.5] G4/1", 1), ("[C] [G7sus4@4.5] G4/1", 7))
+  layout = tight_layout_of("{text} | G4/1")
+  (x, span) = (layout.labels[1].bounds.left - 6, layout.slots[0].end - 1 - 6)
+  (kept, share) = if eighths == 1 { (span - x, 8 - eighths) } else { (x, eighths) }
+  expect kept == (3 * span * share).ceil_div(32)
+}
+
+test "a line ends at the last bar line that fits with its names, or else the last note" {
+  font = Font(Staff { space: 6 })
+  events = events_of("G4 A4 [Cmaj7(#11)] B4 C5 | [Dm7b5/Ab] G4 A4 B4 [G7sus4] C5 | G4/1")
+  for (length, shorter) in [(3, 2), (4, 3), (8, 4), (9, 8)] {
+    room = least_width(font, events[..length])
+    expect line_length(font, events, room) == length
+    expect line_length(font, events, room - 1) == shorter
+  }
 }

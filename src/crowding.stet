@@ -1,0 +1,171 @@
+// Makes room for chord names by widening the gaps under them, and gives each name its column.
+part of spacing
+
+// A name's ink, as far left as it may stand, and the column where it would best begin.
+data Stand { event: Int, bounds: Rect, ideal: Int }
+
+// The events from `first` up to `end` have to grow by at least this many pixels between them.
+data Lack { first: Int, end: Int, pixels: Int }
+
+// A line with room for its names, in columns from its first event's start. A name may reach past
+// the last event of a split bar, so `width` can be more than the extents add up to.
+data Row {
+  extents: List<Extent>,
+  stands: List<Stand>,
+  width: Int,
+  widths_so_far: List<Int>,  // What the width would have been, had each event been the last.
+}
+
+// Shares `stretch` among all of the gaps, and then widens those whose names still don't fit.
+fn spread(font: Font, line: [Event], stretch: Int) -> Row {
+  require stretch >= 0
+  claim are_widened(font, line, result.extents)
+  claim result.extents.sum(each => each.total()) <= result.width
+
+  var extents = List.filled_by(line.size, index => extent(font, line, index))
+  widen(edit extents, stretch)
+
+  var ends = List<Int>(), stands = List<Stand>(), widths_so_far = List<Int>()
+  while ends.size < line.size {
+    invariant are_widened(font, line, extents)
+
+    (index, start) = (ends.size, ends.last() else 0)
+    if stand_names(font.staff, line, index, start, extents[index], edit stands) is some(lack) {
+      // Widening moves any name that starts partway through a gap, so those events are done again.
+      widen(edit extents[lack.first..lack.end], lack.pixels)
+      ends.truncate(lack.first)
+      stands.truncate(stands.partition_point(stand => stand.event < lack.first))
+    } else {
+      ends.push(start + extents[index].total())
+      if widths_so_far.size == index { widths_so_far.push(max(ends[index], reach(stands))) }
+    }
+  }
+
+  width = max(extents.sum(each => each.total()), reach(stands))
+  Row { extents, stands, width, widths_so_far }
+}
+
+// The width that the names take, with a white column after them.
+fn reach(stands: [Stand]) -> Int { stands.last().map(last => last.bounds.right + 1) else 0 }
+
+// Adds the names of the event whose room begins at `start`, or says what's lacking for them.
+fn stand_names(
+  staff: Staff,
+  line: [Event],
+  index: Int,
+  start: Int,
+  extent: Extent,
+  edit stands: List<Stand>,
+) -> Lack? {
+  // The columns from `onset` up to `end` stand for the time that the event lasts.
+  (event, onset, span) = (line[index], start + extent.lead, extent.body + extent.gap)
+  (end, ticks) = (onset + span, event.length.ticks())
+  for chord in event.chords {
+    // A later name may give up a quarter of its distance from either end.
+    least = onset + (3 * span * chord.delay).ceil_div(4 * ticks)
+    most = if chord.delay == 0 {
+      onset
+    } else {
+      end - (3 * span * (ticks - chord.delay)).ceil_div(4 * ticks)
+    }
+
+    var x = least
+    if stands.last() is some(last) {
+      x = max(least, last.bounds.right + staff.space)
+      moving = if chord.delay == 0 { index } else { index + 1 }
+      if x > most {
+        return Lack { first: last.event, end: moving, pixels: x - most }
+      }
+    }
+
+    bounds = lettering.bounds(staff, chord.name).moved(x, 0)
+    stands.push(Stand { event: index, bounds, ideal: onset + span * chord.delay / ticks })
+  }
+
+  if event.bar_line is not none and edit stands.last() is some(last) {
+    pixels = last.bounds.right + 1 - end
+    if pixels > 0 { return Lack { first: last.event, end: index + 1, pixels } }
+    last.ideal = min(last.ideal, last.bounds.left - pixels)
+  }
+
+  none
+}
+
+// The row that's stretched the most, and still fits in `room` with its names.
+fn fullest_row(font: Font, line: [Event], room: Int) -> Row {
+  proved require least_width(font, line) <= room
+  claim are_widened(font, line, result.extents)
+  claim result.extents.sum(each => each.total()) <= room
+
+  spare = room - natural_width(font, line)
+  full = spread(font, line, spare)
+  if full.width <= room { return full }
+
+  var best = spread(font, line, 0), fitting = 0, too_much = spare
+  while too_much - fitting > 1 {
+    invariant are_widened(font, line, best.extents)
+    invariant best.extents.sum(each => each.total()) <= room
+
+    stretch = (fitting + too_much) / 2
+    row = spread(font, line, stretch)
+    if row.width <= room { (best, fitting) = (row, stretch) } else { too_much = stretch }
+  }
+
+  best
+}
+
+// Moves each name toward its ideal column, as far as the next one lets it.
+fn settle(staff: Staff, edit stands: [Stand], room: Int) {
+  var limit = room - 1
+  for edit stand in reverse stands {
+    shift = min(stand.ideal - stand.bounds.left, limit - stand.bounds.right)
+    if shift > 0 { stand.bounds = stand.bounds.moved(shift, 0) }
+    limit = stand.bounds.left - staff.space
+  }
+}
+
+pub spec fn names_in(events: [Event]) -> [Text] {
+  events.flat_map(event => event.chords.map(chord => chord.name))
+}
+
+// Whether a name that begins in column `x` reads as starting with its event, or partway through.
+fn is_over(event: Event, slot: Slot, delay: Int, x: Int) -> Bool {
+  if is_silent_bar(event) { return slot.start <= x < slot.end }
+  if delay == 0 { x == slot.x } else { slot.x < x < slot.end }
+}
+
+// The search for room isn't proved, so this checks each name's place against the slots.
+fn checked_labels(
+  staff: Staff,
+  line: [Event],
+  slots: [Slot],
+  stands: [Stand],
+  left: Int,
+  right: Int,
+) -> List<Label> {
+  claim result.map(label => label.name) == names_in(line)
+  claim are_apart(staff, result, left, right)
+
+  var labels = List<Label>()
+  for index, event in line {
+    invariant labels.map(label => label.name) == names_in(line[..index])
+
+    for chord in event.chords {
+      bounds = stands[labels.size].bounds.moved(left, 0)
+      free = labels.last().map(last => last.bounds.right + staff.space) else left
+      if not is_over(event, slots[index], chord.delay, bounds.left) {
+        panic("a name is over the place where it starts")
+      }
+
+      if bounds.left < max(left, free) or bounds.right >= right { panic("a name has room") }
+      labels.push(Label { name: chord.name, bounds })
+    }
+
+    if event.bar_line is not none and labels.last() is some(last) {
+      bar_line = slots[index].end - bar_line_width(staff, event.bar_line)
+      if last.bounds.right >= bar_line { panic("a name ends before its bar line") }
+    }
+  }
+
+  labels
+}
