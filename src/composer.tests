@@ -12,7 +12,17 @@ pub data Written {
 
 // `key` is the number of sharps, or minus the number of flats. `first_onset` is how much of its bar
 // a pickup leaves out, in 128ths of a whole note.
-pub data Piece { text: Text, key: Int, meter: (Int, Int), first_onset: Int, notes: List<Written> }
+pub data Piece {
+  text: Text,
+  key: Int,
+  meter: (Int, Int),
+  first_onset: Int,
+  notes: List<Written>,
+  names: List<Name> = [],
+}
+
+// A chord name that starts `delay` 128ths of a whole note into the note with this index.
+pub data Name { text: Text, note: Int, delay: Int }
 
 const major_keys = "Cb Gb Db Ab Eb Bb F C G D A E B F# C#"
 const minor_keys = "Abm Ebm Bbm Fm Cm Gm Dm Am Em Bm F#m C#m G#m D#m A#m"
@@ -111,6 +121,61 @@ pub fn compose(edit rng: Rng, count: Int, tie_chance: F64 = 0.2) -> Piece {
   }
 
   Piece { text, key, meter: (beats, unit), first_onset, notes }
+}
+
+// Where each note starts in its bar, in 128ths of a whole note.
+pub fn onsets(piece: Piece) -> List<Int> {
+  var starts = List<Int>(), onset = piece.first_onset
+  for note in piece.notes {
+    starts.push(onset)
+    onset = if note.ends_bar { 0 } else { onset + ticks(note.denominator, note.dots) }
+  }
+
+  starts
+}
+
+fn next_root(edit rng: Rng) -> Text {
+  "{Char("ABCDEFG"[rng.below(7)])}{["", "", "#", "b"][rng.below(4)]}"
+}
+
+// Mostly a short one, and now and then one that's nearly as long as can be.
+fn next_name(edit rng: Rng) -> Text {
+  if rng.chance(0.05) { return "N.C." }
+  parts = "m maj dim aug sus add 6/9 0 1 2 3 4 5 6 7 8 9 # b + ( )".words().list()
+  size = if rng.chance(0.9) { rng.below(6) } else { 19 }
+  var name = next_root(edit rng)
+  while name.size < size { name.add(parts[rng.below(parts.size)]) }
+  if rng.chance(0.2) { name.add("/{next_root(edit rng)}") }
+  name
+}
+
+// Adds names at the starts of notes, and on the half beats under them.
+pub fn with_names(edit rng: Rng, piece: Piece) -> Piece {
+  (half_beat, starts) = (64 / piece.meter.1, onsets(piece))
+  density = [0.15, 0.4, 0.9][rng.below(3)]
+  var text = "", names = List<Name>(), index = 0
+  for at, word in piece.text.words().list() {
+    if at >= 6 and word != "|" {
+      length = ticks(piece.notes[index].denominator, piece.notes[index].dots)
+      for delay in 0..length {
+        onset = starts[index] + delay
+        is_on_beat = onset % half_beat == 0
+        chance = if delay == 0 { density } else { density / F64(1 + length / half_beat / 2) }
+        if not ((delay == 0 or is_on_beat) and rng.chance(chance)) { continue }
+        name = next_name(edit rng)
+        has_beat = delay > 0 or (is_on_beat and rng.chance(0.2))
+        beat = if has_beat { "@{1.0 + F64(onset / half_beat) / 2.0}" } else { "" }
+        text.add("[{name}{beat}] ")
+        names.push(Name { text: name, note: index, delay })
+      }
+
+      index += 1
+    }
+
+    text.add("{word} ")
+  }
+
+  Piece { ..piece, text, names }
 }
 
 test "made-up melodies have pickups, whole rests and the shortest dotted notes" {

@@ -3,6 +3,7 @@ import ./beam { Segment }
 import ./canvas { Canvas, Rect }
 import ./font { Font, Symbol }
 import ./glyphs { Glyph }
+import ./label { Label }
 import ./notation { Event }
 import ./staff { Direction, Staff }
 import ./tie { Tie }
@@ -13,6 +14,8 @@ pub data Drawing {
   stems: List<Rect> = [],
   beams: List<Segment> = [],
   ties: List<Tie> = [],
+  labels: List<Label> = [],
+  baseline: Int = 0,                             // The row just under the labels' capitals.
   leaving_tie: Direction? = none,                // The bend of a tie that goes on to the next line.
   heading_size: ProofOnly<Int> = proof_only(0),  // How many of the symbols come before the music.
 }
@@ -93,6 +96,7 @@ pub fn Drawing.strip(self, font: Font, page_width: Int) -> Rect {
   for stem in @stems { ink = ink.union(stem) }
   for segment in @beams { ink = ink.union(segment.beam.bounds(staff)) }
   for tie in @ties { ink = ink.union(tie.bounds) }
+  for label in @labels { ink = ink.union(label.bounds.moved(0, @baseline)) }
 
   Rect { left: 0, top: ink.top - staff.space, right: page_width, bottom: ink.bottom + staff.space }
 }
@@ -103,4 +107,7 @@ pub fn Drawing.paint(self, font: Font, edit strip: Canvas) {
   for symbol in @symbols { font.paint(symbol, edit strip) }
   for segment in @beams { segment.paint(font.staff, edit strip) }
   for tie in @ties { tie.paint(font.staff, edit strip) }
+  for label in @labels {
+    font.paint_name(label.name, label.bounds.left, @baseline, edit strip)
+  }
 }

@@ -1,10 +1,11 @@
 // Places every part of one line of music.
 import ./beam { Beam, Segment, Stem }
-import ./canvas { Rect }
+import ./canvas { Canvas, Rect }
 import ./drawing { Drawing, are_in_order, has_stem, pair_up, signs, signs_for }
 import ./font { Font, Symbol }
 import ./glyphs { Glyph }
 import ./heading { Heading }
+import ./label { Label }
 import ./music
 import ./notation { BarLine, Event }
 import ./spacing { Slot }
@@ -43,6 +44,8 @@ pub fn engrave(
   claim result.stems_meet_heads(font)
   claim every each in result.ties { each.is_legible(font.staff) }
   claim every segment in result.beams { segment.leaves_no_sliver(font.staff) }
+  claim result.labels.map(each => each.name) == spacing.names_in(line)
+  claim label.are_apart(font.staff, result.labels, heading.end, right)
   claim result.leaving_tie is none or line[line.size - 1].starts_tie
 
   layout = spacing.justify(font, line, heading.end, right)
@@ -82,7 +85,16 @@ pub fn engrave(
   }
 
   engraver.add_stems()
-  engraver.drawing
+  baseline = baseline_over(font, engraver.drawing, layout.labels, right)
+  Drawing { ..engraver.drawing, labels: layout.labels, baseline }
+}
+
+// Names go by the music's ink and not its boxes, so that they can come low over a slanted beam.
+fn baseline_over(font: Font, unnamed: Drawing, labels: [Label], right: Int) -> Int {
+  if labels.is_empty() { return 0 }
+  var strip = Canvas(unnamed.strip(font, right + font.staff.space))
+  unnamed.paint(font, edit strip)
+  label.baseline(font.staff, labels, strip)
 }
 
 // Calls `visit` with the start and end of each run of beamed notes, and of each other event.

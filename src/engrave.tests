@@ -213,17 +213,6 @@ test "wherever a beam has a second or third bar, it has the ones before that too
   }
 }
 
-// Where each note starts in its bar, in 128ths of a whole note.
-fn onsets(piece: Piece) -> List<Int> {
-  var starts = List<Int>(), onset = piece.first_onset
-  for note in piece.notes {
-    starts.push(onset)
-    onset = if note.ends_bar { 0 } else { onset + composer.ticks(note.denominator, note.dots) }
-  }
-
-  starts
-}
-
 // Where each beat that's beamed by itself starts in the bar.
 fn beat_starts(beats: Int, unit: Int) -> List<Int> {
   (bar, tick) = (beats * 128 / unit, 128 / unit)
@@ -235,7 +224,7 @@ fn is_short(note: Written) -> Bool { note.pitch is not none and note.denominator
 
 // Whether each note should share a beam with the next, if they're on one line.
 fn expected_joins(piece: Piece) -> List<Bool> {
-  (notes, starts) = (piece.notes, onsets(piece))
+  (notes, starts) = (piece.notes, composer.onsets(piece))
   beats = beat_starts(piece.meter.0, piece.meter.1)
   var joins = List.filled_by(notes.size, at => {
     not notes[at].ends_bar

@@ -1,5 +1,5 @@
 // A chord name on a line of music.
-import ./canvas { Rect }
+import ./canvas { Canvas, Rect }
 import ./staff { Staff }
 
 // `bounds` is the name's ink, in the page's columns and in rows from the baseline.
@@ -12,4 +12,40 @@ pub spec fn are_apart(staff: Staff, labels: [Label], left: Int, right: Int) -> B
       and label.bounds.right < right
       and (index == 0 or labels[index - 1].bounds.right + staff.space <= label.bounds.left)
   }
+}
+
+// Whether there's half a space of white between the label and all of the music under it or just
+// beside it, and a space between it and the staff.
+pub spec fn Label.clears(self, staff: Staff, baseline: Int, music: Canvas) -> Bool {
+  bottom = baseline + @bounds.bottom
+  bottom <= -staff.space and every y in music.bounds.top..0 {
+    every x in @bounds.left - staff.clearance()..@bounds.right + staff.clearance() {
+      if music.ink(x, y) returns ink { ink == 0 or 2 * (y - bottom) >= staff.space }
+    }
+  }
+}
+
+// The lowest baseline that keeps every label clear of the line's painted music.
+pub fn baseline(staff: Staff, labels: [Label], music: Canvas) -> Int {
+  claim every label in labels { label.clears(staff, result, music) }
+
+  var lowest = -staff.space
+  for label in labels {
+    ink = label.bounds
+    top = highest_ink(music, ink.left - staff.clearance(), ink.right + staff.clearance())
+    lowest = min(lowest, min(top - staff.space.ceil_div(2), -staff.space) - ink.bottom)
+  }
+
+  lowest
+}
+
+// The first row that has ink in these columns, or else the top of the staff.
+fn highest_ink(music: Canvas, left: Int, right: Int) -> Int {
+  for y in music.bounds.top..0 {
+    for x in left..right {
+      if music.ink(x, y) > 0 { return y }
+    }
+  }
+
+  0
 }

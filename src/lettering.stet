@@ -27,7 +27,7 @@ table strokes(character: u8) -> List<Stroke> {
   'd'  => [[(4, 0), (4, 8)], [(4, 2), (0, 2), (0, 8), (4, 8)]]
   'g'  => [[(4, 2), (4, 10), (1, 10)], [(4, 2), (0, 2), (0, 7), (4, 7)]]
   'i'  => [[(0, 0)], [(0, 2), (0, 8)]]
-  'j'  => [[(2, 0)], [(2, 2), (2, 10), (0, 10)]]
+  'j'  => [[(1, 0)], [(1, 2), (1, 10), (0, 10)]]
   'm'  => [[(0, 2), (0, 8)], [(0, 2), (6, 2), (6, 8)], [(3, 2), (3, 8)]]
   's'  => [[(4, 2), (0, 2), (0, 5), (4, 5), (4, 8), (0, 8)]]
   'u'  => [[(0, 2), (0, 8), (4, 8)], [(4, 2), (4, 8)]]
@@ -57,7 +57,7 @@ table reach(character: u8) -> (Int, Int, Int) {
   'a' or 's' or 'u'               => (4, 2, 8)
   'g'                             => (4, 2, 10)
   'i'                             => (0, 0, 8)
-  'j'                             => (2, 0, 10)
+  'j'                             => (1, 0, 10)
   'm'                             => (6, 2, 8)
   '#'                             => (5, -2, 8)
   'b'                             => (4, -1, 8)

@@ -44,21 +44,41 @@ test "each refusal has its message and exit code, and writes nothing" with scena
   })
 }
 
+test "a mistake in a chord name, or one that's too wide, is refused and saves nothing"
+    with scenarios {
+  with_tool(() => {
+    bad_name = "expected a chord name of up to 24 characters, such as [Em], [D7/F#] or [N.C.]"
+    expect run_command("-s 25 -w 600 -o a.png", input: "[C] C4/1 |\n[H7] B3/1\n")
+      == refusal(1, "line 2: [H7]: {bad_name}")
+    expect run_command("-s 25 -w 600 -o a.png", input: "[C] [G7@3] C4/2 D4\n")
+      == refusal(1, "line 1: [G7@3]: this beat doesn't fall within the next note or rest")
+    expect run_command("-s 25 -w 600 -o a.png", input: "[C] C4/1 | [G]\n")
+      == refusal(1, "line 1: [G]: this chord name has no note or rest to start on")
+    expect run_command("-s 25 -w 120 -o a.png", input: "[Ebmaj7(#11)/Bb] G4/1\n")
+      == refusal(1, "at this staff height, the melody needs a width of 181 or more")
+    expect read_file_bytes("a.png") is none
+  })
+}
+
 test "whatever fails, a page is saved whole or not at all" with scenarios {
   with_tool(() => check_all_or_nothing("tune -o a.png -s 17 -w 200"))
 }
 
 const sampler: [u8] = embed "../examples/sampler.txt"
+const chords: [u8] = embed "../examples/chords.txt"
 const pictures = embed "golden/"
 
-// Between them, these have every glyph. The other tests know a glyph only by its name, so it's
-// these that tell a natural from a sharp. After a change that's meant to show, draw each picture
-// again with the same options, and look at it.
+// Between them, these have every glyph and character. The other tests know a glyph only by its
+// name, so it's these that tell a natural from a sharp. After a change that's meant to show, draw
+// each picture again with the same options, and look at it.
 test "pages match pictures that were checked by eye" with scenarios {
   (name, options, melody) = each(
     ("sampler-25.png", "sampler", ""),
     ("sampler-17.png", "sampler -s 17 -w 400", ""),
     ("sampler-58.png", "sampler -s 58 -w 1000", ""),
+    ("chords-25.png", "chords", ""),
+    ("chords-17.png", "chords -s 17 -w 300", ""),
+    ("chords-58.png", "chords -s 58 -w 1200", ""),
     ("bass.png", "-s 33 -w 300", "clef bass key C# time 10/32 A2/32 r F#3/8."),
     ("56-8.png", "-s 33 -w 300", "clef bass key Cb time 56/8 r/2."),
     ("79-16.png", "-s 33 -w 300", "time 79/16 r/4.."),
@@ -66,6 +86,7 @@ test "pages match pictures that were checked by eye" with scenarios {
   picture = pictures.first_where(file => file.0 == name) else panic("the picture is in golden/")
   with_tool(() => {
     write_file("sampler", sampler)
+    write_file("chords", chords)
     expect run_command("{options} -o a.png", input: melody) == CommandResult {}
     file = read_file_bytes("a.png") else panic("the page was saved")
     expect file[16..24] == picture.1[16..24]  // The width and the height.

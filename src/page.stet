@@ -4,6 +4,7 @@ import ./drawing { Drawing, are_in_order, signs, signs_for }
 import ./engrave
 import ./font { Font }
 import ./heading { Heading }
+import ./label
 import ./music { Melody }
 import ./notation { Event }
 import ./png
@@ -25,15 +26,17 @@ pub LayoutError is Shown {
 
 pub data Page { font: Font, width: Width, height: png.Side, lines: List<Drawing> }
 
-// Whether the lines, read in order, have the signs for these events and no others.
+// Whether the lines, read in order, have the signs and the names for these events and no others.
 spec fn shows(staff: Staff, lines: [Drawing], events: [Event]) -> Bool {
   lines.flat_map(line => signs(line.marks())) == events.flat_map(event => signs_for(staff, event))
+    and lines.flat_map(line => line.labels.map(each => each.name)) == spacing.names_in(events)
 }
 
-// Whether the line's marks are in order inside the margins, and its stems, beams and ties are
-// sound.
+// Whether the line's marks and names are in order inside the margins, and its stems, beams and ties
+// are sound.
 spec fn is_legible(font: Font, line: Drawing, width: Int) -> Bool {
   are_in_order(font, line.marks(), font.staff.space, width - font.staff.space)
+    and label.are_apart(font.staff, line.labels, font.staff.space, width - font.staff.space)
     and line.stems_meet_heads(font)
     and every segment in line.beams { segment.leaves_no_sliver(font.staff) }
     and every tie in line.ties { tie.is_legible(font.staff) }
@@ -49,7 +52,7 @@ pub fn Page.new(melody: Melody, staff: Staff, width: Width) -> Page {
     every line in result.lines { is_legible(result.font, line, width) }
   }
 
-  font = Font(staff)
+  font = Font(staff, has_letters: melody.notes.any(note => not note.chords.is_empty()))
   lines = wrap(font, melody, width)
   rows = lines.sum(line => line.strip(font, width).height())
   Page { font, width, height: png.Side.of(rows) else fail LayoutError.too_tall, lines }

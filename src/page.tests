@@ -1,3 +1,4 @@
+import ./canvas { Rect }
 import ./parse
 import ./staff { Direction, StaffHeight }
 
@@ -65,4 +66,60 @@ test "a tie in a split beam goes by the stem that's drawn, and not by the whole 
 
 test "a tie that isn't split is one curve" {
   expect tie_bends("r/2 D5/8 C5 B4 A4~ | A4/1", 25, 600) == [[:up]]
+}
+
+// The boxes of a line's noteheads and rests.
+fn Page.notes_on(self, line: Drawing) -> List<Rect> {
+  line.symbols
+    .filter(symbol => symbol.glyph.name.ends_with("_head") or symbol.glyph.name.ends_with("_rest"))
+    .map(symbol => @font.bounds(symbol))
+}
+
+fn Drawing.names(self) -> Text { @labels.map(each => each.name).join(" ") }
+fn Drawing.bar_lines(self) -> List<Rect> { @lines.filter(rect => rect.height() > rect.width()) }
+
+test "names start over their notes, and a later one stands to the right of its note" {
+  page = page_of(
+    "key G time 3/4 D4/4 | [G] G4/2 B4/8 G4 | [G7/B] B4/2 A4/4 | [C] G4/2 E4/4 | [D7sus4] [D7@3] D4/2.",
+    600,
+  )
+  (line, notes) = (page.lines[0], page.notes_on(page.lines[0]))
+  expect line.names() == "G G7/B C D7sus4 D7"
+  expect line.labels[..4].map(each => each.bounds.left) == [1, 4, 6, 8].map(at => notes[at].left)
+  expect line.labels[4].bounds.left > notes[8].right
+}
+
+test "a name that has room leaves the music just as it was" {
+  named = page_of("[Cmaj7] C4/8 D4 E4 F4 G4/2", 600).lines[0]
+  expect named.names() == "Cmaj7"
+  plain = page_of("C4/8 D4 E4 F4 G4/2", 600).lines[0]
+  expect (named.symbols, named.lines, named.stems) == (plain.symbols, plain.lines, plain.stems)
+}
+
+test "in a split bar, names go with their notes, and above the highest notes and ties" {
+  text = """
+    [F#m7b5] A5/16 [B7(#9)] C6 [Ebmaj7/Bb] G5 [C6/9] E6~ [Gdim] E6/4 [Aaug] C4/8 [Dadd9] D4
+    [E+] E4/4 | [N.C.] r/1
+    """
+  page = Page(parse.parse(text), Staff.fit(17), 200)
+  expect page.lines.map(line => line.names())
+    == ["F#m7b5 B7(#9) Ebmaj7/Bb C6/9", "Gdim Aaug Dadd9 E+ N.C."]
+  expect page.lines[0].baseline + page.lines[0].labels[3].bounds.bottom
+    <= page.lines[0].ties[0].bounds.top - 2
+  expect page.lines[1].labels[4].bounds.left == page.lines[1].bar_lines()[0].right + 4
+}
+
+test "beats count from the end of a pickup, across a silent bar, and under a tied-over note" {
+  text = "key Em time 6/8 [B7@6] B3/4 | [Em] [Am@4] r/2. | E4/4.~ [C@5.5] E4"
+  page = Page(parse.parse(text), Staff.fit(33), 600)
+  line = page.lines[0]
+  (notes, bars) = (page.notes_on(line), line.bar_lines())
+  expect line.names() == "B7 Em Am C"
+  [b7, em, am, c] = line.labels.map(each => each.bounds)[..] else panic("there are four")
+  expect notes[0].right < b7.left and b7.right < bars[0].left
+  expect em.left == bars[0].right + 8
+
+  // Am is just past the middle, so that it's a space after Em.
+  expect am.left == (em.left + bars[1].left) / 2 + 3 and am.left == em.right + 8
+  expect notes[3].right < c.left and c.right < bars[2].left
 }

@@ -32,8 +32,26 @@ fn tied_page(seed: u32) -> (Piece, Page) {
   (piece, sheet)
 }
 
+// Some have only a few chord names, and some are crowded and as narrow as their names allow.
+pub fn named_page(seed: u32) -> (Piece, Page) {
+  var rng = random.new(seed)
+  plain = composer.compose(edit rng, 20)
+  piece = composer.with_names(edit rng, plain)
+  staff = Staff { space: 4 + rng.below(if rng.chance(0.8) { 6 } else { 20 }) }
+  melody = parse.parse(piece.text)
+  sheet = Page(melody, staff, (20 + rng.below(130)) * staff.space) catch :too_narrow(needed) {
+    Page(melody, staff, needed)
+  }
+
+  (piece, sheet)
+}
+
 pub fn any_page(seed: u32) -> (Piece, Page) {
-  if each(false, true) { tied_page(seed) } else { made_up_page(seed) }
+  match each(0..3) {
+    0 => made_up_page(seed)
+    1 => tied_page(seed)
+    else => named_page(seed)
+  }
 }
 
 // Paints just some parts of a line. It doesn't call Drawing.paint, since the page is checked
@@ -44,6 +62,10 @@ pub fn layer(sheet: Page, line: Drawing, parts: Drawing) -> Canvas {
   for segment in parts.beams { segment.paint(sheet.font.staff, edit strip) }
   for symbol in parts.symbols { sheet.font.paint(symbol, edit strip) }
   for rect in parts.stems + parts.lines { strip.fill(rect) }
+  for label in parts.labels {
+    sheet.font.paint_name(label.name, label.bounds.left, line.baseline, edit strip)
+  }
+
   strip
 }
 

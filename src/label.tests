@@ -1,0 +1,147 @@
+// The rules for chord names, judged by the pixels of made-up pages.
+import ./composer
+import ./drawing { Drawing }
+import ./lettering
+import ./page { Page }
+import ./parse
+import ./rules { layer, named_page }
+
+// The smallest box that holds all of the ink in an area.
+fn ink_in(image: Canvas, area: Rect) -> Rect? {
+  var found: Rect? = none
+  for y in area.top..area.bottom {
+    for x in area.left..area.right {
+      pixel = Rect { left: x, top: y, right: x + 1, bottom: y + 1 }
+      if image.ink(x, y) > 0 { found = (found else pixel).union(pixel) }
+    }
+  }
+
+  found
+}
+
+// Which character this ink is, when it stands on the baseline.
+fn recognize(shapes: [Canvas], strip: Canvas, box: Rect, baseline: Int) -> u8 {
+  var seen = List<u8>()
+  for y in box.top..box.bottom {
+    for x in box.left..box.right { seen.push(strip.ink(x, y)) }
+  }
+
+  place = box.moved(-box.left, -baseline)
+  index = shapes.find_where(shape => shape.bounds == place and shape.pixels == seen)
+  lettering.characters[index else panic("the ink is one character")]
+}
+
+// Reads each line's names from the finished strip, given only where the music's own ink is. White
+// columns part the characters, and a space of them parts the names.
+fn read_names(sheet: Page) -> List<List<Label>> {
+  staff = sheet.font.staff
+  shapes = lettering.characters.bytes.map(character => lettering.draw(staff, character).rasterize())
+  sheet.lines.map(line => {
+    (strip, music) = (sheet.paint(line), layer(sheet, line, Drawing { ..line, labels: [] }))
+    var added = Canvas(strip.bounds), columns = List<Rect>()
+    for x in 0..sheet.width {
+      for y in strip.bounds.top..0 {
+        if music.ink(x, y) == 0 { added.darken(x, y, strip.ink(x, y)) }
+      }
+
+      column = ink_in(added, Rect { left: x, top: strip.bounds.top, right: x + 1, bottom: 0 })
+        else continue
+      if edit columns.last() is some(last) and last.right == x {
+        last = last.union(column)
+      } else {
+        columns.push(column)
+      }
+    }
+
+    var names = List<Label>()
+    for box in columns {
+      // The line's first capital shows where the baseline is.
+      character = recognize(shapes, added, box, columns[0].bottom)
+      if edit names.last() is some(last) and box.left - last.bounds.right < staff.space {
+        last.name.push_char(Char(character))
+        last.bounds = last.bounds.union(box)
+      } else {
+        names.push(Label { name: "{Char(character)}", bounds: box })
+      }
+    }
+
+    names
+  })
+}
+
+test "every name reads back over the place where it starts, and ends before its bar line" (
+  seed: u32,
+) {
+  (piece, sheet) = named_page(seed)
+  (space, starts) = (sheet.font.staff.space, composer.onsets(piece))
+  var done = 0
+  for index, seen in read_names(sheet) {
+    line = sheet.lines[index]
+    notes =
+      line.symbols.filter(symbol => symbol.glyph.name.cut_last('_').1 is some("head" | "rest"))
+    bar_lines = line.lines.filter(rect => rect.height() > rect.width())
+    written = piece.names.filter(name => done <= name.note < done + notes.size)
+    expect seen.map(label => label.name) == written.map(name => name.text)
+
+    for at, name in written {
+      (box, note, x) = (seen[at].bounds, piece.notes[name.note], notes[name.note - done].x)
+      bar_line = bar_lines.first_where(rect => rect.left > x)?.left
+      limit = bar_line else line.lines[0].right
+      expect box.right < limit
+
+      is_centered = note.pitch is none and starts[name.note] == 0 and note.ends_bar
+      onset = if is_centered {
+        2 * x + sheet.font.width(notes[name.note - done].glyph) - limit + space
+      } else {
+        x
+      }
+
+      if name.delay == 0 {
+        expect box.left == onset or (is_centered and 0 < box.left - onset <= 1)
+        continue
+      }
+
+      next = min(limit, notes.get(name.note - done + 1)?.x else limit)
+      expect onset < box.left < next
+
+      // The note's own room ends at the bar line, or else at most three spaces before the next
+      // note, where an accidental begins. After a split bar's last note, a name may have overhung.
+      (length, delay) = (composer.ticks(note.denominator, note.dots), name.delay)
+      expect 4 * length * (next - box.left) >= 3 * (length - delay) * (next - onset - 1)
+      if name.note + 1 < done + notes.size or note.ends_bar {
+        span = next - onset - if note.ends_bar { 1 } else { 3 * space }
+        expect 4 * length * (box.left - onset) >= 3 * delay * span
+      }
+    }
+
+    done += notes.size
+  }
+}
+
+test "a line's names are as low as leaves white over the music and the staff" (seed: u32) {
+  (_, sheet) = named_page(seed)
+  space = sheet.font.staff.space
+  for index, names in read_names(sheet) {
+    line = sheet.lines[index]
+    music = layer(sheet, line, Drawing { ..line, labels: [] })
+    spare_rows = names.map(name => {
+      (left, right) = (name.bounds.left - space.ceil_div(4), name.bounds.right + space.ceil_div(4))
+      beneath = ink_in(music, Rect { ..music.bounds, left, right }) else panic("there's a staff")
+      min(beneath.top - space.ceil_div(2), -space) - name.bounds.bottom
+    })
+
+    expect names.is_empty() or spare_rows.min() == 0
+  }
+}
+
+test "the width that's asked for is just enough for the names" (seed: u32) {
+  (piece, sheet) = named_page(seed)
+  (melody, staff) = (parse.parse(piece.text), sheet.font.staff)
+  _ = Page(melody, staff, 1) catch :too_narrow(needed) {
+    expect Page(melody, staff, needed - 1) fails :too_narrow(_)
+    expect Page(melody, staff, needed) succeeds
+    return
+  }
+
+  panic("one pixel can't be wide enough")
+}
