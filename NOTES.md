@@ -31,7 +31,7 @@
 - A chord name's 24 characters don't count its square brackets or its beat. Its round brackets needn't pair up. A beat may end in zeros, as `@3.0` and `@2.50` do.
 - A bar line or a setting may come between a name and its note. A beat in the first bar is judged when that bar ends, since it may be a pickup, so a later mistake in that bar is reported first.
 - A name's capitals are two spaces tall, but at least 9 pixels. Its characters all look different, keep their holes open, and have white between them.
-- A name's left edge is at its notehead's or rest's. One that starts later begins before the next note's accidental. Over a centered rest, the first beat is where a note would stand.
+- A name's left edge is at its notehead's or rest's. One that starts later begins before the next note's accidental, and past its own notehead if that takes no spreading and leaves it roughly in proportion. Over a centered rest, the first beat is where a note would stand.
 - Names are at least a space apart. Each ends a pixel or more before its bar line, or before the end of the staff if the bar is split.
 - A line's names share the lowest baseline that leaves half a space of white over the music beneath each, and a space over the staff. That's measured from a name's lowest ink, such as the tail of a j, and music within a quarter of a space to either side counts as beneath it. Two spaces of white or more part them from the line above.
 - A sliver is any white between a beam and a staff line that's thinner than a quarter of the distance between lines, or than one pixel.

@@ -30,7 +30,7 @@ fn spread(font: Font, line: [Event], stretch: Int) -> Row {
     invariant are_widened(font, line, extents)
 
     (index, start) = (ends.size, ends.last() else 0)
-    if stand_names(font.staff, line, index, start, extents[index], edit stands) is some(lack) {
+    if stand_names(font, line, index, start, extents[index], edit stands) is some(lack) {
       // Widening moves any name that starts partway through a gap, so those events are done again.
       widen(edit extents[lack.first..lack.end], lack.pixels)
       ends.truncate(lack.first)
@@ -50,7 +50,7 @@ fn reach(stands: [Stand]) -> Int { stands.last().map(last => last.bounds.right +
 
 // Adds the names of the event whose room begins at `start`, or says what's lacking for them.
 fn stand_names(
-  staff: Staff,
+  font: Font,
   line: [Event],
   index: Int,
   start: Int,
@@ -71,15 +71,18 @@ fn stand_names(
 
     var x = least
     if stands.last() is some(last) {
-      x = max(least, last.bounds.right + staff.space)
+      x = max(least, last.bounds.right + font.staff.space)
       moving = if chord.delay == 0 { index } else { index + 1 }
       if x > most {
         return Lack { first: last.event, end: moving, pixels: x - most }
       }
     }
 
-    bounds = lettering.bounds(staff, chord.name).moved(x, 0)
-    stands.push(Stand { event: index, bounds, ideal: onset + span * chord.delay / ticks })
+    // A later name that began over the notehead would seem to start with it.
+    past_note = if is_silent_bar(event) { 0 } else { undotted_width(font, line, index) }
+    ideal = min(most, onset + max(past_note, span * chord.delay / ticks))
+    bounds = lettering.bounds(font.staff, chord.name).moved(x, 0)
+    stands.push(Stand { event: index, bounds, ideal })
   }
 
   if event.bar_line is not none and edit stands.last() is some(last) {

@@ -87,6 +87,12 @@ test "later names stand in proportion where there's room, and go by their beats 
   }
 }
 
+test "a name that starts just after its note stands past the notehead, and moves no note" {
+  layout = tight_layout_of("[G@1.5] G4/1")
+  expect layout.slots == tight_layout_of("G4/1").slots
+  expect layout.labels[0].bounds.left == layout.slots[0].x + 10
+}
+
 test "a crowded name gives up a quarter of its distance from either end, and no more" {
   (text, eighths) = each(("[Cmaj7] [G@1.5] G4/1", 1), ("[C] [G7sus4@4.5] G4/1", 7))
   layout = tight_layout_of("{text} | G4/1")
