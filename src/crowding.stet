@@ -16,6 +16,8 @@ data Row {
   widths_so_far: List<Int>,  // What the width would have been, had each event been the last.
 }
 
+fn has_names(line: [Event]) -> Bool { line.any(event => not event.chords.is_empty()) }
+
 // Shares `stretch` among all of the gaps, and then widens those whose names still don't fit.
 fn spread(font: Font, line: [Event], stretch: Int) -> Row {
   require stretch >= 0
@@ -23,14 +25,20 @@ fn spread(font: Font, line: [Event], stretch: Int) -> Row {
   claim result.extents.sum(each => each.total()) <= result.width
 
   var extents = List.filled_by(line.size, index => extent(font, line, index))
-  widen(edit extents, stretch)
+  if stretch > 0 { widen(edit extents, stretch) }
+  if not has_names(line) {
+    width = extents.sum(each => each.total())
+    return Row { extents, stands: [], width, widths_so_far: [] }
+  }
 
+  inks = line.map(event => event.chords.map(chord => lettering.bounds(font.staff, chord.name)))
   var ends = List<Int>(), stands = List<Stand>(), widths_so_far = List<Int>()
   while ends.size < line.size {
     invariant are_widened(font, line, extents)
 
     (index, start) = (ends.size, ends.last() else 0)
-    if stand_names(font, line, index, start, extents[index], edit stands) is some(lack) {
+    lacking = stand_names(font, line, index, start, extents[index], inks[index], edit stands)
+    if lacking is some(lack) {
       // Widening moves any name that starts partway through a gap, so those events are done again.
       widen(edit extents[lack.first..lack.end], lack.pixels)
       ends.truncate(lack.first)
@@ -55,12 +63,14 @@ fn stand_names(
   index: Int,
   start: Int,
   extent: Extent,
+  inks: [Rect],
   edit stands: List<Stand>,
 ) -> Lack? {
   // The columns from `onset` up to `end` stand for the time that the event lasts.
   (event, onset, span) = (line[index], start + extent.lead, extent.body + extent.gap)
   (end, ticks) = (onset + span, event.length.ticks())
-  for chord in event.chords {
+  var own_lack = 0  // Taking the worst for all of this event's names saves a round for each.
+  for at, chord in event.chords {
     // A later name may give up a quarter of its distance from either end.
     least = onset + (3 * span * chord.delay).ceil_div(4 * ticks)
     most = if chord.delay == 0 {
@@ -72,17 +82,22 @@ fn stand_names(
     var x = least
     if stands.last() is some(last) {
       x = max(least, last.bounds.right + font.staff.space)
-      moving = if chord.delay == 0 { index } else { index + 1 }
-      if x > most {
+      if x > most and last.event < index {
+        moving = if chord.delay == 0 { index } else { index + 1 }
         return Lack { first: last.event, end: moving, pixels: x - most }
       }
     }
 
+    own_lack = max(own_lack, x - most)
+
     // A later name that began over the notehead would seem to start with it.
     past_note = if is_silent_bar(event) { 0 } else { undotted_width(font, line, index) }
     ideal = min(most, onset + max(past_note, span * chord.delay / ticks))
-    bounds = lettering.bounds(font.staff, chord.name).moved(x, 0)
-    stands.push(Stand { event: index, bounds, ideal })
+    stands.push(Stand { event: index, bounds: inks[at].moved(x, 0), ideal })
+  }
+
+  if own_lack > 0 {
+    return Lack { first: index, end: index + 1, pixels: own_lack }
   }
 
   if event.bar_line is not none and edit stands.last() is some(last) {

@@ -1,10 +1,16 @@
 // The rules for chord names, judged by the pixels of made-up pages.
 import ./composer
 import ./drawing { Drawing }
+import ./font { Symbol }
+import ./heading { Heading }
 import ./lettering
+import ./notation { Event }
 import ./page { Page }
 import ./parse
 import ./rules { layer, named_page }
+import ./spacing
+
+fn is_note(symbol: Symbol) -> Bool { symbol.glyph.name.cut_last('_').1 is some("head" | "rest") }
 
 // The smallest box that holds all of the ink in an area.
 fn ink_in(image: Canvas, area: Rect) -> Rect? {
@@ -77,8 +83,7 @@ test "every name reads back over the place where it starts, and ends before its 
   var done = 0
   for index, seen in read_names(sheet) {
     line = sheet.lines[index]
-    notes =
-      line.symbols.filter(symbol => symbol.glyph.name.cut_last('_').1 is some("head" | "rest"))
+    notes = line.symbols.filter(is_note)
     bar_lines = line.lines.filter(rect => rect.height() > rect.width())
     written = piece.names.filter(name => done <= name.note < done + notes.size)
     expect seen.map(label => label.name) == written.map(name => name.text)
@@ -144,4 +149,28 @@ test "the width that's asked for is just enough for the names" (seed: u32) {
   }
 
   panic("one pixel can't be wide enough")
+}
+
+test "a line ends early only if the next bar, beam or note wouldn't fit with its names" (
+  seed: u32,
+) {
+  (piece, sheet) = named_page(seed)
+  melody = parse.parse(piece.text)
+  (font, events) = (sheet.font, notation.notate(melody))
+  var done = 0
+  for line in sheet.lines {
+    heading = Heading(font, melody.signature, font.staff.space, done == 0)
+    room = sheet.width - font.staff.space - heading.end
+    end = done + line.symbols.count(is_note)
+    for longer in end + 1..=events.size {
+      is_as_good = break_rank(events[longer - 1]) >= break_rank(events[end - 1])
+      expect not is_as_good or spacing.least_width(font, events[done..longer]) > room
+    }
+
+    done = end
+  }
+}
+
+fn break_rank(event: Event) -> Int {
+  if event.bar_line is not none { 2 } else if event.is_beamed_to_next { 0 } else { 1 }
 }

@@ -119,7 +119,9 @@ pub fn natural_width(font: Font, line: [Event]) -> Int {
 }
 
 // The least width that these events need as a line of their own, with their names.
-pub fn least_width(font: Font, line: [Event]) -> Int { spread(font, line, 0).width }
+pub fn least_width(font: Font, line: [Event]) -> Int {
+  if has_names(line) { spread(font, line, 0).width } else { natural_width(font, line) }
+}
 
 // The width of a last line that has room to spare, whose notes are only stretched by a third.
 pub fn loose_width(font: Font, line: [Event]) -> Int {
@@ -160,6 +162,7 @@ pub fn line_length(font: Font, events: [Event], room: Int) -> Int {
   var count = fitting_count(font, events, room)
   loop {
     length = best_break(events[..count])
+    if not has_names(events[..length]) { return length }
     row = spread(font, events[..length], 0)
     if row.width <= room { return length }
     if length <= 1 { return 0 }

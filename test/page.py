@@ -56,3 +56,9 @@ for sizes in [(17, 4, 1), (24, 5, 1), (25, 6, 1), (33, 8, 1), (60, 14, 2)]:
 # A songbook of 120,000 notes, and the tallest line at the largest staff and width.
 draw(PHRASE * 10_000, 25, 600)
 draw("clef bass C0/32 B9 C0 B9~ B9/8", 1000, 16384)
+
+# The same with chord names, and then the most and longest names that one note can have.
+draw(PHRASE.replace("C4/8", "[Cmaj7] C4/8").replace("F#4/2", "[D] [D7@2] F#4/2") * 10_000, 25, 600)
+draw("clef bass [Ebmaj7(#11)/Bb] C0/32 B9 [Gdim] C0 B9~ [N.C.] B9/8", 1000, 16384)
+CROWD = "".join(f"[Ebmaj7(#11)sus4add13/Bb@{1 + half / 2}] " for half in range(112))
+draw("time 56/32 " + f"{CROWD} C4/1.. " * 20, 17, 16384)
