@@ -22,7 +22,8 @@ fn has_names(line: [Event]) -> Bool { line.any(event => not event.chords.is_empt
 fn spread(font: Font, line: [Event], stretch: Int) -> Row {
   require stretch >= 0
   claim are_widened(font, line, result.extents)
-  claim result.extents.sum(each => each.total()) <= result.width
+  claim total_width(result.extents) <= result.width
+  claim needed_width(font, line, line.size) <= result.width
 
   var extents = List.filled_by(line.size, index => extent(font, line, index))
   if stretch > 0 { widen(edit extents, stretch) }
@@ -113,7 +114,7 @@ fn stand_names(
 fn fullest_row(font: Font, line: [Event], room: Int) -> Row {
   proved require least_width(font, line) <= room
   claim are_widened(font, line, result.extents)
-  claim result.extents.sum(each => each.total()) <= room
+  claim total_width(result.extents) <= room
 
   spare = room - natural_width(font, line)
   full = spread(font, line, spare)
@@ -122,7 +123,7 @@ fn fullest_row(font: Font, line: [Event], room: Int) -> Row {
   var best = spread(font, line, 0), fitting = 0, too_much = spare
   while too_much - fitting > 1 {
     invariant are_widened(font, line, best.extents)
-    invariant best.extents.sum(each => each.total()) <= room
+    invariant total_width(best.extents) <= room
 
     stretch = (fitting + too_much) / 2
     row = spread(font, line, stretch)

@@ -14,15 +14,26 @@ pub spec fn are_apart(staff: Staff, labels: [Label], left: Int, right: Int) -> B
   }
 }
 
+// Whether the music has no ink in these columns that's above both this row and the staff.
+spec fn is_white_above(music: Canvas, left: Int, right: Int, row: Int) -> Bool {
+  every y in music.bounds.top..min(row, 0) {
+    every x in music.bounds.left..music.bounds.right {
+      if left <= x < right and music.ink(x, y) returns ink { ink == 0 }
+    }
+  }
+}
+
 // Whether there's half a space of white between the label and all of the music under it or just
 // beside it, and a space between it and the staff.
 pub spec fn Label.clears(self, staff: Staff, baseline: Int, music: Canvas) -> Bool {
-  bottom = baseline + @bounds.bottom
-  bottom <= -staff.space and every y in music.bounds.top..0 {
-    every x in @bounds.left - staff.clearance()..@bounds.right + staff.clearance() {
-      if music.ink(x, y) returns ink { ink == 0 or 2 * (y - bottom) >= staff.space }
-    }
-  }
+  (bottom, side) = (baseline + @bounds.bottom, staff.clearance())
+  bottom <= -staff.space
+    and is_white_above(
+      music,
+      @bounds.left - side,
+      @bounds.right + side,
+      bottom + (staff.space + 1) / 2,
+    )
 }
 
 // The lowest baseline that keeps every label clear of the line's painted music.
@@ -30,7 +41,9 @@ pub fn baseline(staff: Staff, labels: [Label], music: Canvas) -> Int {
   claim every label in labels { label.clears(staff, result, music) }
 
   var lowest = -staff.space
-  for label in labels {
+  for index, label in labels {
+    invariant every done in labels[..index] { done.clears(staff, lowest, music) }
+
     ink = label.bounds
     top = highest_ink(music, ink.left - staff.clearance(), ink.right + staff.clearance())
     lowest = min(lowest, min(top - staff.space.ceil_div(2), -staff.space) - ink.bottom)
@@ -41,6 +54,8 @@ pub fn baseline(staff: Staff, labels: [Label], music: Canvas) -> Int {
 
 // The first row that has ink in these columns, or else the top of the staff.
 fn highest_ink(music: Canvas, left: Int, right: Int) -> Int {
+  claim is_white_above(music, left, right, result)
+
   for y in music.bounds.top..0 {
     for x in left..right {
       if music.ink(x, y) > 0 { return y }

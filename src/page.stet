@@ -73,8 +73,9 @@ fn wrap(font: Font, melody: Melody, width: Width) -> List<Drawing> {
   var needed = 0
   for index in 0..events.size {
     invariant every at in 0..index {
-      spacing.least_width(font, events[at..at + 1])
-        <= needed - margin - if at == 0 { first_heading.end } else { later_heading.end }
+      spacing.least_width(font, events[at..at + 1]) returns _
+        and spacing.least_width(font, events[at..at + 1])
+          <= needed - margin - if at == 0 { first_heading.end } else { later_heading.end }
     }
 
     start = if index == 0 { first_heading.end } else { later_heading.end }
@@ -91,6 +92,7 @@ fn wrap(font: Font, melody: Melody, width: Width) -> List<Drawing> {
     decreases events.size - done
 
     prove events[done..][..1] == events[done..done + 1]
+    prove spacing.least_width(font, events[done..][..1]) returns _
     heading = if done == 0 { first_heading } else { later_heading }
     room = width - margin - heading.end
     line = events[done..done + spacing.line_length(font, events[done..], room)]

@@ -20,6 +20,10 @@ data Extent {
 
 fn Extent.total(self) -> Int { @lead + @body + @gap + @bar_line }
 
+spec fn total_width(extents: [Extent]) -> Int {
+  extents.sum(each => each.lead + each.body + each.gap + each.bar_line)
+}
+
 // An event's columns: where its room starts, where its notehead or rest does, and where its room
 // ends.
 pub data Slot { start: Int, x: Int, end: Int }
@@ -95,8 +99,15 @@ fn widen(edit extents: [Extent], pixels: Int) {
   claim every index, each in extents { each.is_widened_from((old extents)[index]) }
 
   var spare = pixels, gaps_left = extents.sum(each => each.gap)
-  for edit each in extents {
+  for index in 0..extents.size {
+    invariant spare >= 0 and gaps_left == (old extents)[index..].sum(rest => rest.gap)
+    invariant extents[index..] == (old extents)[index..]
+    invariant every at in 0..index { extents[at].is_widened_from((old extents)[at]) }
+
+    edit each = extents[index]
+    prove 0 < each.gap <= gaps_left
     stretch = spare * each.gap / gaps_left
+    prove 0 <= stretch <= spare
     spare -= stretch
     gaps_left -= each.gap
     each.gap += stretch
@@ -120,6 +131,8 @@ pub fn natural_width(font: Font, line: [Event]) -> Int {
 
 // The least width that these events need as a line of their own, with their names.
 pub fn least_width(font: Font, line: [Event]) -> Int {
+  claim result >= needed_width(font, line, line.size)
+
   if has_names(line) { spread(font, line, 0).width } else { natural_width(font, line) }
 }
 
@@ -157,21 +170,47 @@ pub fn line_length(font: Font, events: [Event], room: Int) -> Int {
   claim 0 <= result <= events.size
   claim if result > 0 { needed_width(font, events[..result], result) <= room }
   claim if result > 0 { least_width(font, events[..result]) <= room }
-  claim if events.size > 0 and least_width(font, events[..1]) <= room { result > 0 }
+  claim if events.size > 0 and least_width(font, events[..1]) returns least {
+    least > room or result > 0
+  }
+
+  prove if events.size > 0 {
+    if least_width(font, events[..1]) returns least { needed_width(font, events[..1], 1) <= least }
+  }
 
   var count = fitting_count(font, events, room)
   loop {
+    invariant 0 <= count <= events.size
+    invariant every some_count in 1..=count {
+      needed_width(font, events[..some_count], some_count) <= room
+    }
+
+    invariant if events.size > 0 and needed_width(font, events[..1], 1) <= room { count > 0 }
+
     length = best_break(events[..count])
+    prove if events.size > 0 and needed_width(font, events[..1], 1) <= room { length > 0 }
+    prove if events.size > 0 and least_width(font, events[..1]) returns least {
+      least > room or length > 0
+    }
+
     if not has_names(events[..length]) { return length }
     row = spread(font, events[..length], 0)
     if row.width <= room { return length }
-    if length <= 1 { return 0 }
+    prove if least_width(font, events[..length]) returns least { least == row.width }
+    prove length > 0
+    if length == 1 {
+      prove if least_width(font, events[..1]) returns least { least > room }
+      return 0
+    }
+
     count = row.widths_so_far.count(width => width <= room).clamp(1, length - 1)
   }
 }
 
 // A line ends at a bar line if it can, and failing that, between beams.
 fn best_break(fitting: [Event]) -> Int {
+  claim min(1, fitting.size) <= result <= fitting.size
+
   if fitting.find_last_where(event => event.bar_line is not none) is some(last) { return last + 1 }
   if fitting.find_last_where(event => not event.is_beamed_to_next) is some(last) { return last + 1 }
   fitting.size
@@ -224,16 +263,20 @@ pub fn justify(font: Font, line: [Event], left: Int, right: Int) -> Layout {
 // The last slot takes any columns that are left over.
 fn slots_for(font: Font, line: [Event], extents: [Extent], left: Int, right: Int) -> List<Slot> {
   proved require are_widened(font, line, extents)
-  proved require extents.sum(each => each.total()) <= right - left
+  proved require total_width(extents) <= right - left
   claim fills(font, line, result, left, right)
 
   var slots = List<Slot>(), start = left
-  prove every each in extents { each.total() >= 0 }
+  prove every each in extents { each.lead + each.body + each.gap + each.bar_line >= 0 }
   for index, each in extents {
     invariant slots.size == index and start == if index == 0 { left } else { slots[index - 1].end }
-    invariant start + extents[index..].sum(rest => rest.total()) <= right
+    invariant start + total_width(extents[index..]) <= right
     invariant every at, slot in slots { has_room(font, line, at, slot) and slot.end <= right }
 
+    prove each.is_widened_from(extent(font, line, index))
+    prove total_width(extents[index + 1..]) >= 0
+    prove total_width(extents[index..])
+      == total_width(extents[index + 1..]) + each.lead + each.body + each.gap + each.bar_line
     end = if index + 1 == extents.size { right } else { start + each.total() }
     x = if is_silent_bar(line[index]) {
       (start + end - each.bar_line - each.body) / 2
@@ -241,6 +284,8 @@ fn slots_for(font: Font, line: [Event], extents: [Extent], left: Int, right: Int
       start + each.lead
     }
 
+    prove end >= start + each.total()
+    prove has_room(font, line, index, Slot { start, x, end })
     slots.push(Slot { start, x, end })
     start = end
   }
