@@ -38,4 +38,4 @@
 - A line of a melody's text ends at LF, CR LF, a lone CR, or Unicode's line or paragraph separator.
 - `--out` is refused if it's the melody's own file, whether that's named or redirected with `<`. A melody that comes through a pipe has no such protection.
 - There are no lyrics, triplets or repeats, and a melody has one clef, key and time signature.
-- The limits on the staff's height and the page's width keep one line of music under 200 MB.
+- The limits on the staff's height and the page's width keep one line of music, with its names, to about 200 MB.

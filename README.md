@@ -1,12 +1,12 @@
 # leadsheet
 
-Draws a melody as a grayscale PNG that stays crisp on a small screen. It uses no font: symbols are its own ellipses, strokes and curves, and staff lines, stems, beams and ties are fitted to the pixel grid.
+Draws a melody and its chord names as a grayscale PNG that stays crisp on a small screen. It uses no font: symbols are its own ellipses, strokes and curves, and staff lines, stems, beams and ties are fitted to the pixel grid.
 
     stet build -o tmp/leadsheet
     tmp/leadsheet examples/greensleeves.txt --staff-height 25 --width 600 --out tmp/song.png
     echo 'key G time 3/4 D4/4 | G4/4. A4/8 B4/4~ | B4/2' | tmp/leadsheet > tmp/tune.png
 
-Give it your screen's real width, and show the page unscaled. examples/sampler.txt shows most of what it can draw.
+Give it your screen's real width, and show the page unscaled. examples/sampler.txt and examples/chords.txt show most of what it can draw.
 
 | Option | Meaning |
 |-|-|
@@ -14,7 +14,7 @@ Give it your screen's real width, and show the page unscaled. examples/sampler.t
 | `-w`, `--width` | The page's width, up to 16384, and 600 by default. The page is as tall as the melody needs. |
 | `-o`, `--out` | Where to save the page, in place of standard output. |
 
-It exits with 1 if the melody has a mistake or can't fit the width, 2 for a wrong option or an unreadable file, and 3 if the page can't be saved. A song takes about 10 ms, and a million notes take about 4 s and 250 MB.
+It exits with 1 if the melody has a mistake or can't fit the width, 2 for a wrong option or an unreadable file, and 3 if the page can't be saved. A song takes about 10 ms, and a million notes take about 4 s and 300 MB, or 5 s and 400 MB with a name on every third.
 
 ## Writing a melody
 
@@ -25,6 +25,8 @@ It exits with 1 if the melody has a mistake or can't fit the width, 2 for a wron
 | `C4/8`, `r/2.`, `D4/4..` | A duration of 1, 2, 4, 8, 16 or 32, with up to two dots. Without one, a note repeats the last duration, dots included, starting from a quarter. |
 | `C4/2~ C4/8` | A tie. A note can't run past the end of its bar, so tie it over. |
 | `\|` | A bar line. Bars end by themselves, so this only checks your count. An early first one makes a pickup, and the last bar may be short. |
+| `[Em] E4`, `[D7/F#] r`, `[N.C.] C4` | A chord name of up to 24 characters, which starts with the next note or rest, even a tied-over one. It's `N.C.`, or a root from A to G with perhaps `#` or `b`, then any run of `m`, `maj`, `dim`, `aug`, `sus`, `add`, `6/9`, digits, `#`, `b`, `+` and round brackets, and then perhaps `/` and a bass note. |
+| `[C] [G7@3] G4/1` | A name that starts on a whole or half beat of the bar, such as `@3` or `@2.5`, while the next note or rest lasts. Beats count the time signature's lower number, so 6/8 has six, and a pickup has its bar's last ones. Each name has to start later than the one before. |
 | `clef bass`, `key F#m`, `time 6/8` | Settings, before the first note. The defaults are `treble`, `C` and `4/4`. |
 | `# words` | A comment, to the end of the line. |
 
@@ -32,6 +34,7 @@ It exits with 1 if the melody has a mistake or can't fit the width, 2 for a wron
 - **Beams.** A white wedge opens where a slanted beam pulls away from a staff line. So each bar of a beam either touches a line all the way along, or stays a quarter of a space clear of it. The beam is moved or flattened as little as that takes.
 - **Ties.** A tie bends inside one space and never crosses a staff line. Its tips go over the noteheads where there's room, and otherwise beside them. One that's split between lines bends the same way on both. Staff, ledger and bar lines aren't symbols, so a tie may cross a bar line, and at 17 pixels its tips may rest against a line.
 - **Noteheads** never move up or down to make room for either.
+- **Chord names** have level and upright strokes on whole pixels, and real sharps and flats. A line's names share a baseline just clear of the music. One may reach over later notes, which are only spread where it needs more room than that.
 
 ## What's proved
 These are proved of the places and sizes that are chosen, for every melody, staff and width that gives a page. Turning them into pixels is only tested, and so is that a melody which fits is never refused.
@@ -41,15 +44,19 @@ These are proved of the places and sizes that are chosen, for every melody, staf
 - **Stems.** Every half or black notehead has one stem, and there are no others. It starts within a quarter of a space of the notehead's middle, in its first or last columns, and ends at least two spaces from that middle. Which way it points is only tested.
 - **Beams.** In every column, the white between a beam and a staff line is either nothing, or at least a pixel and a quarter of a space. When notes are beamed, one bar is drawn over all of their stems, and each stem's first column ends wholly inside it. Which notes are beamed, how far second and third bars run, and that beams follow the melody, are only tested.
 - **Ties.** Every tie, and each half of a split one, is at least two spaces wide less a pixel, and is taller than its crown is thick. It shares no row with a staff line, and its crown has a white row on both sides. Its tips reach the two boxes that it's fitted between, to within a quarter of a space rounded up, with a white row or column to spare. That those boxes keep it off the noteheads, that no tie is left out, and which way it bends, are only tested.
+- **Chord names.** Each name that's read starts while its note or rest lasts, and later than the one before. Line after line, the page has just those names, in order. Their baseline leaves a space of white over the staff, and half a space over the ink of the music beneath each. That's proved where the baseline is chosen, not of the whole page. That it's no higher than it has to be, and that a name goes to the note and beat that you wrote, are only tested. Their columns are checked at run time.
 
 ## What's only tested
-The made-up melodies have pickups, and any key and time signature. Their staves are up to 95 pixels tall, and some of their pages are narrow and full of ties.
+The made-up melodies have pickups, and any key and time signature. Their staves are up to 95 pixels tall, and some of their pages are narrow and full of ties or chord names.
 - On those pages, pixel by pixel: staff lines are solid and even, stems meet the ink of their noteheads and beams, beams leave no slivers, ties and beams touch no symbol, symbols stay apart, and the margins are white. The saved file has all of those parts and nothing else.
 - On the same pages: each tie, and each half of a split one, bends away from its first note's stem, and stops short of a stem on its own side. Stems point the right way, beams follow the beats, dots are in their spaces, and a line ends at a bar line if it has one.
 - A separate sight-reader gets every pitch, duration, tie and bar line back from the symbols and lines on those pages, and the time signature too.
-- By examples: reading the text, the places of rests, flags and stubs, and saving a page whole or not at all, and never over its melody's file. The PNG is read back by a plain decoder, and by Python's zlib.
-- What each symbol looks like. Six pages have to match the pictures in src/golden, which were checked by eye.
+- Chord names are read back from the pixels of those pages. Each is over its note, or roughly in proportion under a held one, and ends before its bar line. Their baseline is as low as it may be, no line ends early, and the width that's asked for is just enough.
+- At 22 sizes, the characters of names all differ, keep their holes open and have white between them.
+- By examples: that notes are only spread where names need it, reading the text, the places of rests, flags and stubs, and saving a page whole or not at all, and never over its melody's file. The PNG is read back by a plain decoder, and by Python's zlib.
+- What each symbol looks like. Nine pages have to match the pictures in src/golden, which were checked by eye. The six without names were drawn before there were any.
 
 ## What's checked at run time
 - Nothing that's painted is cut off at the page's edge.
+- The search for room for chord names isn't proved, so its answer is checked on every line. Each name begins at its notehead or rest, or between that and the next if it starts later, or inside the bar of a centered rest. It's a space or more after the name before, and ends before its bar line and the margin. Each character fills just the box that was left for it.
 - Each glyph is from a staff line's thickness to four spaces wide, and only eighths and shorter notes are beamed. The proofs rely on both.

@@ -13,7 +13,7 @@ data Row {
   extents: List<Extent>,
   stands: List<Stand>,
   width: Int,
-  widths_so_far: List<Int>,  // What the width would have been, had each event been the last.
+  widths_so_far: List<Int>,  // If the line has names, its width had each event been the last.
 }
 
 fn has_names(line: [Event]) -> Bool { line.any(event => not event.chords.is_empty()) }
@@ -24,6 +24,9 @@ fn spread(font: Font, line: [Event], stretch: Int) -> Row {
   claim are_widened(font, line, result.extents)
   claim total_width(result.extents) <= result.width
   claim needed_width(font, line, line.size) <= result.width
+  claim if stretch == 0 and not has_names(line) {
+    result.width == needed_width(font, line, line.size)
+  }
 
   var extents = List.filled_by(line.size, index => extent(font, line, index))
   if stretch > 0 { widen(edit extents, stretch) }
@@ -121,6 +124,9 @@ fn fullest_row(font: Font, line: [Event], room: Int) -> Row {
   if full.width <= room { return full }
 
   var best = spread(font, line, 0), fitting = 0, too_much = spare
+
+  // With no stretch, the row has the least width, which fits.
+  prove best.width == least_width(font, line)
   while too_much - fitting > 1 {
     invariant are_widened(font, line, best.extents)
     invariant total_width(best.extents) <= room

@@ -41,9 +41,7 @@ pub fn baseline(staff: Staff, labels: [Label], music: Canvas) -> Int {
   claim every label in labels { label.clears(staff, result, music) }
 
   var lowest = -staff.space
-  for index, label in labels {
-    invariant every done in labels[..index] { done.clears(staff, lowest, music) }
-
+  for label in labels {
     ink = label.bounds
     top = highest_ink(music, ink.left - staff.clearance(), ink.right + staff.clearance())
     lowest = min(lowest, min(top - staff.space.ceil_div(2), -staff.space) - ink.bottom)

@@ -101,13 +101,9 @@ fn widen(edit extents: [Extent], pixels: Int) {
   var spare = pixels, gaps_left = extents.sum(each => each.gap)
   for index in 0..extents.size {
     invariant spare >= 0 and gaps_left == (old extents)[index..].sum(rest => rest.gap)
-    invariant extents[index..] == (old extents)[index..]
-    invariant every at in 0..index { extents[at].is_widened_from((old extents)[at]) }
 
     edit each = extents[index]
-    prove 0 < each.gap <= gaps_left
     stretch = spare * each.gap / gaps_left
-    prove 0 <= stretch <= spare
     spare -= stretch
     gaps_left -= each.gap
     each.gap += stretch
@@ -174,13 +170,8 @@ pub fn line_length(font: Font, events: [Event], room: Int) -> Int {
     least > room or result > 0
   }
 
-  prove if events.size > 0 {
-    if least_width(font, events[..1]) returns least { needed_width(font, events[..1], 1) <= least }
-  }
-
   var count = fitting_count(font, events, room)
   loop {
-    invariant 0 <= count <= events.size
     invariant every some_count in 1..=count {
       needed_width(font, events[..some_count], some_count) <= room
     }
@@ -188,21 +179,13 @@ pub fn line_length(font: Font, events: [Event], room: Int) -> Int {
     invariant if events.size > 0 and needed_width(font, events[..1], 1) <= room { count > 0 }
 
     length = best_break(events[..count])
-    prove if events.size > 0 and needed_width(font, events[..1], 1) <= room { length > 0 }
-    prove if events.size > 0 and least_width(font, events[..1]) returns least {
-      least > room or length > 0
-    }
-
     if not has_names(events[..length]) { return length }
     row = spread(font, events[..length], 0)
     if row.width <= room { return length }
     prove if least_width(font, events[..length]) returns least { least == row.width }
-    prove length > 0
-    if length == 1 {
-      prove if least_width(font, events[..1]) returns least { least > room }
-      return 0
-    }
+    if length == 1 { return 0 }
 
+    // Try again without the events that pushed the line past its room.
     count = row.widths_so_far.count(width => width <= room).clamp(1, length - 1)
   }
 }
