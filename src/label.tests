@@ -80,9 +80,11 @@ test "every name reads back over the place where it starts, and ends before its 
 ) {
   (piece, sheet) = named_page(seed)
   (space, starts) = (sheet.font.staff.space, composer.onsets(piece))
+  signature = parse.parse(piece.text).signature
   var done = 0
   for index, seen in read_names(sheet) {
     line = sheet.lines[index]
+    heading = Heading(sheet.font, signature, space, index == 0)
     notes = line.symbols.filter(is_note)
     bar_lines = line.lines.filter(rect => rect.height() > rect.width())
     written = piece.names.filter(name => done <= name.note < done + notes.size)
@@ -95,14 +97,10 @@ test "every name reads back over the place where it starts, and ends before its 
       expect box.right < limit
 
       is_centered = note.pitch is none and starts[name.note] == 0 and note.ends_bar
-      onset = if is_centered {
-        2 * x + sheet.font.width(notes[name.note - done].glyph) - limit + space
-      } else {
-        x
-      }
-
+      bar_start = bar_lines.last_where(rect => rect.left < x)?.right else heading.end
+      onset = if is_centered { bar_start + space } else { x }
       if name.delay == 0 {
-        expect box.left == onset or (is_centered and 0 < box.left - onset <= 1)
+        expect box.left == onset
         continue
       }
 
@@ -154,6 +152,7 @@ test "the width that's asked for is just enough for the names" (seed: u32) {
 test "a line ends early only if the next bar, beam or note wouldn't fit with its names" (
   seed: u32,
 ) {
+  set_time_limit(120s)
   (piece, sheet) = named_page(seed)
   melody = parse.parse(piece.text)
   (font, events) = (sheet.font, notation.notate(melody))

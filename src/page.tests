@@ -123,3 +123,8 @@ test "beats count from the end of a pickup, across a silent bar, and under a tie
   expect am.left == (em.left + bars[1].left) / 2 + 3 and am.left == em.right + 8
   expect notes[3].right < c.left and c.right < bars[2].left
 }
+
+test "a name starts with its bar over a centered rest, whatever its dots" {
+  line = page_of("time 7/8 r/2.. | [G] r/2..", 600).lines[0]
+  expect line.labels[0].bounds.left == line.bar_lines()[0].right + 6
+}
