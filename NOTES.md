@@ -1,7 +1,7 @@
 # Notes
 
 ## Open questions
-- How rough may "roughly in proportion" be? Here a name that starts under a held note stands in exact proportion if it can. To make way for another name or a bar line, it may give up a quarter of its distance from either end of the note's room, and only then are the notes spread. Exact proportion would make `[Cmaj7] [G@1.5] C4/1` eight times as wide as Cmaj7.
+- Which gives way, where a bar number and a chord name want the same place? Here the number stays by the staff, and the line's names rise over it, as they do over a high note. The other way, most numbers on a sheet with chords would be far from their bar lines.
 
 ## Rules that always hold
 1. My staff lines are solid black, equally thick, and the same whole number of pixels apart.
@@ -12,8 +12,10 @@
 6. All my notes are on the page, in order. Nothing is cut off at an edge, and no note runs into another.
 7. Every tie bends away from its first note's stem, from end to end, wherever the lines wrap.
 8. Every chord name reads as I wrote it, over the place where it starts, at any size and wherever the lines wrap.
-9. No name touches another name or any of the music, or is cut off.
-10. A melody without names gives exactly the page that it gave before there were names.
+9. No name touches another name, a bar number or any of the music, or is cut off.
+10. A melody without names or numbers gives exactly the page that it gave before there were names.
+11. Every bar number is legible, and is the true count of the bar that it marks, at any size and wherever the lines wrap.
+12. Without `--number-every`, every melody gives exactly the page that it gave before there were numbers.
 
 ## Other rules
 - Short notes are beamed by the quarter note. Where the time signature counts eighths or less, they go in threes if the bar divides by three, and otherwise in twos with a last group of three. Four plain eighths that fill half a bar of 4/4, or a half note's beat as in 2/2, share one beam. A rest breaks a beam.
@@ -25,17 +27,22 @@
 - A tie goes by its first note's stem as that's drawn on its own line, even where a break splits a beam. In a chain, each tie goes by its own first note.
 - A tie that arrives on its note's stem side stops short of the notehead. For ties, a whole note counts as having the stem that a half note would.
 - An accidental lasts to the end of its bar, even if the bar is split between lines. A tied-over note doesn't repeat it. A note gets a reminder after the same letter was altered in another octave, or by a tie from the bar before.
-- A line ends at a bar line. A bar is split only if it's wider than a line, and a beam only if it's wider too. Those widths count the room that chord names need. If even one note can't fit with its names, the command says what width it needs.
-- Lines are stretched to the margin, but the last by no more than a third. Room for names is added only where they don't fit the stretched line, and is shared by the notes under them. The rest of the line is then stretched less, if it has to be.
+- A line ends at a bar line. A bar is split only if it's wider than a line, and a beam only if it's wider too. Those widths count the room that chord names and bar numbers need. If even one note can't fit with its names and number, the command says what width it needs.
+- Lines are stretched to the margin, but the last by no more than a third. Room for names and numbers is added only where they don't fit the stretched line, and is shared by the notes under them. The rest of the line is then stretched less, if it has to be.
 - A rest that has a bar to itself is centered, unless it's a pickup, and keeps the duration that was written.
 - A chord name's 24 characters don't count its square brackets or its beat. Its round brackets needn't pair up. A beat may end in zeros, as `@3.0` and `@2.50` do.
 - A bar line or a setting may come between a name and its note. A beat in the first bar is judged when that bar ends, since it may be a pickup, so a later mistake in that bar is reported first.
 - A name's capitals are two spaces tall, but at least 9 pixels. Its characters all look different, keep their holes open, and have white between them.
 - A name's left edge is at its notehead's or rest's. One that starts later begins before the next note's accidental, and past its own notehead if that takes no spreading and leaves it roughly in proportion. Over a centered rest, the first beat is where a note would stand.
+- A name that starts under a held note stands in exact proportion if it can. To make way for another name or a bar line, it may give up a quarter of its distance from either end of the note's room, and only then are the notes spread.
 - Names are at least a space apart. Each ends a pixel or more before its bar line, or before the end of the staff if the bar is split.
-- A line's names share the lowest baseline that leaves half a space of white over the music beneath each, and a space over the staff. That's measured from a name's lowest ink, such as the tail of a j, and music within a quarter of a space to either side counts as beneath it. Two spaces of white or more part them from the line above.
+- A line's names share the lowest baseline that leaves half a space of white over the music beneath each, and a space over the staff. That's measured from a name's lowest ink, such as the tail of a j, and music within a quarter of a space to either side counts as beneath it. So does a bar number that's less than two spaces to either side, which might otherwise read as part of the name. Two spaces of white or more part names and numbers from the line above.
+- Bar 1 is the first that isn't a pickup, and silent bars and a short last bar count like any other. A melody that's only a pickup, as `C4/4 |` is, has no number. A split bar is numbered once, where it begins.
+- A number's left edge is at the left edge of the bar line that opens its bar, or just after the clef and signatures if the bar opens a line. Its digits are a space and a half tall, rounded up, but at least 9 pixels.
+- A number has one space of white under it, unless music comes within half a space of it there. Then it alone rises, to the lowest place that has that much white all around, which may be under a high tie.
+- A number may reach over later bars. It ends a space or more before the next number, and a pixel or more before the end of the staff. Notes are only spread where it needs more room than that.
 - A sliver is any white between a beam and a staff line that's thinner than a quarter of the distance between lines, or than one pixel.
 - A line of a melody's text ends at LF, CR LF, a lone CR, or Unicode's line or paragraph separator.
 - `--out` is refused if it's the melody's own file, whether that's named or redirected with `<`. A melody that comes through a pipe has no such protection.
 - There are no lyrics, triplets or repeats, and a melody has one clef, key and time signature.
-- The limits on the staff's height and the page's width keep one line of music, with its names, to about 200 MB.
+- The limits on the staff's height and the page's width keep one line of music, with its names and numbers, to about 200 MB.
