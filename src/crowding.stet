@@ -35,7 +35,8 @@ fn spread(font: Font, line: [Event], stretch: Int) -> Row {
     return Row { extents, stands: [], width, widths_so_far: [] }
   }
 
-  inks = line.map(event => event.chords.map(chord => lettering.bounds(font.staff, chord.name)))
+  height = lettering.name_height(font.staff)
+  inks = line.map(event => event.chords.map(chord => lettering.bounds(height, chord.name)))
   var ends = List<Int>(), stands = List<Stand>(), widths_so_far = List<Int>()
   while ends.size < line.size {
     invariant are_widened(font, line, extents)

@@ -9,8 +9,12 @@ import ./staff { Staff }
 pub data Symbol { glyph: Glyph, x: Int, y_in_halves: Int }
 
 // `images` has each glyph twice, with its origin on a pixel's edge and then half a pixel lower.
-pub type Font { pub readonly staff: Staff, images: List<Canvas>, letters: Map<u8, Canvas> }
-  where images.size == 2 * Glyph.all.size and images.all(image => is_ordinary(staff, image.bounds))
+pub type Font {
+  pub readonly staff: Staff,
+  images: List<Canvas>,
+  letters: Alphabet,
+  digits: Alphabet,
+} where images.size == 2 * Glyph.all.size and images.all(image => is_ordinary(staff, image.bounds))
 
 // The layout is proved for any glyphs that are from a line's thickness to four spaces wide.
 fn is_ordinary(staff: Staff, bounds: Rect) -> Bool {
@@ -18,21 +22,17 @@ fn is_ordinary(staff: Staff, bounds: Rect) -> Bool {
     and bounds.left + staff.thickness() <= bounds.right <= 4 * staff.space
 }
 
-// The characters of chord names take time to draw, so a melody without names leaves them out.
-pub fn Font.new(staff: Staff, has_letters: Bool = false) -> Font {
+// Characters take time to draw, so a page without names or bar numbers leaves theirs out.
+pub fn Font.new(staff: Staff, has_letters: Bool = false, has_digits: Bool = false) -> Font {
   var images = List<Canvas>()
   for glyph in Glyph.all {
     for origin in [0.0, 0.5] { images.push(glyphs.draw(glyph, staff, origin).rasterize()) }
   }
 
-  var letters = Map<u8, Canvas>()
-  if has_letters {
-    for character in lettering.characters.bytes {
-      letters[character] = lettering.draw(staff, character).rasterize()
-    }
-  }
-
-  Font { staff, images, letters }
+  letters =
+    Alphabet(lettering.name_height(staff), if has_letters { lettering.characters } else { "" })
+  digits = Alphabet(lettering.number_height(staff), if has_digits { lettering.digits } else { "" })
+  Font { staff, images, letters, digits }
 }
 
 pub fn Font.symbol(self, glyph: Glyph, x: Int, position: Int) -> Symbol {
@@ -64,12 +64,28 @@ pub fn Font.paint(self, symbol: Symbol, edit strip: Canvas) {
 
 // The name's ink begins in column `left`, and its capitals end just above row `baseline`.
 pub fn Font.paint_name(self, name: Str, left: Int, baseline: Int, edit strip: Canvas) {
+  @letters.paint(name, left, baseline, edit strip)
+}
+
+pub fn Font.paint_number(self, number: Int, left: Int, baseline: Int, edit strip: Canvas) {
+  @digits.paint("{number}", left, baseline, edit strip)
+}
+
+// Some characters, drawn at one height.
+type Alphabet { height: Int, images: Map<u8, Canvas> }
+
+fn Alphabet.new(height: Int, characters: Str) -> Alphabet {
+  images = Map.of(characters.bytes, each => (each, lettering.draw(height, each).rasterize()))
+  Alphabet { height, images }
+}
+
+fn Alphabet.paint(self, word: Str, left: Int, baseline: Int, edit strip: Canvas) {
   var x = left
-  for character in name.bytes {
-    image = @letters.get(character) else panic("the font has each character of a name")
-    box = lettering.box(@staff, character)
+  for character in word.bytes {
+    image = @images.get(character) else panic("the font has each character of a word")
+    box = lettering.box(@height, character)
     if image.bounds != box { panic("a character fills the room that was left for it") }
     strip.stamp(image, x, baseline + box.top)
-    x += box.width() + lettering.gap(@staff)
+    x += box.width() + lettering.gap(@height)
   }
 }

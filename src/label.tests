@@ -41,7 +41,9 @@ fn recognize(shapes: [Canvas], strip: Canvas, box: Rect, baseline: Int) -> u8 {
 // columns part the characters, and a space of them parts the names.
 fn read_names(sheet: Page) -> List<List<Label>> {
   staff = sheet.font.staff
-  shapes = lettering.characters.bytes.map(character => lettering.draw(staff, character).rasterize())
+  height = lettering.name_height(staff)
+  shapes =
+    lettering.characters.bytes.map(character => lettering.draw(height, character).rasterize())
   sheet.lines.map(line => {
     (strip, music) = (sheet.paint(line), layer(sheet, line, Drawing { ..line, labels: [] }))
     var added = Canvas(strip.bounds), columns = List<Rect>()

@@ -1,13 +1,14 @@
-// The characters of chord names, and the room that a name takes.
+// The characters of chord names and bar numbers, and the room that they take.
 //
 // They're drawn on a grid whose row 0 is the top of a capital, and whose row 8 is its foot. At the
 // smallest size, each point is one pixel. At any size it's moved to where a level or upright stroke
-// through it covers whole pixels.
+// through it covers whole pixels. A `height` is that of the capitals and digits, in pixels.
 import ./canvas { Rect }
 import ./shape { Knot, Shape }
 import ./staff { Staff }
 
 pub const characters = "ABCDEFGNadgijmsu0123456789#b+()/."
+pub const digits = "0123456789"
 
 const foot = 8
 
@@ -68,46 +69,48 @@ table reach(character: u8) -> (Int, Int, Int) {
   else                            => (4, 0, 8)
 }
 
-fn capital_height(staff: Staff) -> Int { max(9, 2 * staff.space) }
-fn weight(staff: Staff) -> Int { (capital_height(staff) + 4) / 9 }
+pub fn name_height(staff: Staff) -> Int { max(9, 2 * staff.space) }
+pub fn number_height(staff: Staff) -> Int { max(9, (3 * staff.space).ceil_div(2)) }
+
+fn weight(height: Int) -> Int { (height + 4) / 9 }
 
 // The white between one character and the next.
-pub fn gap(staff: Staff) -> Int { (capital_height(staff) + 3) / 7 }
+pub fn gap(height: Int) -> Int { (height + 3) / 7 }
 
 // The first pixel that a stroke covers, this many points along the grid.
-fn pixel(staff: Staff, points: Int) -> Int {
-  (points * (capital_height(staff) - weight(staff)) + foot / 2).floor_div(foot)
+fn pixel(height: Int, points: Int) -> Int {
+  (points * (height - weight(height)) + foot / 2).floor_div(foot)
 }
 
 // A character's ink, where row 0 is just under the baseline.
-pub fn box(staff: Staff, character: u8) -> Rect {
+pub fn box(height: Int, character: u8) -> Rect {
   (right, top, bottom) = reach(character)
   Rect {
     left: 0,
-    top: pixel(staff, top),
-    right: pixel(staff, right) + weight(staff),
-    bottom: pixel(staff, bottom) + weight(staff),
-  }.moved(0, -capital_height(staff))
+    top: pixel(height, top),
+    right: pixel(height, right) + weight(height),
+    bottom: pixel(height, bottom) + weight(height),
+  }.moved(0, -height)
 }
 
-// A name's ink, where row 0 is just under the baseline.
-pub fn bounds(staff: Staff, name: Str) -> Rect {
+// A word's ink, where row 0 is just under the baseline.
+pub fn bounds(height: Int, word: Str) -> Rect {
   var ink = Rect { left: 0, top: 0, right: 0, bottom: 0 }, x = 0
-  for character in name.bytes {
-    ink = ink.union(box(staff, character).moved(x, 0))
-    x = ink.right + gap(staff)
+  for character in word.bytes {
+    ink = ink.union(box(height, character).moved(x, 0))
+    x = ink.right + gap(height)
   }
 
   ink
 }
 
-pub fn draw(staff: Staff, character: u8) -> Shape {
-  width = F64(weight(staff))
+pub fn draw(height: Int, character: u8) -> Shape {
+  width = F64(weight(height))
   var shape = Shape()
   for stroke in strokes(character) {
     knots = stroke.map(((column, row)) => Knot {
-      x: F64(pixel(staff, column)) + width / 2.0,
-      y: F64(pixel(staff, row) - capital_height(staff)) + width / 2.0,
+      x: F64(pixel(height, column)) + width / 2.0,
+      y: F64(pixel(height, row) - height) + width / 2.0,
       width,
     })
 
@@ -115,7 +118,7 @@ pub fn draw(staff: Staff, character: u8) -> Shape {
       // A round one would be gray at the smallest sizes.
       shape.box(dot.x - width / 2.0, dot.y - width / 2.0, dot.x + width / 2.0, dot.y + width / 2.0)
     } else {
-      shape.rounded_path(knots, F64(pixel(staff, 3)))
+      shape.rounded_path(knots, F64(pixel(height, 3)))
     }
   }
 

@@ -8,7 +8,13 @@ fn any_staff() -> Staff {
   Staff { space: if space == 25 { 61 } else { space } }
 }
 
-fn image_of(staff: Staff, character: u8) -> Canvas { draw(staff, character).rasterize() }
+// The height and the characters of names, or of bar numbers.
+fn any_alphabet() -> (Int, Text) {
+  staff = any_staff()
+  if each(true, false) { (name_height(staff), characters) } else { (number_height(staff), digits) }
+}
+
+fn image_of(height: Int, character: u8) -> Canvas { draw(height, character).rasterize() }
 
 fn Canvas.has(self, x: Int, y: Int) -> Bool {
   @bounds.left <= x < @bounds.right and @bounds.top <= y < @bounds.bottom
@@ -50,7 +56,7 @@ fn Canvas.regions(self, is_dark: Bool) -> List<Int> {
 test "capitals and digits stand on the baseline, two spaces tall but at least 9 pixels" {
   staff = any_staff()
   for character in "ABCDEFGN0123456789".bytes {
-    image = image_of(staff, character)
+    image = image_of(name_height(staff), character)
     expect (image.bounds.top, image.bounds.bottom) == (-max(9, 2 * staff.space), 0)
     for y in [image.bounds.top, -1] {
       expect image.bounds.width().any_below(x => image.is_dark(x, y))
@@ -58,11 +64,22 @@ test "capitals and digits stand on the baseline, two spaces tall but at least 9 
   }
 }
 
+test "a bar number's digits are a space and a half tall, rounded up, but at least 9 pixels" {
+  (space, height) = each((4, 9), (6, 9), (7, 11), (8, 12), (9, 14), (14, 21), (61, 92))
+  for digit in digits.bytes {
+    image = image_of(number_height(Staff { space }), digit)
+    expect (image.bounds.top, image.bounds.bottom) == (-height, 0)
+    for y in [-height, -1] {
+      expect image.bounds.width().any_below(x => image.is_dark(x, y))
+    }
+  }
+}
+
 test "each character fills its box, keeps its holes open, and has no break in its strokes" {
-  staff = any_staff()
-  for character in characters.bytes {
-    image = image_of(staff, character)
-    expect image.bounds == box(staff, character)
+  (height, alphabet) = any_alphabet()
+  for character in alphabet.bytes {
+    image = image_of(height, character)
+    expect image.bounds == box(height, character)
 
     holes = image.regions(false)[1..]
     expected = if "B8".has(character) { 2 } else if "ADadg0469#b".has(character) { 1 } else { 0 }
@@ -73,8 +90,8 @@ test "each character fills its box, keeps its holes open, and has no break in it
 }
 
 test "any two characters differ, in as many pixels as half of a capital's upright has" {
-  staff = any_staff()
-  images = characters.bytes.map(character => image_of(staff, character))
+  (height, alphabet) = any_alphabet()
+  images = alphabet.bytes.map(character => image_of(height, character))
   for index, one in images {
     for other in images[..index] {
       both = one.bounds.union(other.bounds)
@@ -85,20 +102,33 @@ test "any two characters differ, in as many pixels as half of a capital's uprigh
         }
       }
 
-      expect 2 * differing >= capital_height(staff) * weight(staff)
+      expect 2 * differing >= height * weight(height)
     }
   }
 }
 
-test "a name fills its bounds, with white between characters that's less than between names" {
-  staff = any_staff()
-  var image = Canvas(bounds(staff, characters).moved(3, 5))
-  Font(staff, has_letters: true).paint_name(characters, 3, 5, edit image)
-  has_ink = List.filled_by(image.bounds.width(), column => {
-    image.bounds.height().any_below(row => image.ink(3 + column, image.bounds.top + row) > 0)
+// Ink fills the image from side to side, in this many runs that are less than half a space apart.
+fn expect_one_word(staff: Staff, image: Canvas, size: Int) {
+  area = image.bounds
+  has_ink = List.filled_by(area.width(), column => {
+    area.height().any_below(row => image.ink(area.left + column, area.top + row) > 0)
   })
 
   runs = has_ink.chunks_by(is_inked => is_inked).map(run => (run[0], run.size))
-  expect runs.size == 2 * characters.size - 1 and runs[0].0
-  expect runs.all(((is_inked, size)) => is_inked or 2 * size < staff.space)
+  expect runs.size == 2 * size - 1 and runs[0].0
+  expect runs.all(((is_inked, columns)) => is_inked or 2 * columns < staff.space)
+}
+
+test "a name fills its bounds, with white between characters that's less than between names" {
+  staff = any_staff()
+  var image = Canvas(bounds(name_height(staff), characters).moved(3, 5))
+  Font(staff, has_letters: true).paint_name(characters, 3, 5, edit image)
+  expect_one_word(staff, image, characters.size)
+}
+
+test "a number fills its bounds, with white between digits that's less than between numbers" {
+  staff = any_staff()
+  var image = Canvas(bounds(number_height(staff), "1234567890").moved(3, 5))
+  Font(staff, has_digits: true).paint_number(1234567890, 3, 5, edit image)
+  expect_one_word(staff, image, 10)
 }
