@@ -4,6 +4,10 @@ import ./music {
 }
 
 pub type BarLine = single | final
+pub type BarNumber = Int where it >= 1
+
+// How many bars there are from one number to the next.
+pub type NumberEvery = Int where 1 <= it <= 99
 
 // A note or a rest, as it's written.
 pub data Event {
@@ -11,7 +15,8 @@ pub data Event {
   accidental: Alteration?,
   length: Length,
   onset: Int,
-  bar_line: BarLine?,  // The one that follows it.
+  bar_line: BarLine?,      // The one that follows it.
+  bar_number: BarNumber?,  // Only the first event of a numbered bar has one.
   ends_tie: Bool,
   starts_tie: Bool,
   is_beamed_to_next: Bool,
@@ -64,6 +69,27 @@ pub spec fn spells(events: [Event], melody: Melody) -> Bool {
   events.size == melody.notes.size and every index, event in events {
     sounds_as(melody.signature, events[..index], event, melody.notes[index])
       and is_timed_as(event, melody.notes, index)
+  }
+}
+
+// The bar that the event at `index` is in, for a reader who counts bar lines. A pickup is bar 0.
+spec fn counted_bar(events: [Event], index: Int) -> Int {
+  if not 0 <= index < events.size { return 0 }
+  events[..index].count(event => event.bar_line is not none)
+    + if events[0].onset == 0 { 1 } else { 0 }
+}
+
+// Whether just the first events of bar 1 and every Nth bar after it have numbers, and those are
+// true.
+pub spec fn is_numbered(events: [Event], number_every: NumberEvery?) -> Bool {
+  every index, event in events {
+    bar = counted_bar(events, index)
+    opens_bar = index == 0 or events[index - 1].bar_line is not none
+    if number_every is some(step) and opens_bar and bar >= 1 and (bar - 1) % step == 0 {
+      event.bar_number is some(number) and number == bar
+    } else {
+      event.bar_number is none
+    }
   }
 }
 
@@ -156,11 +182,12 @@ fn is_beamed_to_next(melody: Melody, index: Int) -> Bool {
     and (is_same_beat or starts_four_eighths(melody, index - 1))
 }
 
-pub fn notate(melody: Melody) -> List<Event> {
+pub fn notate(melody: Melody, number_every: NumberEvery? = none) -> List<Event> {
   claim spells(result, melody)
+  claim is_numbered(result, number_every)
 
   fresh_reader = Reader(melody.signature.key)
-  var events = List<Event>(), reader = copy fresh_reader, ends_tie = false
+  var events = List<Event>(), reader = copy fresh_reader, ends_tie = false, bar = 0
   for index, note in melody.notes {
     invariant events.size == index and ends_tie == (index > 0 and melody.notes[index - 1].is_tied)
     invariant reader.is_right(melody.signature, events)
@@ -174,12 +201,20 @@ pub fn notate(melody: Melody) -> List<Event> {
       none
     }
 
+    // A pickup has no downbeat, so it isn't counted.
+    var bar_number: BarNumber? = none
+    if note.onset == 0 {
+      bar += 1
+      if number_every is some(step) and (bar - 1) % step == 0 { bar_number = bar }
+    }
+
     events.push(Event {
       position: note.pitch.map(pitch => melody.signature.clef.position(pitch)),
       accidental: if note.pitch is some(pitch) { reader.meet(pitch, ends_tie) } else { none },
       length: note.length,
       onset: note.onset,
       bar_line,
+      bar_number,
       ends_tie,
       starts_tie: note.is_tied,
       is_beamed_to_next: bar_line is none and is_beamed_to_next(melody, index),

@@ -36,3 +36,20 @@ test beams {
   "time 7/8 C4/8 C4 C4 C4 C4 C4 C4"     => "o-o o-o o-o-o "
   "time 1/8 C4/16 C4 C4 C4"             => "o-o o-o "
 }
+
+// A dash stands for a note or a rest with no number.
+fn bar_numbers(text: Str, number_every: NumberEvery?) -> Text {
+  notate(parse.parse(text), number_every)
+    .map(event => event.bar_number.map(number => "{number}") else "-")
+    .join(" ")
+}
+
+test bar_numbers {
+  "C4/2 C4 | C4/1", none            => "- - -"
+  "C4/2 C4 | r/1 | C4/1~ | C4/4", 1 => "1 - 2 3 4"
+  "C4/8 C4 | C4/1 C4 C4 C4 C4", 2   => "- - 1 - 3 - 5"
+  "r/4 | r/1 r", 99                 => "- 1 -"
+  "| C4/1 | | C4", 1                => "1 2"
+  "C4/4", 1                         => "1"
+  "C4/4 |", 1                       => "-"
+}
