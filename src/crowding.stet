@@ -1,4 +1,5 @@
-// Makes room for chord names by widening the gaps under them, and gives each name its column.
+// Makes room for chord names and bar numbers by widening the gaps under them, and gives each name
+// its column.
 part of spacing
 
 // A name's ink, as far left as it may stand, and the column where it would best begin.
@@ -7,30 +8,33 @@ data Stand { event: Int, bounds: Rect, ideal: Int }
 // The events from `first` up to `end` have to grow by at least this many pixels between them.
 data Lack { first: Int, end: Int, pixels: Int }
 
-// A line with room for its names, in columns from its first event's start. A name may reach past
+// A line with room for its words, in columns from its first event's start. A name may reach past
 // the last event of a split bar, so `width` can be more than the extents add up to.
 data Row {
   extents: List<Extent>,
   stands: List<Stand>,
   width: Int,
-  widths_so_far: List<Int>,  // If the line has names, its width had each event been the last.
+  widths_so_far: List<Int>,  // If the line has words, its width had each event been the last.
 }
 
-fn has_names(line: [Event]) -> Bool { line.any(event => not event.chords.is_empty()) }
+// Whether the line has any names or numbers.
+fn has_words(line: [Event]) -> Bool {
+  line.any(event => not event.chords.is_empty() or event.bar_number is not none)
+}
 
-// Shares `stretch` among all of the gaps, and then widens those whose names still don't fit.
+// Shares `stretch` among all of the gaps, and then widens those whose words still don't fit.
 fn spread(font: Font, line: [Event], stretch: Int) -> Row {
   require stretch >= 0
   claim are_widened(font, line, result.extents)
   claim total_width(result.extents) <= result.width
   claim needed_width(font, line, line.size) <= result.width
-  claim if stretch == 0 and not has_names(line) {
+  claim if stretch == 0 and not has_words(line) {
     result.width == needed_width(font, line, line.size)
   }
 
   var extents = List.filled_by(line.size, index => extent(font, line, index))
   if stretch > 0 { widen(edit extents, stretch) }
-  if not has_names(line) {
+  if not has_words(line) {
     width = extents.sum(each => each.total())
     return Row { extents, stands: [], width, widths_so_far: [] }
   }
@@ -42,14 +46,16 @@ fn spread(font: Font, line: [Event], stretch: Int) -> Row {
     invariant are_widened(font, line, extents)
 
     (index, start) = (ends.size, ends.last() else 0)
+    end = start + extents[index].total()
     lacking = stand_names(font, line, index, start, extents[index], inks[index], edit stands)
+      else lack_for_numbers(font.staff, line, ends, start, end)
     if lacking is some(lack) {
       // Widening moves any name that starts partway through a gap, so those events are done again.
       widen(edit extents[lack.first..lack.end], lack.pixels)
       ends.truncate(lack.first)
       stands.truncate(stands.partition_point(stand => stand.event < lack.first))
     } else {
-      ends.push(start + extents[index].total())
+      ends.push(end)
       if widths_so_far.size == index { widths_so_far.push(max(ends[index], reach(stands))) }
     }
   }
@@ -114,7 +120,7 @@ fn stand_names(
   none
 }
 
-// The row that's stretched the most, and still fits in `room` with its names.
+// The row that's stretched the most, and still fits in `room` with its words.
 fn fullest_row(font: Font, line: [Event], room: Int) -> Row {
   proved require least_width(font, line) <= room
   claim are_widened(font, line, result.extents)

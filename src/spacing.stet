@@ -1,12 +1,13 @@
 // Breaks a melody into lines, and gives each note a whole-pixel column in its line.
-part crowding
+part crowding, numbering
 
 import ./canvas { Rect }
 import ./font { Font }
 import ./glyphs
 import ./label { Label, are_apart }
 import ./lettering
-import ./notation { BarLine, Event }
+import ./notation { BarLine, BarNumber, Event }
+import ./numeral { Numeral }
 import ./staff { Staff, toward_middle }
 import ./tie
 
@@ -110,12 +111,13 @@ fn widen(edit extents: [Extent], pixels: Int) {
   }
 }
 
-// The least width that a line's first `count` events need, apart from their names.
+// The least width that a line's first `count` events need, apart from their names and numbers.
 pub spec fn needed_width(font: Font, line: [Event], count: Int) -> Int {
   range_list(0, min(count, line.size)).sum(index => extent(font, line, index).total())
 }
 
-// The least width that these events need as a line of their own, apart from their names.
+// The least width that these events need as a line of their own, apart from their names and
+// numbers.
 pub fn natural_width(font: Font, line: [Event]) -> Int {
   claim result == needed_width(font, line, line.size)
 
@@ -125,11 +127,11 @@ pub fn natural_width(font: Font, line: [Event]) -> Int {
   width
 }
 
-// The least width that these events need as a line of their own, with their names.
+// The least width that these events need as a line of their own, with their names and numbers.
 pub fn least_width(font: Font, line: [Event]) -> Int {
   claim result >= needed_width(font, line, line.size)
 
-  if has_names(line) { spread(font, line, 0).width } else { natural_width(font, line) }
+  if has_words(line) { spread(font, line, 0).width } else { natural_width(font, line) }
 }
 
 // The width of a last line that has room to spare, whose notes are only stretched by a third.
@@ -137,8 +139,8 @@ pub fn loose_width(font: Font, line: [Event]) -> Int {
   max(least_width(font, line), spread(font, line, natural_width(font, line) / 3).width)
 }
 
-// How many events would fit in `room` without their names. An event's extent may depend on whether
-// the line ends there.
+// How many events would fit in `room` without their names and numbers. An event's extent may depend
+// on whether the line ends there.
 fn fitting_count(font: Font, events: [Event], room: Int) -> Int {
   claim 0 <= result <= events.size
   claim every count in 1..=result { needed_width(font, events[..count], count) <= room }
@@ -179,7 +181,7 @@ pub fn line_length(font: Font, events: [Event], room: Int) -> Int {
     invariant if events.size > 0 and needed_width(font, events[..1], 1) <= room { count > 0 }
 
     length = best_break(events[..count])
-    if not has_names(events[..length]) { return length }
+    if not has_words(events[..length]) { return length }
     row = spread(font, events[..length], 0)
     if row.width <= room { return length }
     prove if least_width(font, events[..length]) returns least { least == row.width }
@@ -227,7 +229,7 @@ pub spec fn fills(font: Font, line: [Event], slots: [Slot], left: Int, right: In
   }
 }
 
-pub data Layout { slots: List<Slot>, labels: List<Label> }
+pub data Layout { slots: List<Slot>, labels: List<Label>, numerals: List<Numeral> }
 
 // Spreads a line's events over the columns from `left` up to `right`.
 pub fn justify(font: Font, line: [Event], left: Int, right: Int) -> Layout {
@@ -235,12 +237,14 @@ pub fn justify(font: Font, line: [Event], left: Int, right: Int) -> Layout {
   claim fills(font, line, result.slots, left, right)
   claim result.labels.map(label => label.name) == names_in(line)
   claim are_apart(font.staff, result.labels, left, right)
+  claim result.numerals.map(each => each.bar) == numbers_in(line)
+  claim numeral.are_apart(font.staff, result.numerals, left, right)
 
   var row = fullest_row(font, line, right - left)
   slots = slots_for(font, line, row.extents, left, right)
   settle(font.staff, edit row.stands, right - left)
   labels = checked_labels(font.staff, line, slots, row.stands, left, right)
-  Layout { slots, labels }
+  Layout { slots, labels, numerals: checked_numerals(font.staff, line, slots, left, right) }
 }
 
 // The last slot takes any columns that are left over.

@@ -110,3 +110,52 @@ test "a line ends at the last bar line that fits with its names, or else the las
     expect line_length(font, events, room - 1) == shorter
   }
 }
+
+// The events of a melody from one bar on, where every bar is a single note.
+fn numbered_from(bar: Int, text: Str, number_every: notation.NumberEvery) -> List<Event> {
+  notation.notate(parse.parse(text), number_every).split_off(bar - 1)
+}
+
+fn tight_layout(line: [Event]) -> Layout {
+  font = Font(Staff { space: 4 })
+  justify(font, line, 0, least_width(font, line))
+}
+
+fn unnumbered(line: [Event]) -> List<Event> {
+  line.map(event => Event { ..event, bar_number: none })
+}
+
+fn narrow_bars(count: Int) -> Text { "time 1/32 " + "B4/32 ".repeat(count) }
+
+test "a number begins at its bar line or at the line's start, and moves no note if it has room" {
+  line = numbered_from(1, "C4/4 | C4/2 D4 | r/1 | C4/8", 1)[1..]
+  layout = tight_layout(line)
+  expect layout.slots == tight_layout(unnumbered(line)).slots
+  expect layout.numerals.map(each => (each.bar, each.bounds.left))
+    == [(1, 0), (2, layout.slots[1].end - 1), (3, layout.slots[2].end - 1)]
+}
+
+test "a number reaches over a later bar that has none" {
+  line = numbered_from(101, narrow_bars(104), 2)
+  layout = tight_layout(line)
+  expect layout.slots == tight_layout(unnumbered(line)).slots
+  expect layout.numerals[0].bounds.right > layout.slots[0].end
+}
+
+test "narrow bars are widened until their numbers are a space apart, and inside the staff" {
+  layout = tight_layout(numbered_from(1000, narrow_bars(1002), 1))
+  [first, second, third] =
+    layout.numerals.map(each => each.bounds)[..] else panic("there are three")
+  expect (second.left - first.right, third.left - second.right) == (4, 4)
+  expect third.right == layout.slots[2].end - 1
+}
+
+test "a line ends at the last bar line that fits with its numbers" {
+  font = Font(Staff { space: 4 })
+  events = numbered_from(1001, narrow_bars(1006), each(1, 2))
+  for length in 1..=6 {
+    room = least_width(font, events[..length])
+    expect line_length(font, events, room) == length
+    expect line_length(font, events, room - 1) == length - 1
+  }
+}
