@@ -39,7 +39,7 @@
 - A line's names share the lowest baseline that leaves half a space of white over the music beneath each, and a space over the staff. That's measured from a name's lowest ink, such as the tail of a j, and music within a quarter of a space to either side counts as beneath it. So does a bar number that's less than two spaces to either side, which might otherwise read as part of the name. Two spaces of white or more part names and numbers from the line above.
 - Bar 1 is the first that isn't a pickup, and silent bars and a short last bar count like any other. A melody that's only a pickup, as `C4/4 |` is, has no number. A split bar is numbered once, where it begins.
 - A number's left edge is at the left edge of the bar line that opens its bar, or just after the clef and signatures if the bar opens a line. Its digits are a space and a half tall, rounded up, but at least 9 pixels.
-- A number has one space of white under it, unless music comes within half a space of it there. Then it alone rises, to the lowest place that has that much white all around, which may be under a high tie.
+- A number has one space of white under it, unless music comes within half a space of it there. Then it alone rises, to the lowest place that has that much white all around, which may be under a high accidental or tie.
 - A number may reach over later bars. It ends a space or more before the next number, and a pixel or more before the end of the staff. Notes are only spread where it needs more room than that.
 - A sliver is any white between a beam and a staff line that's thinner than a quarter of the distance between lines, or than one pixel.
 - A line of a melody's text ends at LF, CR LF, a lone CR, or Unicode's line or paragraph separator.

@@ -5,6 +5,7 @@ import ./font { Font, Symbol }
 import ./glyphs { Glyph }
 import ./label { Label }
 import ./notation { Event }
+import ./numeral { Numeral }
 import ./staff { Direction, Staff }
 import ./tie { Tie }
 
@@ -15,6 +16,7 @@ pub data Drawing {
   beams: List<Segment> = [],
   ties: List<Tie> = [],
   labels: List<Label> = [],
+  numerals: List<Numeral> = [],
   baseline: Int = 0,                             // The row just under the labels' capitals.
   leaving_tie: Direction? = none,                // The bend of a tie that goes on to the next line.
   heading_size: ProofOnly<Int> = proof_only(0),  // How many of the symbols come before the music.
@@ -97,6 +99,7 @@ pub fn Drawing.strip(self, font: Font, page_width: Int) -> Rect {
   for segment in @beams { ink = ink.union(segment.beam.bounds(staff)) }
   for tie in @ties { ink = ink.union(tie.bounds) }
   for label in @labels { ink = ink.union(label.bounds.moved(0, @baseline)) }
+  for number in @numerals { ink = ink.union(number.bounds) }
 
   Rect { left: 0, top: ink.top - staff.space, right: page_width, bottom: ink.bottom + staff.space }
 }
@@ -109,5 +112,9 @@ pub fn Drawing.paint(self, font: Font, edit strip: Canvas) {
   for tie in @ties { tie.paint(font.staff, edit strip) }
   for label in @labels {
     font.paint_name(label.name, label.bounds.left, @baseline, edit strip)
+  }
+
+  for number in @numerals {
+    font.paint_number(number.bar, number.bounds.left, number.bounds.bottom, edit strip)
   }
 }

@@ -5,10 +5,11 @@ import ./drawing { Drawing, are_in_order, has_stem, pair_up, signs, signs_for }
 import ./font { Font, Symbol }
 import ./glyphs { Glyph }
 import ./heading { Heading }
-import ./label { Label }
+import ./label
 import ./music
 import ./notation { BarLine, Event }
-import ./spacing { Slot }
+import ./numeral { Numeral }
+import ./spacing { Layout, Slot }
 import ./staff { Direction, Staff, line_count, top_position, toward_middle }
 import ./tie
 
@@ -46,6 +47,8 @@ pub fn engrave(
   claim every segment in result.beams { segment.leaves_no_sliver(font.staff) }
   claim result.labels.map(each => each.name) == spacing.names_in(line)
   claim label.are_apart(font.staff, result.labels, heading.end, right)
+  claim result.numerals.map(each => each.bar) == spacing.numbers_in(line)
+  claim numeral.are_apart(font.staff, result.numerals, heading.end, right)
   claim result.leaving_tie is none or line[line.size - 1].starts_tie
 
   layout = spacing.justify(font, line, heading.end, right)
@@ -85,16 +88,19 @@ pub fn engrave(
   }
 
   engraver.add_stems()
-  baseline = baseline_over(font, engraver.drawing, layout.labels, right)
-  Drawing { ..engraver.drawing, labels: layout.labels, baseline }
+  (numerals, baseline) = raise_words(font, engraver.drawing, layout, right)
+  Drawing { ..engraver.drawing, labels: layout.labels, numerals, baseline }
 }
 
-// Names go by the music's ink and not its boxes, so that they can come low over a slanted beam.
-fn baseline_over(font: Font, unnamed: Drawing, labels: [Label], right: Int) -> Int {
-  if labels.is_empty() { return 0 }
-  var strip = Canvas(unnamed.strip(font, right + font.staff.space))
-  unnamed.paint(font, edit strip)
-  label.baseline(font.staff, labels, strip)
+// Returns the numbers over the music, and the names' baseline over both. They go by the music's ink
+// and not its boxes, so that they can come low over a slanted beam.
+fn raise_words(font: Font, bare: Drawing, layout: Layout, right: Int) -> (List<Numeral>, Int) {
+  if layout.labels.is_empty() and layout.numerals.is_empty() { return ([], 0) }
+  var strip = Canvas(bare.strip(font, right + font.staff.space))
+  bare.paint(font, edit strip)
+  numerals = layout.numerals.map(each => each.raised_over(font.staff, strip))
+  baseline = label.baseline(font.staff, layout.labels, strip, numerals)
+  (numerals, baseline)
 }
 
 // Calls `visit` with the start and end of each run of beamed notes, and of each other event.

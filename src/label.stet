@@ -1,5 +1,6 @@
 // A chord name on a line of music.
 import ./canvas { Canvas, Rect }
+import ./numeral { Numeral }
 import ./staff { Staff }
 
 // `bounds` is the name's ink, in the page's columns and in rows from the baseline.
@@ -36,14 +37,28 @@ pub spec fn Label.clears(self, staff: Staff, baseline: Int, music: Canvas) -> Bo
     )
 }
 
-// The lowest baseline that keeps every label clear of the line's painted music.
-pub fn baseline(staff: Staff, labels: [Label], music: Canvas) -> Int {
+// Whether the label is half a space above the number, or too far to one side to be read with it.
+pub spec fn Label.stands_off(self, staff: Staff, baseline: Int, number: Rect) -> Bool {
+  2 * (number.top - baseline - @bounds.bottom) >= staff.space
+    or number.left - @bounds.right >= 2 * staff.space
+    or @bounds.left - number.right >= 2 * staff.space
+}
+
+// The lowest baseline that keeps every label clear of the line's painted music and its numbers.
+pub fn baseline(staff: Staff, labels: [Label], music: Canvas, numerals: [Numeral]) -> Int {
   claim every label in labels { label.clears(staff, result, music) }
+  claim every label in labels {
+    every number in numerals { label.stands_off(staff, result, number.bounds) }
+  }
 
   var lowest = -staff.space
   for label in labels {
     ink = label.bounds
-    top = highest_ink(music, ink.left - staff.clearance(), ink.right + staff.clearance())
+    top = min(
+      highest_ink(music, ink.left - staff.clearance(), ink.right + staff.clearance()),
+      highest_number(numerals, ink.left - 2 * staff.space, ink.right + 2 * staff.space),
+    )
+
     lowest = min(lowest, min(top - staff.space.ceil_div(2), -staff.space) - ink.bottom)
   }
 
@@ -61,4 +76,16 @@ fn highest_ink(music: Canvas, left: Int, right: Int) -> Int {
   }
 
   0
+}
+
+// The first row of any number that reaches into these columns, or else the top of the staff.
+fn highest_number(numerals: [Numeral], left: Int, right: Int) -> Int {
+  var top = 0
+  for number in numerals {
+    if left < number.bounds.right and number.bounds.left < right {
+      top = min(top, number.bounds.top)
+    }
+  }
+
+  top
 }

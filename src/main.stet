@@ -1,7 +1,8 @@
-// leadsheet [FILE] [-o PAGE.png] [-s STAFF_HEIGHT] [-w WIDTH]
+// leadsheet [FILE] [-o PAGE.png] [-s STAFF_HEIGHT] [-w WIDTH] [-n N]
 import cli
 import io
 import system
+import ./notation { NumberEvery }
 import ./page { LayoutError, Page, Width }
 import ./parse
 import ./staff { Staff, StaffHeight }
@@ -12,10 +13,15 @@ data Options {
   out: cli.File?,                  // where to save the page, in place of standard output
   staff_height: StaffHeight = 25,  // the most pixels that the five lines may take
   width: Width = 600,              // the screen's width in pixels
+  number_every: NumberEvery?,      // number bar 1 and every Nth bar after it
 }
 
 Options is cli.Cli {
-  file as "FILE", out as "-o --out", staff_height as "-s --staff-height", width as "-w --width"
+  file as "FILE",
+  out as "-o --out",
+  staff_height as "-s --staff-height",
+  width as "-w --width",
+  number_every as "-n --number-every"
 }
 
 table Cause | exit_code: u8 {
@@ -64,6 +70,7 @@ fn run(options: Options) {
     parse.parse(input.bytes.utf8_lossy()),
     Staff.fit(options.staff_height),
     options.width,
+    options.number_every,
   ) catch e {
     fail Failure { cause: :melody, message: "{e}" }
   }

@@ -60,6 +60,23 @@ test "a mistake in a chord name, or one that's too wide, is refused and saves no
   })
 }
 
+test "bars are numbered at any step from 1 to 99, and any other is refused and saves nothing"
+    with scenarios {
+  with_tool(() => {
+    for wrong in ["-n 0", "--number-every 100", "-n -1", "-n 1.5", "-n four", "-n"] {
+      result = run_command("-o a.png {wrong}", input: "C4/1\n")
+      expect result.exit_code == 2 and result.stdout == ""
+      expect read_file_bytes("a.png") is none
+    }
+
+    expect run_command("-o plain.png", input: "C4/1\n") == CommandResult {}
+    expect run_command("-n 1 -o a.png", input: "C4/1\n") == CommandResult {}
+    expect run_command("--number-every 99 -o b.png", input: "C4/1\n") == CommandResult {}
+    expect read_file_bytes("a.png") == read_file_bytes("b.png")
+    expect read_file_bytes("a.png") != read_file_bytes("plain.png")
+  })
+}
+
 test "whatever fails, a page is saved whole or not at all" with scenarios {
   with_tool(() => check_all_or_nothing("tune -o a.png -s 17 -w 200"))
 }

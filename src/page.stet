@@ -6,7 +6,8 @@ import ./font { Font }
 import ./heading { Heading }
 import ./label
 import ./music { Melody }
-import ./notation { Event }
+import ./notation { Event, NumberEvery }
+import ./numeral
 import ./png
 import ./spacing
 import ./staff { Staff }
@@ -26,46 +27,63 @@ pub LayoutError is Shown {
 
 pub data Page { font: Font, width: Width, height: png.Side, lines: List<Drawing> }
 
-// Whether the lines, read in order, have the signs and the names for these events and no others.
+// Whether the lines, read in order, have the signs, names and numbers for these events and no
+// others.
 spec fn shows(staff: Staff, lines: [Drawing], events: [Event]) -> Bool {
   lines.flat_map(line => signs(line.marks())) == events.flat_map(event => signs_for(staff, event))
     and lines.flat_map(line => line.labels.map(each => each.name)) == spacing.names_in(events)
+    and lines.flat_map(line => line.numerals.map(each => each.bar)) == spacing.numbers_in(events)
 }
 
-// Whether the line's marks and names are in order inside the margins, and its stems, beams and ties
-// are sound.
+// Whether the line's marks, names and numbers are in order inside the margins, and its stems, beams
+// and ties are sound.
 spec fn is_legible(font: Font, line: Drawing, width: Int) -> Bool {
   are_in_order(font, line.marks(), font.staff.space, width - font.staff.space)
     and label.are_apart(font.staff, line.labels, font.staff.space, width - font.staff.space)
+    and numeral.are_apart(font.staff, line.numerals, font.staff.space, width - font.staff.space)
     and line.stems_meet_heads(font)
     and every segment in line.beams { segment.leaves_no_sliver(font.staff) }
     and every tie in line.ties { tie.is_legible(font.staff) }
 }
 
-pub fn Page.new(melody: Melody, staff: Staff, width: Width) -> Page {
+pub fn Page.new(
+  melody: Melody,
+  staff: Staff,
+  width: Width,
+  number_every: NumberEvery? = none,
+) -> Page {
   claim if succeeds { result.font.staff == staff and result.width == width }
-  claim if succeeds and notation.notate(melody) returns events {
-    notation.spells(events, melody) and shows(staff, result.lines, events)
+  claim if succeeds and notation.notate(melody, number_every) returns events {
+    notation.spells(events, melody)
+      and notation.is_numbered(events, number_every)
+      and shows(staff, result.lines, events)
   }
 
   claim if succeeds {
     every line in result.lines { is_legible(result.font, line, width) }
   }
 
-  font = Font(staff, has_letters: melody.notes.any(note => not note.chords.is_empty()))
-  lines = wrap(font, melody, width)
+  font = Font(
+    staff,
+    has_letters: melody.notes.any(note => not note.chords.is_empty()),
+    has_digits: number_every is not none,
+  )
+  lines = wrap(font, melody, width, number_every)
   rows = lines.sum(line => line.strip(font, width).height())
   Page { font, width, height: png.Side.of(rows) else fail LayoutError.too_tall, lines }
 }
 
-fn wrap(font: Font, melody: Melody, width: Width) -> List<Drawing> {
-  claim if succeeds and notation.notate(melody) returns events { shows(font.staff, result, events) }
+fn wrap(font: Font, melody: Melody, width: Width, number_every: NumberEvery?) -> List<Drawing> {
+  claim if succeeds and notation.notate(melody, number_every) returns events {
+    shows(font.staff, result, events)
+  }
+
   claim if succeeds {
     every line in result { is_legible(font, line, width) }
   }
 
   margin = font.staff.space
-  events = notation.notate(melody)
+  events = notation.notate(melody, number_every)
   first_heading = Heading(font, melody.signature, margin, true)
   later_heading = Heading(font, melody.signature, margin, false)
 

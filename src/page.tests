@@ -128,3 +128,63 @@ test "a name starts with its bar over a centered rest, whatever its dots" {
   line = page_of("time 7/8 r/2.. | [G] r/2..", 600).lines[0]
   expect line.labels[0].bounds.left == line.bar_lines()[0].right + 6
 }
+
+fn numbered(text: Str, height: StaffHeight, width: Width, number_every: NumberEvery) -> Page {
+  Page(parse.parse(text), Staff.fit(height), width, number_every)
+}
+
+fn Page.numbers(self) -> List<List<Int>> {
+  @lines.map(line => line.numerals.map(each => Int(each.bar)))
+}
+
+test "numbers stand a space over the staff at their bar lines, and leave the music just as it was" {
+  text = "C4/4 D4 E4 F4 | E4/2 D4 | r/1 | C4/1"
+  page = numbered(text, 25, 600, 1)
+  expect page.numbers() == [[1, 2, 3, 4]]
+  (line, plain) = (page.lines[0], page_of(text, 600).lines[0])
+  expect (line.symbols, line.lines, line.stems) == (plain.symbols, plain.lines, plain.stems)
+  expect line.numerals.map(each => each.bounds.left)
+    == [Heading(page.font, Melody {}.signature, 6, true).end]
+      + line.bar_lines()[..3].map(bar => bar.left)
+  expect line.numerals.all(each => (each.bounds.top, each.bounds.bottom) == (-15, -6))
+}
+
+test "bar 1 comes after the pickup, and a silent bar counts" {
+  text = """
+    key F time 3/4 C4/4 | F4/2. | E4/2 D4/4 | C4/2. | r/2. | D4/2 E4/4 | F4/2. | E4/2. |
+    D4/2 E4/4 | F4/2. | F4/2
+    """
+  page = numbered(text, 33, 1024, 4)
+  expect page.numbers() == [[1, 5, 9]]
+  line = page.lines[0]
+  expect line.numerals.map(each => each.bounds.left)
+    == [0, 4, 8].map(at => line.bar_lines()[at].left)
+}
+
+test "the count carries on from line to line" {
+  page = numbered("C4/1 D4 E4 F4 E4 D4 C4 D4 E4 F4 D4 C4", 17, 200, 1)
+  expect page.numbers() == [[1, 2, 3, 4, 5, 6], [7, 8, 9, 10, 11, 12]]
+}
+
+test "a split bar is numbered where it begins, and a short last bar has its number" {
+  page = numbered("time 12/4 C4/4 D4 E4 F4 E4 D4 C4 D4 E4 F4 E4 D4 | C4/2", 25, 200, 1)
+  expect page.numbers() == [[1], [], [2]]
+  expect page.lines[2].numerals[0].bounds.left
+    == Heading(page.font, Melody {}.signature, 6, false).end
+}
+
+test "a number rises alone over a tie in its way, and stays under a sharp that's far above" {
+  line = numbered("C4/1 | G5/1~ | G5/1 | C4/1 | C#8/1", 25, 600, 2).lines[0]
+  expect line.numerals.map(each => each.bounds.bottom) == [-6, line.ties[0].bounds.top - 3, -6]
+}
+
+test "names rise over a number that's under them or just beside them, and over no other" {
+  (text, baseline) = each(
+    ("[C] C4/1 | C4/1", -18),
+    ("C4/1 | C4/2.. [C7] C4/8 | C4/1", -18),
+    ("C4/2 [C] C4 | C4/1", -6),
+  )
+  line = numbered(text, 25, 600, 2).lines[0]
+  expect line.numerals.all(each => each.bounds.bottom == -6)
+  expect line.baseline == baseline
+}
