@@ -1,5 +1,6 @@
 // Makes up melodies for tests, along with a plain record of what each one says.
 import random { Rng }
+import ./notation { NumberEvery }
 
 // A pitch is (white keys above C0, semitones of alteration), and a rest has none.
 pub data Written {
@@ -19,6 +20,7 @@ pub data Piece {
   first_onset: Int,
   notes: List<Written>,
   names: List<Name> = [],
+  number_every: NumberEvery? = none,
 }
 
 // A chord name that starts `delay` 128ths of a whole note into the note with this index.
@@ -76,8 +78,13 @@ fn spelling(edit rng: Rng, note: Written, last: Written?) -> Text {
   word
 }
 
-pub fn compose(edit rng: Rng, count: Int, tie_chance: F64 = 0.2) -> Piece {
-  (beats, unit) = next_meter(edit rng)
+pub fn compose(
+  edit rng: Rng,
+  count: Int,
+  tie_chance: F64 = 0.2,
+  meter: (Int, Int)? = none,
+) -> Piece {
+  (beats, unit) = meter else next_meter(edit rng)
   (clef, middle) = if rng.chance(0.7) { ("treble", 34) } else { ("bass", 22) }
   key = rng.below(15) - 7
   key_names = if rng.chance(0.5) { major_keys } else { minor_keys }

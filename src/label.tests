@@ -7,13 +7,15 @@ import ./lettering
 import ./notation { Event }
 import ./page { Page }
 import ./parse
-import ./rules { layer, named_page }
+import ./rules { layer, page_with_words }
 import ./spacing
 
-fn is_note(symbol: Symbol) -> Bool { symbol.glyph.name.cut_last('_').1 is some("head" | "rest") }
+pub fn is_note(symbol: Symbol) -> Bool {
+  symbol.glyph.name.cut_last('_').1 is some("head" | "rest")
+}
 
 // The smallest box that holds all of the ink in an area.
-fn ink_in(image: Canvas, area: Rect) -> Rect? {
+pub fn ink_in(image: Canvas, area: Rect) -> Rect? {
   var found: Rect? = none
   for y in area.top..area.bottom {
     for x in area.left..area.right {
@@ -25,16 +27,37 @@ fn ink_in(image: Canvas, area: Rect) -> Rect? {
   found
 }
 
-// Which character this ink is, when it stands on the baseline.
-fn recognize(shapes: [Canvas], strip: Canvas, box: Rect, baseline: Int) -> u8 {
+// The ink that the finished strip has beyond these parts, and a box for each run of its columns.
+pub fn added_ink(sheet: Page, line: Drawing, parts: Drawing) -> (Canvas, List<Rect>) {
+  (strip, music) = (sheet.paint(line), layer(sheet, line, parts))
+  var added = Canvas(strip.bounds), columns = List<Rect>()
+  for x in 0..sheet.width {
+    for y in strip.bounds.top..0 {
+      if music.ink(x, y) == 0 { added.darken(x, y, strip.ink(x, y)) }
+    }
+
+    column =
+      ink_in(added, Rect { left: x, top: strip.bounds.top, right: x + 1, bottom: 0 }) else continue
+    if edit columns.last() is some(last) and last.right == x {
+      last = last.union(column)
+    } else {
+      columns.push(column)
+    }
+  }
+
+  (added, columns)
+}
+
+// Which of the shapes this ink is, when it stands on the baseline.
+pub fn recognize(shapes: [Canvas], strip: Canvas, box: Rect, baseline: Int) -> Int {
   var seen = List<u8>()
   for y in box.top..box.bottom {
     for x in box.left..box.right { seen.push(strip.ink(x, y)) }
   }
 
   place = box.moved(-box.left, -baseline)
-  index = shapes.find_where(shape => shape.bounds == place and shape.pixels == seen)
-  lettering.characters[index else panic("the ink is one character")]
+  shapes.find_where(shape => shape.bounds == place and shape.pixels == seen)
+    else panic("the ink is one character")
 }
 
 // Reads each line's names from the finished strip, given only where the music's own ink is. White
@@ -45,26 +68,11 @@ fn read_names(sheet: Page) -> List<List<Label>> {
   shapes =
     lettering.characters.bytes.map(character => lettering.draw(height, character).rasterize())
   sheet.lines.map(line => {
-    (strip, music) = (sheet.paint(line), layer(sheet, line, Drawing { ..line, labels: [] }))
-    var added = Canvas(strip.bounds), columns = List<Rect>()
-    for x in 0..sheet.width {
-      for y in strip.bounds.top..0 {
-        if music.ink(x, y) == 0 { added.darken(x, y, strip.ink(x, y)) }
-      }
-
-      column = ink_in(added, Rect { left: x, top: strip.bounds.top, right: x + 1, bottom: 0 })
-        else continue
-      if edit columns.last() is some(last) and last.right == x {
-        last = last.union(column)
-      } else {
-        columns.push(column)
-      }
-    }
-
+    (added, columns) = added_ink(sheet, line, Drawing { ..line, labels: [] })
     var names = List<Label>()
     for box in columns {
       // The line's first capital shows where the baseline is.
-      character = recognize(shapes, added, box, columns[0].bottom)
+      character = lettering.characters[recognize(shapes, added, box, columns[0].bottom)]
       if edit names.last() is some(last) and box.left - last.bounds.right < staff.space {
         last.name.push_char(Char(character))
         last.bounds = last.bounds.union(box)
@@ -80,7 +88,7 @@ fn read_names(sheet: Page) -> List<List<Label>> {
 test "every name reads back over the place where it starts, and ends before its bar line" (
   seed: u32,
 ) {
-  (piece, sheet) = named_page(seed)
+  (piece, sheet) = page_with_words(seed)
   (space, starts) = (sheet.font.staff.space, composer.onsets(piece))
   signature = parse.parse(piece.text).signature
   var done = 0
@@ -123,8 +131,10 @@ test "every name reads back over the place where it starts, and ends before its 
   }
 }
 
-test "a line's names are as low as leaves white over the music and the staff" (seed: u32) {
-  (_, sheet) = named_page(seed)
+test "a line's names are as low as leaves white over the music, the numbers and the staff" (
+  seed: u32,
+) {
+  (_, sheet) = page_with_words(seed)
   space = sheet.font.staff.space
   for index, names in read_names(sheet) {
     line = sheet.lines[index]
@@ -132,32 +142,37 @@ test "a line's names are as low as leaves white over the music and the staff" (s
     spare_rows = names.map(name => {
       (left, right) = (name.bounds.left - space.ceil_div(4), name.bounds.right + space.ceil_div(4))
       beneath = ink_in(music, Rect { ..music.bounds, left, right }) else panic("there's a staff")
-      min(beneath.top - space.ceil_div(2), -space) - name.bounds.bottom
+      numbers = line.numerals.map(number => number.bounds).filter(box => {
+        max(box.left - name.bounds.right, name.bounds.left - box.right) < 2 * space
+      })
+
+      top = numbers.map(box => box.top).min() else 0
+      min(min(beneath.top, top) - space.ceil_div(2), -space) - name.bounds.bottom
     })
 
     expect names.is_empty() or spare_rows.min() == 0
   }
 }
 
-test "the width that's asked for is just enough for the names" (seed: u32) {
-  (piece, sheet) = named_page(seed)
-  (melody, staff) = (parse.parse(piece.text), sheet.font.staff)
-  _ = Page(melody, staff, 1) catch :too_narrow(needed) {
-    expect Page(melody, staff, needed - 1) fails :too_narrow(_)
-    expect Page(melody, staff, needed) succeeds
+test "the width that's asked for is just enough for the names and numbers" (seed: u32) {
+  (piece, sheet) = page_with_words(seed)
+  (melody, staff, step) = (parse.parse(piece.text), sheet.font.staff, piece.number_every)
+  _ = Page(melody, staff, 1, step) catch :too_narrow(needed) {
+    expect Page(melody, staff, needed - 1, step) fails :too_narrow(_)
+    expect Page(melody, staff, needed, step) succeeds
     return
   }
 
   panic("one pixel can't be wide enough")
 }
 
-test "a line ends early only if the next bar, beam or note wouldn't fit with its names" (
+test "a line ends early only if the next bar, beam or note wouldn't fit with its words" (
   seed: u32,
 ) {
   set_time_limit(120s)
-  (piece, sheet) = named_page(seed)
+  (piece, sheet) = page_with_words(seed)
   melody = parse.parse(piece.text)
-  (font, events) = (sheet.font, notation.notate(melody))
+  (font, events) = (sheet.font, notation.notate(melody, piece.number_every))
   var done = 0
   for line in sheet.lines {
     heading = Heading(font, melody.signature, font.staff.space, done == 0)

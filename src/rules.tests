@@ -33,7 +33,7 @@ fn tied_page(seed: u32) -> (Piece, Page) {
 }
 
 // Some have only a few chord names, and some are crowded and as narrow as their names allow.
-pub fn named_page(seed: u32) -> (Piece, Page) {
+fn named_page(seed: u32) -> (Piece, Page) {
   var rng = random.new(seed)
   plain = composer.compose(edit rng, 20)
   piece = composer.with_names(edit rng, plain)
@@ -46,11 +46,31 @@ pub fn named_page(seed: u32) -> (Piece, Page) {
   (piece, sheet)
 }
 
+// Half have chord names too, and half have bars so short that their numbers may not fit.
+pub fn numbered_page(seed: u32) -> (Piece, Page) {
+  var rng = random.new(seed)
+  meter: (Int, Int)? = if rng.chance(0.5) { (1, 8 << rng.below(3)) } else { none }
+  var piece = composer.compose(edit rng, 20, meter: meter)
+  if rng.chance(0.5) { piece = composer.with_names(edit rng, piece) }
+  piece.number_every = if rng.chance(0.6) { 1 } else { 2 + rng.below(4) }
+  staff = Staff { space: 4 + rng.below(if rng.chance(0.8) { 6 } else { 20 }) }
+  (melody, width) = (parse.parse(piece.text), (10 + rng.below(80)) * staff.space)
+  sheet = Page(melody, staff, width, piece.number_every) catch :too_narrow(needed) {
+    Page(melody, staff, needed, piece.number_every)
+  }
+
+  (piece, sheet)
+}
+
+pub fn page_with_words(seed: u32) -> (Piece, Page) {
+  if each(true, false) { named_page(seed) } else { numbered_page(seed) }
+}
+
 pub fn any_page(seed: u32) -> (Piece, Page) {
   match each(0..3) {
     0 => made_up_page(seed)
     1 => tied_page(seed)
-    else => named_page(seed)
+    else => page_with_words(seed)
   }
 }
 
@@ -64,6 +84,10 @@ pub fn layer(sheet: Page, line: Drawing, parts: Drawing) -> Canvas {
   for rect in parts.stems + parts.lines { strip.fill(rect) }
   for label in parts.labels {
     sheet.font.paint_name(label.name, label.bounds.left, line.baseline, edit strip)
+  }
+
+  for number in parts.numerals {
+    sheet.font.paint_number(number.bar, number.bounds.left, number.bounds.bottom, edit strip)
   }
 
   strip
