@@ -96,6 +96,8 @@ test "pages match pictures that were checked by eye" with scenarios {
     ("chords-25.png", "chords", ""),
     ("chords-17.png", "chords -s 17 -w 300", ""),
     ("chords-58.png", "chords -s 58 -w 1200", ""),
+    ("numbers-17.png", "chords -s 17 -w 300 -n 1", ""),
+    ("numbers-58.png", "sampler -s 58 -w 1000 -n 1", ""),
     ("bass.png", "-s 33 -w 300", "clef bass key C# time 10/32 A2/32 r F#3/8."),
     ("56-8.png", "-s 33 -w 300", "clef bass key Cb time 56/8 r/2."),
     ("79-16.png", "-s 33 -w 300", "time 79/16 r/4.."),

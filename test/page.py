@@ -7,9 +7,9 @@ import subprocess
 import zlib
 
 
-def draw(melody, staff_height, width):
+def draw(melody, staff_height, width, *options):
     """Returns the page's filtered rows, once its checksums and size are found to be right."""
-    command = [os.environ["PROGRAM"], "-s", str(staff_height), "-w", str(width)]
+    command = [os.environ["PROGRAM"], "-s", str(staff_height), "-w", str(width), *options]
     png = subprocess.run(command, input=melody.encode(), stdout=subprocess.PIPE, check=True).stdout
     assert png[:8] == b"\x89PNG\r\n\x1a\n"
     at, chunks = 8, []
@@ -62,3 +62,7 @@ draw(PHRASE.replace("C4/8", "[Cmaj7] C4/8").replace("F#4/2", "[D] [D7@2] F#4/2")
 draw("clef bass [Ebmaj7(#11)/Bb] C0/32 B9 [Gdim] C0 B9~ [N.C.] B9/8", 1000, 16384)
 CROWD = "".join(f"[Ebmaj7(#11)sus4add13/Bb@{1 + half / 2}] " for half in range(112))
 draw("time 56/32 " + f"{CROWD} C4/1.. " * 20, 17, 16384)
+
+# Bar numbers: up to six digits over the narrowest bars, and between the highest notes and their names.
+draw("time 1/32 " + "B4/32 " * 120_000, 17, 16384, "-n", "1")
+draw("clef bass [Ebmaj7(#11)/Bb] B9/32 C0 [Gdim] C0 B9~ [N.C.] B9/8", 1000, 16384, "-n", "1")
