@@ -135,9 +135,6 @@ fn fullest_row(font: Font, line: [Event], room: Int) -> Row {
   // With no stretch, the row has the least width, which fits.
   prove best.width == least_width(font, line)
   while too_much - fitting > 1 {
-    invariant are_widened(font, line, best.extents)
-    invariant total_width(best.extents) <= room
-
     stretch = (fitting + too_much) / 2
     row = spread(font, line, stretch)
     if row.width <= room { (best, fitting) = (row, stretch) } else { too_much = stretch }

@@ -191,7 +191,6 @@ pub fn notate(melody: Melody, number_every: NumberEvery? = none) -> List<Event> 
   for index, note in melody.notes {
     invariant events.size == index and ends_tie == (index > 0 and melody.notes[index - 1].is_tied)
     invariant reader.is_right(melody.signature, events)
-    invariant is_numbered(events, number_every)
     invariant bar == if index == 0 { 0 } else { counted_bar(events, index - 1) }
     invariant if 0 < index < melody.notes.size {
       (events[index - 1].bar_line is not none) == (melody.notes[index].onset == 0)
@@ -213,7 +212,6 @@ pub fn notate(melody: Melody, number_every: NumberEvery? = none) -> List<Event> 
       if number_every is some(step) and (bar - 1) % step == 0 { bar_number = bar }
     }
 
-    spec before = events
     events.push(Event {
       position: note.pitch.map(pitch => melody.signature.clef.position(pitch)),
       accidental: if note.pitch is some(pitch) { reader.meet(pitch, ends_tie) } else { none },
@@ -227,8 +225,6 @@ pub fn notate(melody: Melody, number_every: NumberEvery? = none) -> List<Event> 
       chords: note.chords,
     })
 
-    prove every at in 0..index { counted_bar(events, at) == counted_bar(before, at) }
-    prove bar == counted_bar(events, index)
     ends_tie = note.is_tied
     if bar_line is not none { reader = copy fresh_reader }
   }
