@@ -12,9 +12,10 @@ Give it your screen's real width, and show the page unscaled. examples/sampler.t
 |-|-|
 | `-s`, `--staff-height` | The pixels that the five lines may take, from 17 to 1000, and 25 by default. It's rounded down to put the lines whole pixels apart: 17, 21, 25, 29, 33 and so on. |
 | `-w`, `--width` | The page's width, up to 16384, and 600 by default. The page is as tall as the melody needs. |
+| `-n`, `--number-every` | Numbers bar 1 and every Nth bar after it, for N from 1 to 99, so `-n 4` gives 1, 5, 9 and so on. A pickup isn't counted. Without this, there are no numbers. |
 | `-o`, `--out` | Where to save the page, in place of standard output. |
 
-It exits with 1 if the melody has a mistake or can't fit the width, 2 for a wrong option or an unreadable file, and 3 if the page can't be saved. A song takes about 10 ms, and a million notes take about 4 s and 300 MB, or 5 s and 400 MB with a name on every third.
+It exits with 1 if the melody has a mistake or can't fit the width, 2 for a wrong option or an unreadable file, and 3 if the page can't be saved. A song takes about 10 ms, and a million notes take about 4 s and 300 MB, or 5 s and 400 MB with a name on every third. Numbering every bar takes about half as long again.
 
 ## Writing a melody
 
@@ -35,6 +36,7 @@ It exits with 1 if the melody has a mistake or can't fit the width, 2 for a wron
 - **Ties.** A tie bends inside one space and never crosses a staff line. Its tips go over the noteheads where there's room, and otherwise beside them. One that's split between lines bends the same way on both. Staff, ledger and bar lines aren't symbols, so a tie may cross a bar line, and at 17 pixels its tips may rest against a line.
 - **Noteheads** never move up or down to make room for either.
 - **Chord names** have level and upright strokes on whole pixels, and real sharps and flats. A line's names share a baseline just clear of the music. One may reach over later notes, which are only spread where it needs more room than that.
+- **Bar numbers** have the same strokes, at a smaller size where the staff allows. Each stands a space over the staff at its bar line, or higher if music is in the way, and chord names rise over it. Bars are only widened where numbers would come within a space of each other, or run past the end of the staff.
 
 ## What's proved
 These are proved of the places and sizes that are chosen, for every melody, staff and width that gives a page. Turning them into pixels is only tested, and so is that a melody which fits is never refused.
@@ -45,18 +47,21 @@ These are proved of the places and sizes that are chosen, for every melody, staf
 - **Beams.** In every column, the white between a beam and a staff line is either nothing, or at least a pixel and a quarter of a space. When notes are beamed, one bar is drawn over all of their stems, and each stem's first column ends wholly inside it. Which notes are beamed, how far second and third bars run, and that beams follow the melody, are only tested.
 - **Ties.** Every tie, and each half of a split one, is at least two spaces wide less a pixel, and is taller than its crown is thick. It shares no row with a staff line, and its crown has a white row on both sides. Its tips reach the two boxes that it's fitted between, to within a quarter of a space rounded up, with a white row or column to spare. That those boxes keep it off the noteheads, that no tie is left out, and which way it bends, are only tested.
 - **Chord names.** Each name that's read starts while its note or rest lasts, and later than the one before. Line after line, the page has just those names, in order. Their baseline leaves a space of white over the staff, and half a space over the ink of the music beneath each. That's proved where the baseline is chosen, not of the whole page. That it's no higher than it has to be, and that a name goes to the note and beat that you wrote, are only tested. Their columns are checked at run time.
+- **Bar numbers.** Just the first note or rest of bar 1, and of every Nth bar after it, gets a number. That's the count of the bar lines before it, plus one if there's no pickup. Line after line, the page has just those numbers, in order, and none without the option. Each has a space between it and the staff, and half a space of white between it and the music's ink. Each name is half a space above any number that's within two spaces of it. Those heights are proved where they're chosen, not of the whole page. Recognizing a pickup, that a number is on its bar's line of music and at its bar line, and that it's no higher than it has to be, are only tested. Its room is checked at run time.
 
 ## What's only tested
-The made-up melodies have pickups, and any key and time signature. Their staves are up to 95 pixels tall, and some of their pages are narrow and full of ties or chord names.
+The made-up melodies have pickups, and any key and time signature. Their staves are up to 95 pixels tall, and some of their pages are narrow and full of ties, chord names or bar numbers.
 - On those pages, pixel by pixel: staff lines are solid and even, stems meet the ink of their noteheads and beams, beams leave no slivers, ties and beams touch no symbol, symbols stay apart, and the margins are white. The saved file has all of those parts and nothing else.
 - On the same pages: each tie, and each half of a split one, bends away from its first note's stem, and stops short of a stem on its own side. Stems point the right way, beams follow the beats, dots are in their spaces, and a line ends at a bar line if it has one.
 - A separate sight-reader gets every pitch, duration, tie and bar line back from the symbols and lines on those pages, and the time signature too.
 - Chord names are read back from the pixels of those pages. Each is over its note, or roughly in proportion under a held one, and ends before its bar line. Their baseline is as low as it may be, no line ends early, and the width that's asked for is just enough.
-- At 22 sizes, the characters of names all differ, keep their holes open and have white between them.
-- By examples: that notes are only spread where names need it, reading the text, the places of rests, flags and stubs, and saving a page whole or not at all, and never over its melody's file. The PNG is read back by a plain decoder, and by Python's zlib.
-- What each symbol looks like. Nine pages have to match the pictures in src/golden, which were checked by eye. The six without names were drawn before there were any.
+- Bar numbers are read back from the pixels of those pages, and of a melody of 1,100 of the narrowest bars. Each matches a count of the bar lines that are drawn, starts where its bar opens, has white all around, and is as low as it may be. A single digit moves no note.
+- At 22 sizes, the characters of names and of numbers all differ, keep their holes open and have white between them.
+- By examples: that notes are only spread where names or numbers need it, reading the text, the places of rests, flags and stubs, and saving a page whole or not at all, and never over its melody's file. The PNG is read back by a plain decoder, and by Python's zlib.
+- What each symbol looks like. Eleven pages have to match the pictures in src/golden, which were checked by eye. The nine without numbers were drawn before there were any, and six of those before there were names.
 
 ## What's checked at run time
 - Nothing that's painted is cut off at the page's edge.
 - The search for room for chord names isn't proved, so its answer is checked on every line. Each name begins at its notehead or rest, or between that and the next if it starts later, or inside the bar of a centered rest. It's a space or more after the name before, and ends before its bar line and the margin. Each character fills just the box that was left for it.
+- The room for bar numbers is checked on every line too. Each is a space or more after the one before, and ends before the staff does.
 - Each glyph is from a staff line's thickness to four spaces wide, and only eighths and shorter notes are beamed. The proofs rely on both.
