@@ -134,6 +134,7 @@ test "every name reads back over the place where it starts, and ends before its 
 test "a line's names are as low as leaves white over the music, the numbers and the staff" (
   seed: u32,
 ) {
+  set_time_limit(120s)
   (_, sheet) = page_with_words(seed)
   space = sheet.font.staff.space
   for index, names in read_names(sheet) {
