@@ -39,22 +39,27 @@ It exits with 1 if the melody has a mistake or can't fit the width, 2 for a wron
 - **Bar numbers** have the same strokes, at a smaller size where the staff allows. Each stands a space over the staff at its bar line, or higher if music is in the way, and chord names rise over it. Bars are only widened where numbers would come within a space of each other, or run past the end of the staff.
 
 ## What's proved
-These are proved of the places and sizes that are chosen, for every melody, staff and width that gives a page. Turning them into pixels is only tested, and so is that a melody which fits is never refused.
-- **The staff** is the largest with whole-pixel spacing that fits the height you gave. Each line's or space's position is exactly in its middle, with no rounding. Drawing the five lines there is only tested.
-- **Pitches.** Each note's position and accidental read as its pitch, given the clef, the key and the earlier accidentals in its bar, whether or not you carry those into other octaves. A note that's tied over has no accidental, and a tie in the text always leads to the same pitch. The rest of reading the text is only tested, and so is drawing the clef, the key signature, ledger lines and bar lines.
-- **Wrapping.** Line after line, the page has just the melody's accidentals, noteheads, rests and dots, in order and each at its height. On a line they go from left to right inside the margins, with a white column between each and the next. That each gets the right shape is only tested, and so is keeping flags, stems and ledger lines out of their way.
-- **Stems.** Every half or black notehead has one stem, and there are no others. It starts within a quarter of a space of the notehead's middle, in its first or last columns, and ends at least two spaces from that middle. Which way it points is only tested.
-- **Beams.** In every column, the white between a beam and a staff line is either nothing, or at least a pixel and a quarter of a space. When notes are beamed, one bar is drawn over all of their stems, and each stem's first column ends wholly inside it. Which notes are beamed, how far second and third bars run, and that beams follow the melody, are only tested.
-- **Ties.** Every tie, and each half of a split one, is at least two spaces wide less a pixel, and is taller than its crown is thick. It shares no row with a staff line, and its crown has a white row on both sides. Its tips reach the two boxes that it's fitted between, to within a quarter of a space rounded up, with a white row or column to spare. That those boxes keep it off the noteheads, that no tie is left out, and which way it bends, are only tested.
-- **Chord names.** Each name that's read starts while its note or rest lasts, and later than the one before. Line after line, the page has just those names, in order. Their baseline leaves a space of white over the staff, and half a space over the ink of the music beneath each. That's proved where the baseline is chosen, not of the whole page. That it's no higher than it has to be, and that a name goes to the note and beat that you wrote, are only tested. Their columns are checked at run time.
-- **Bar numbers.** Just the first note or rest of bar 1, and of every Nth bar after it, gets a number. That's the count of the bar lines before it, plus one if there's no pickup. Line after line, the page has just those numbers, in order, and none without the option. Each has a space between it and the staff, and half a space of white between it and the music's ink. Each name is half a space above any number that's within two spaces of it. Those heights are proved where they're chosen, not of the whole page. Recognizing a pickup, that a number is on its bar's line of music and at its bar line, and that it's no higher than it has to be, are only tested. Its room is checked at run time.
+These hold for every melody, staff and width that gives a page. They're about the places and sizes that are chosen, and start from the melody as it was read. So these jobs are only tested:
+- Reading the text, which includes finding the pickup, the end of each bar, and the note and beat of each name.
+- Turning places into pixels, with the right shape for each symbol, and drawing the clef, the signatures, flags, and staff, ledger and bar lines.
+- Never refusing a melody that fits.
+
+A rule marked † is proved of the step that places the thing. That the finished page keeps it is only tested.
+- **The staff** is the largest with whole-pixel spacing that fits the height you gave. A note's height is exactly the middle of its line or space, with no rounding.
+- **Pitches.** Each note reads as its pitch, given the clef, the key and the earlier accidentals in its bar, which may be on the line above. That's so whether or not you carry accidentals into other octaves. A note that's tied over has the same pitch, and no accidental.
+- **Wrapping.** The page has all of the melody's accidentals, noteheads, rests and dots, and no others, in order and each at its height. They're inside the margins, with a white column between each and the next. Keeping flags, stems and ledger lines out of their way is only tested.
+- **Stems.** Every half or black notehead has one stem, and there are no others. It starts at the notehead's side, within a quarter of a space of its middle, and reaches at least two spaces from there. Which way it points is only tested.
+- **Beams.** No beam leaves a sliver against a staff line: any white between them is at least a quarter of a space, and at least one pixel. Each beamed stem ends inside its beam.† Which notes are beamed, how far second and third bars run, and the slant are only tested.
+- **Ties.** Every tie, and each half of a split one, is at least two spaces wide less a pixel, and is tall enough to bend. It never crosses a staff line, and there's white between its crown and those lines. That every tie is drawn, reaches its notes, touches no symbol and bends the right way is only tested.
+- **Chord names.** The page has all of the melody's names, and no others, in order. Each starts while its note or rest lasts, and later than the one before. It has at least a space of white over the staff, and half a space over the music beneath it.† That it's over its note is checked at run time. That it stands at its beat under a held note, and is no higher than it has to be, is only tested.
+- **Bar numbers.** The page has the numbers of bar 1 and every Nth bar after it, in order, and no others. Without the option it has none. Each is the true count of its bar, leaving out a pickup. It's at least a space above the staff, with half a space of white between it and the music.† A name that's less than two spaces to either side is at least half a space above it.† That a number stands where its bar opens, on the right line of music and no higher than it has to be, is only tested. Its room is checked at run time.
 
 ## What's only tested
 The made-up melodies have pickups, and any key and time signature. Their staves are up to 95 pixels tall, and some of their pages are narrow and full of ties, chord names or bar numbers.
 - On those pages, pixel by pixel: staff lines are solid and even, stems meet the ink of their noteheads and beams, beams leave no slivers, ties and beams touch no symbol, symbols stay apart, and the margins are white. The saved file has all of those parts and nothing else.
 - On the same pages: each tie, and each half of a split one, bends away from its first note's stem, and stops short of a stem on its own side. Stems point the right way, beams follow the beats, dots are in their spaces, and a line ends at a bar line if it has one.
 - A separate sight-reader gets every pitch, duration, tie and bar line back from the symbols and lines on those pages, and the time signature too.
-- Chord names are read back from the pixels of those pages. Each is over its note, or roughly in proportion under a held one, and ends before its bar line. Their baseline is as low as it may be, no line ends early, and the width that's asked for is just enough.
+- Chord names are read back from the pixels of those pages. Each is over its note, or roughly in proportion under a held one, and ends before its bar line. The test lets a name stand too early under the last note on a line that splits a bar, and it can (see REVIEWS.md). Their baseline is as low as it may be, no line ends early, and the width that's asked for is just enough.
 - Bar numbers are read back from the pixels of those pages, and of a melody of 1,100 of the narrowest bars. Each matches a count of the bar lines that are drawn, starts where its bar opens, has white all around, and is as low as it may be. A single digit moves no note.
 - At 22 sizes, the characters of names and of numbers all differ, keep their holes open and have white between them.
 - By examples: that notes are only spread where names or numbers need it, reading the text, the places of rests, flags and stubs, and saving a page whole or not at all, and never over its melody's file. The PNG is read back by a plain decoder, and by Python's zlib.
