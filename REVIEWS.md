@@ -32,3 +32,24 @@ These follow README.md and NOTES.md, but could hurt, and none gives a warning.
 - Odd values of `-n`, a byte-order mark, broken UTF-8 in comments, a melody given twice, and the program piped into itself.
 - Links, hard links, named pipes, folders, devices, closed streams and a full disk, as the input or the output.
 - The largest inputs. A million notes took 5 s and 310 MB, or 7 s with `-n 1`. 100,000 long names took up to 8 s, and the tallest line took 191 MB.
+
+## 2027-01-08, a second look at the same code
+
+### Bugs
+I found no new one. Both of those above still happen.
+
+### For the owner to decide
+These follow README.md and NOTES.md, but could hurt, and none gives a warning.
+- A bar line passes a bar that's too long, if it's too long by whole bars. Forget the `/4` in `C4/1 | D4 E4 F4 G4 | C4/1`, and three bars are drawn as six, so with `-n 1` the last is numbered 6. The last bar may be too long by any amount: in `C4/1 | C4/4 D4 E4 F4 G4 |`, the G gets a third bar. Should a melody that has bar lines need all of them?
+- An empty bar is dropped. `C4/1 | | D4/1` gives the page of `C4/1 | D4/1`, so if it was meant as a silent bar, every later number is one too low. Should two bar lines in a row, on one line of text, be a mistake?
+- At the smallest staff, a natural or a sharp in a space has its crossbars on the staff lines, where they can't be seen. In `A#4 A4` with `-s 17`, the natural is two uprights and two gray pixels, and the sharp is two uprights and four. They still differ, mostly by the uprights' lengths. Is that legible enough on your tablet?
+
+### What I tried
+- Rules 10 and 12, against builds from before there were names and before there were numbers. For 10,000 random melodies, half of them with names, every page and refusal was the same, byte for byte.
+- That notes are only spread where they have to be, which the project tests by examples. On about 25,000 random pages whose names and numbers fit over the bare melody, adding them moved no note and no line break.
+- The project's pixel tests in a scratch copy, on 1,500 seeds each, with wider leaps, more accidentals, dots and thirty-seconds, and up to 520 spaces of width. Its tests of characters and symbols too, with lines up to 120 and 100 pixels apart. They all passed.
+- That half and whole noteheads are closed rings, at 95 sizes. I also looked at accidentals, rests, dots, ties and time signatures on the smallest staves, enlarged.
+- About 45 odd texts: doubled marks, huge numbers, wide digits, no-break spaces, control characters and UTF-16. Each was drawn, or refused with its line and word.
+- About 45 odd command lines, with `..` through a link, a trailing slash, `/dev/fd`, names that aren't UTF-8 and a limit on file size. None harmed the melody.
+- Four runs saving to one file at once, which left one whole page. A run that's killed while it saves leaves the old page, and a hidden file that the next save removes.
+- Crowded names on the widest page, 100,000 notes on a very narrow one, and 1,000 beamed notes on the largest staff. None took over 6 s.
