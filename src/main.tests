@@ -77,6 +77,20 @@ test "bars are numbered at any step from 1 to 99, and any other is refused and s
   })
 }
 
+test "a melody that's piped in isn't overwritten by its page" with scenarios {
+  song = "# Title\nC4/4 D4 E4 F4\n"
+  with_tool(() => {
+    write_file("song.txt", song)
+    result = run_command("-o song.txt", input: song)
+    expect result.exit_code == 2 and result.stdout == "" and result.stderr.contains("overwrite")
+    expect read_file("song.txt") == song
+
+    expect run_command("song.txt -o page.png") == CommandResult {}
+    expect run_command("-o piped.png", input: "C4 D4 E4 F4") == CommandResult {}
+    expect read_file_bytes("page.png") == read_file_bytes("piped.png")
+  })
+}
+
 test "whatever fails, a page is saved whole or not at all" with scenarios {
   with_tool(() => check_all_or_nothing("tune -o a.png -s 17 -w 200"))
 }
