@@ -7,6 +7,15 @@ import ./page { LayoutError, Page, Width }
 import ./parse
 import ./staff { Staff, StaffHeight }
 
+// The only file that's ever written is the page's, and only once what's there has been checked.
+claim never uses files except [files.read, io.save_or_print]
+
+claim before io.save_or_print(out, _) {
+  if out is some(saved) {
+    any check_destination(checked, _) returned _ { checked == saved }
+  }
+}
+
 // Draws the melody in FILE, or on standard input, as a grayscale PNG that's crisp at small sizes.
 data Options {
   file: cli.File?,

@@ -1,6 +1,8 @@
 // These tests run the real main on a simulated machine.
+import file_details
 import server/scenarios {
-  CommandResult, check_all_or_nothing, read_file, read_file_bytes, run_command, write_file,
+  CommandResult, check_all_or_nothing, main_host, read_file, read_file_bytes, run_command,
+  write_file,
 }
 import ./png { decode_grays }
 
@@ -88,6 +90,39 @@ test "a melody that's piped in isn't overwritten by its page" with scenarios {
     expect run_command("song.txt -o page.png") == CommandResult {}
     expect run_command("-o piped.png", input: "C4 D4 E4 F4") == CommandResult {}
     expect read_file_bytes("page.png") == read_file_bytes("piped.png")
+  })
+}
+
+const png_start: [u8] = [137, 80, 78, 71, 13, 10, 26, 10]
+
+test "a page replaces just the files that are empty or begin as a PNG does" (tail: List<u8>)
+    with scenarios {
+  contents = concat([png_start[..each(0, 4, 7, 8)], tail])
+  with_tool(() => {
+    write_file("old", contents)
+    result = run_command("-o old", input: "C4")
+    if contents.is_empty() or contents.starts_with(png_start) {
+      expect result == CommandResult {}
+      expect run_command("-o new", input: "C4") == CommandResult {}
+      expect read_file_bytes("old") == read_file_bytes("new")
+    } else {
+      expect result == refusal(2, "won't overwrite \"old\", which isn't a PNG")
+      expect read_file_bytes("old") == contents
+    }
+  })
+}
+
+test "a file that can be written but not read is left alone" with scenarios {
+  contents = each(tune.bytes, png_start)
+  with_tool(() => {
+    write_file("secret", contents)
+    main_host().edit_disk(disk => {
+      with Fs, Disk, FileInfo, FileControl = edit disk { file_details.chmod("secret", 0o200) }
+    })
+
+    result = run_command("tune -o secret")
+    expect result.exit_code == 3 and result.stderr.contains("couldn't write the page")
+    expect read_file_bytes("secret") == contents
   })
 }
 
