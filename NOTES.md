@@ -16,6 +16,7 @@
 10. A melody without names or numbers gives exactly the page that it gave before there were names.
 11. Every bar number is legible, and is the true count of the bar that it marks, at any size and wherever the lines wrap.
 12. Without `--number-every`, every melody gives exactly the page that it gave before there were numbers.
+13. `--out` never destroys my melody, however I pass it in.
 
 ## Other rules
 - Short notes are beamed by the quarter note. Where the time signature counts eighths or less, they go in threes if the bar divides by three, and otherwise in twos with a last group of three. Four plain eighths that fill half a bar of 4/4, or a half note's beat as in 2/2, share one beam. A rest breaks a beam.
@@ -43,6 +44,7 @@
 - A number may reach over later bars. It ends a space or more before the next number, and a pixel or more before the end of the staff. Notes are only spread where it needs more room than that.
 - A sliver is any white between a beam and a staff line that's thinner than a quarter of the distance between lines, or than one pixel.
 - A line of a melody's text ends at LF, CR LF, a lone CR, or Unicode's line or paragraph separator.
-- `--out` is refused if it's the melody's own file, whether that's named or redirected with `<`. A melody that comes through a pipe has no such protection.
+- A file begins as a PNG does if it has all eight bytes of the signature. An empty file is written even if it can't be read. A name such as `/dev/stdout` is judged by the file that it leads to.
+- `--out` is also refused if it's the input itself, named or redirected with `<`, whatever that holds.
 - There are no lyrics, triplets or repeats, and a melody has one clef, key and time signature.
 - The limits on the staff's height and the page's width keep one line of music, with its names and numbers, to about 200 MB.

@@ -13,9 +13,9 @@ Give it your screen's real width, and show the page unscaled. examples/sampler.t
 | `-s`, `--staff-height` | The pixels that the five lines may take, from 17 to 1000, and 25 by default. It's rounded down to put the lines whole pixels apart: 17, 21, 25, 29, 33 and so on. |
 | `-w`, `--width` | The page's width, up to 16384, and 600 by default. The page is as tall as the melody needs. |
 | `-n`, `--number-every` | Numbers bar 1 and every Nth bar after it, for N from 1 to 99, so `-n 4` gives 1, 5, 9 and so on. A pickup isn't counted. Without this, there are no numbers. |
-| `-o`, `--out` | Where to save the page, in place of standard output. |
+| `-o`, `--out` | Where to save the page, in place of standard output. It won't overwrite an ordinary file unless that's empty or begins as a PNG does, and it leaves alone one that it can't read. **The shell's own `>` and `>>` aren't protected:** `leadsheet song > song` destroys the melody. |
 
-It exits with 1 if the melody has a mistake or can't fit the width, 2 for a wrong option or an unreadable file, and 3 if the page can't be saved. A song takes about 10 ms, and a million notes take about 4 s and 300 MB, or 5 s and 400 MB with a name on every third. Numbering every bar takes about half as long again.
+It exits with 1 if the melody has a mistake or can't fit the width, 2 for a wrong option, an unreadable melody or a file that it won't overwrite, and 3 if the page can't be saved or the file in its place can't be read. A song takes about 10 ms, and a million notes take about 4 s and 300 MB, or 5 s and 400 MB with a name on every third. Numbering every bar takes about half as long again.
 
 ## Writing a melody
 
@@ -54,6 +54,8 @@ A rule marked † is proved of the step that places the thing. That the finished
 - **Chord names.** The page has all of the melody's names, and no others, in order. Each starts while its note or rest lasts, and later than the one before. It has at least a space of white over the staff, and half a space over the music beneath it.† That it's over its note is checked at run time. That it stands at its beat under a held note, and is no higher than it has to be, is only tested.
 - **Bar numbers.** The page has the numbers of bar 1 and every Nth bar after it, in order, and no others. Without the option it has none. Each is the true count of its bar, leaving out a pickup. It's at least a space above the staff, with half a space of white between it and the music.† A name that's less than two spaces to either side is at least half a space above it.† That a number stands where its bar opens, on the right line of music and no higher than it has to be, is only tested. Its room is checked at run time.
 
+**Saving.** No file is written but the one that `--out` names. If that's an ordinary file that isn't empty when it's checked, just after the melody is read, it's only replaced if it begins as a PNG does. The exit codes, and that old pages, empty files, devices and pipes are written, are only tested.
+
 ## What's only tested
 The made-up melodies have pickups, and any key and time signature. Their staves are up to 95 pixels tall, and some of their pages are narrow and full of ties, chord names or bar numbers.
 - On those pages, pixel by pixel: staff lines are solid and even, stems meet the ink of their noteheads and beams, beams leave no slivers, ties and beams touch no symbol, symbols stay apart, and the margins are white. The saved file has all of those parts and nothing else.
@@ -62,7 +64,7 @@ The made-up melodies have pickups, and any key and time signature. Their staves 
 - Chord names are read back from the pixels of those pages. Each is over its note, or roughly in proportion under a held one, and ends before its bar line. The test lets a name stand too early under the last note on a line that splits a bar, and it can (see REVIEWS.md). Their baseline is as low as it may be, no line ends early, and the width that's asked for is just enough.
 - Bar numbers are read back from the pixels of those pages, and of a melody of 1,100 of the narrowest bars. Each matches a count of the bar lines that are drawn, starts where its bar opens, has white all around, and is as low as it may be. A single digit moves no note.
 - At 22 sizes, the characters of names and of numbers all differ, keep their holes open and have white between them.
-- By examples: that notes are only spread where names or numbers need it, reading the text, the places of rests, flags and stubs, and saving a page whole or not at all, and never over its melody's file. The PNG is read back by a plain decoder, and by Python's zlib.
+- By examples: that notes are only spread where names or numbers need it, reading the text, the places of rests, flags and stubs, saving a page whole or not at all, and sparing the melody however the shell passes it in. The PNG is read back by a plain decoder, and by Python's zlib.
 - What each symbol looks like. Eleven pages have to match the pictures in src/golden, which were checked by eye. The nine without numbers were drawn before there were any, and six of those before there were names.
 
 ## What's checked at run time

@@ -5,6 +5,7 @@ import system
 import ./notation { NumberEvery }
 import ./page { LayoutError, Page, Width }
 import ./parse
+import ./png
 import ./staff { Staff, StaffHeight }
 
 // The only file that's ever written is the page's, and only once what's there has been checked.
@@ -57,10 +58,32 @@ fn read_input(file: cli.File?) -> Input {
   Input { bytes: redirected.read_all(), origin: redirected.stat() }
 }
 
-fn check_destination(out: Path, origin: io.Stat) {
-  existing = io.stat(out) catch e { fail unsaved(e) }
-  if existing is some(file) and file.is_same_file(origin) {
+// A pipe doesn't say which file a melody came from, so a file is also judged by what it holds.
+fn check_destination(out: Path, origin: io.Stat?) {
+  claim never uses files except [files.read]
+  claim every contents: List<u8> {
+    if succeeds and io.holds(out.display(), contents) {
+      every io.stat(_) returned found {
+        if found is some(file) and file.kind == :file and file.size > 0 {
+          contents.starts_with(png.signature)
+        }
+      }
+    }
+  }
+
+  found = io.stat(out) catch e { fail unsaved(e) }
+  existing = found else return
+  if origin is some(melody) and existing.is_same_file(melody) {
     fail Failure { cause: :usage, message: "the page would overwrite the melody" }
+  }
+
+  if existing.kind != :file or existing.size == 0 { return }
+  start = io.open(out).read_exact(0, png.signature.size) catch e { fail unsaved(e) }
+  if not (start is some(bytes) and bytes == png.signature) {
+    fail Failure {
+      cause: :usage,
+      message: "won't overwrite \"{out.display()}\", which isn't a PNG",
+    }
   }
 }
 
@@ -70,9 +93,7 @@ fn run(options: Options) {
   }
 
   input = read_input(options.file) catch e { fail Failure { cause: :usage, message: "{e}" } }
-  if options.out is some(out) and input.origin is some(origin) {
-    check_destination(out.path(), origin)
-  }
+  if options.out is some(out) { check_destination(out.path(), input.origin) }
 
   // Notes are ASCII, so a comment may be in any encoding.
   sheet = Page(

@@ -5,7 +5,7 @@ import ./deflate { Compressor }
 // The format's limit on a width or a height.
 pub type Side = Int where 1 <= it < 1 << 31
 
-const signature: [u8] = [0x89, 'P', 'N', 'G', '\r', '\n', 0x1a, '\n']
+pub const signature: [u8] = [0x89, 'P', 'N', 'G', '\r', '\n', 0x1a, '\n']
 
 // Each row is stored as its difference from the row above, in which stems and bar lines vanish.
 const up_filter: u8 = 2
