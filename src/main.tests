@@ -62,6 +62,14 @@ test "a mistake in a chord name, or one that's too wide, is refused and saves no
   })
 }
 
+test "a misplaced sharp is refused, and shown how it's written" with scenarios {
+  with_tool(() => {
+    expect run_command("-o page.png", input: "# Title\nC4 D4 #F4 G4\n")
+      == refusal(1, "line 2: #F4: a sharp goes after its letter, as in F#4 or G##4")
+    expect read_file_bytes("page.png") is none
+  })
+}
+
 test "bars are numbered at any step from 1 to 99, and any other is refused and saves nothing"
     with scenarios {
   with_tool(() => {
