@@ -20,6 +20,10 @@ test mistake_in {
   "C10"                    => "bad_note at 1:C10"
   "C♯4"                    => "bad_note at 1:C♯4"
   "C4~~ C4"                => "bad_note at 1:C4~~"
+  "\u{feff}#F4 C4"         => "early_sharp at 1:#F4"
+  "key #F4\nC4"            => "early_sharp at 1:#F4"
+  "F#4~ #F4"               => "early_sharp at 1:#F4"
+  "#A1st verse\nC4"        => "early_sharp at 1:#A1st"
   "C4/3"                   => "bad_length at 1:C4/3"
   "C4/4..."                => "bad_length at 1:C4/4..."
   "C4/4.5"                 => "bad_length at 1:C4/4.5"
@@ -76,6 +80,41 @@ test "however lines end, comments hide no notes, and a mistake has its line's nu
 
   expect parse(text) == parse(plain)
   expect mistake_in("{text}key G") == "late_setting at {plain.lines().size + 1}:key"
+}
+
+test "wherever a note's sharps slip in front of it, that note is the mistake" (seed: u32) {
+  var rng = random.new(seed)
+  lines = composer.compose(edit rng, 30).text
+    .lines()
+    .map(line => line.words().list().map(word => "{word}"))
+  for row, words in lines {
+    for column, word in words {
+      if row == 0 or word[0] is not 'A'..='G' { continue }
+      slip = "{["#", "##"][rng.below(2)]}{word.replace("#", "").replace("b", "")}"
+      var slipped = copy lines
+      slipped[row][column] = slip
+      text = slipped.map(line => line.join(" ")).join("\n")
+      expect mistake_in(text) == "early_sharp at {row + 1}:{slip}"
+    }
+  }
+}
+
+test "every other word that begins with # starts a comment, which may hold anything" {
+  notes =
+    "A B C D E F G".words().list().flat_map(letter => List.filled_by(10, at => "{letter}{at}"))
+  starts = "# ## ### #b".words().list().map(word => "{word}") + ["# ", "## "]
+  ends =
+    notes + "@4 H4 f4 F F/ F: F#4 Fb4 F\u{ff14} Chorus 4 r".words().list().map(word => "{word}")
+  for start in starts {
+    for end in ends + [""] {
+      text = "C4 {start}{end} #F4 D4\nE4"
+      if start is "#" | "##" and notes.has(end) {
+        expect mistake_in(text) == "early_sharp at 1:{start}{end}"
+      } else {
+        expect parse(text) == parse("C4 E4")
+      }
+    }
+  }
 }
 
 // Each name, with the number of its note and its delay in ticks, or else the mistake.
