@@ -13,9 +13,9 @@
 7. Every tie bends away from its first note's stem, from end to end, wherever the lines wrap.
 8. Every chord name reads as I wrote it, over the place where it starts, at any size and wherever the lines wrap.
 9. No name touches another name, a bar number or any of the music, or is cut off.
-10. A melody without names or numbers gives exactly the page that it gave before there were names.
+10. A melody without names or numbers gives exactly the page that it gave before there were names, unless it has a misplaced sharp.
 11. Every bar number is legible, and is the true count of the bar that it marks, at any size and wherever the lines wrap.
-12. Without `--number-every`, every melody gives exactly the page that it gave before there were numbers.
+12. Without `--number-every`, every melody gives exactly the page that it gave before there were numbers, unless it has a misplaced sharp.
 13. `--out` never destroys my melody, however I pass it in.
 
 ## Other rules

@@ -29,7 +29,7 @@ It exits with 1 if the melody has a mistake or can't fit the width, 2 for a wron
 | `[Em] E4`, `[D7/F#] r`, `[N.C.] C4` | A chord name of up to 24 characters, which starts with the next note or rest, even a tied-over one. It's `N.C.`, or a root from A to G with perhaps `#` or `b`, then any run of `m`, `maj`, `dim`, `aug`, `sus`, `add`, `6/9`, digits, `#`, `b`, `+` and round brackets, and then perhaps `/` and a bass note. |
 | `[C] [G7@3] G4/1` | A name that starts on a whole or half beat of the bar, such as `@3` or `@2.5`, while the next note or rest lasts. Beats count the time signature's lower number, so 6/8 has six, and a pickup has its bar's last ones. Each name has to start later than the one before. |
 | `clef bass`, `key F#m`, `time 6/8` | Settings, before the first note. The defaults are `treble`, `C` and `4/4`. |
-| `# words` | A comment, to the end of the line. |
+| `# words` | A comment, to the end of the line. But one can't begin like `#F4` or `##F4`, with a letter from A to G and a digit, since that's taken for a misplaced sharp. `#Chorus` and `# F4` are comments. |
 
 ## How it stays crisp
 - **Beams.** A white wedge opens where a slanted beam pulls away from a staff line. So each bar of a beam either touches a line all the way along, or stays a quarter of a space clear of it. The beam is moved or flattened as little as that takes.

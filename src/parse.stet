@@ -5,6 +5,7 @@ import ./music {
 
 pub table Problem | message: Str {
   bad_note        | "expected a note such as C4/4, F#5/8. or Bb3/2~, or a rest such as r/4"
+  early_sharp     | "a sharp goes after its letter, as in F#4 or G##4"
   bad_length      | "a duration is 1, 2, 4, 8, 16 or 32, with up to two dots"
   bad_clef        | "expected clef treble or clef bass"
   bad_key         | "expected a key such as G, Bb or F#m, with at most seven sharps or flats"
@@ -77,6 +78,11 @@ fn with_line_feeds(text: Str) -> Text {
   text.replace("\r\n", "\n").replace("\r", "\n").replace("\u{2028}", "\n").replace("\u{2029}", "\n")
 }
 
+// A note such as #F4 would otherwise start a comment, and hide the rest of its line.
+fn has_early_sharp(word: [u8]) -> Bool {
+  word is ['#', 'A'..='G', '0'..='9', ..] | ['#', '#', 'A'..='G', '0'..='9', ..]
+}
+
 pub fn parse(text: Str) -> Melody {
   claim if succeeds { ties_keep_their_pitch(result.notes) }
   claim if succeeds { result.notes.last() is some(last) and not last.is_tied }
@@ -88,8 +94,9 @@ pub fn parse(text: Str) -> Melody {
   for index, line in with_line_feeds(text).lines() {
     var setting: Word? = none
     for spelling in line.words() {
-      if spelling.starts_with("#") { break }
       word = Word { line: index + 1, text: spelling }
+      if has_early_sharp(spelling) { fail word.mistake(:early_sharp) }
+      if spelling.starts_with("#") { break }
       if setting.take() is some(name) {
         parser.set(name, word)
       } else if spelling is "clef" | "key" | "time" {
