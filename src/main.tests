@@ -58,6 +58,8 @@ test "a mistake in a chord name, or one that's too wide, is refused and saves no
       == refusal(1, "line 1: [G]: this chord name has no note or rest to start on")
     expect run_command("-s 25 -w 120 -o a.png", input: "[Ebmaj7(#11)/Bb] G4/1\n")
       == refusal(1, "at this staff height, the melody needs a width of 181 or more")
+    expect run_command("-s 33 -w 220 -o a.png", input: "time 6/4 [Bbmaj7(#11)@4] G4/1 A4/2\n")
+      == refusal(1, "at this staff height, the melody needs a width of 258 or more")
     expect read_file_bytes("a.png") is none
   })
 }

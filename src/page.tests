@@ -129,6 +129,20 @@ test "a name starts with its bar over a centered rest, whatever its dots" {
   expect line.labels[0].bounds.left == line.bar_lines()[0].right + 6
 }
 
+test "a name that can't keep its beat before the staff ends asks for the least width where it can" {
+  (melody, staff) = (parse.parse("time 6/4 [Bbmaj7(#11)@4] G4/1 A4/2"), Staff.fit(33))
+  for width in [1, 220, 257] { expect Page(melody, staff, width) fails :too_narrow(258) }
+  for width in 258..400 { expect Page(melody, staff, width).lines.size == 1 }
+}
+
+test "a name keeps its beat where a bar is split" {
+  page = page_of("time 12/8 E4/8 F4 G4 [Am7@6] A4/4. G4/8 F4 E4 D4/4.", 180)
+  (line, notes) = (page.lines[0], page.notes_on(page.lines[0]))
+  end = notes.get(4)?.left else line.lines[0].right
+  expect line.names() == "Am7"
+  expect 2 * (line.labels[0].bounds.left - notes[3].left) >= end - notes[3].left
+}
+
 fn numbered(text: Str, height: StaffHeight, width: Width, number_every: NumberEvery) -> Page {
   Page(parse.parse(text), Staff.fit(height), width, number_every)
 }
