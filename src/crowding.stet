@@ -157,10 +157,13 @@ pub spec fn names_in(events: [Event]) -> [Text] {
   events.flat_map(event => event.chords.map(chord => chord.name))
 }
 
-// Whether a name that begins in column `x` reads as starting with its event, or partway through.
-fn is_over(event: Event, slot: Slot, delay: Int, x: Int) -> Bool {
-  if is_silent_bar(event) { return slot.start <= x < slot.end }
-  if delay == 0 { x == slot.x } else { slot.x < x < slot.end }
+// Whether a name that begins in column `x` reads as starting with its event, or else is at least
+// three quarters as far through the event's room as its beat is.
+fn is_over(staff: Staff, event: Event, slot: Slot, delay: Int, x: Int) -> Bool {
+  onset = if is_silent_bar(event) { slot.start + staff.space } else { slot.x }
+  if delay == 0 { return x == onset }
+  end = slot.end - bar_line_width(staff, event.bar_line)
+  x < end and 4 * event.length.ticks() * (x - onset) >= 3 * delay * (end - onset)
 }
 
 // The search for room isn't proved, so this checks each name's place against the slots.
@@ -182,7 +185,7 @@ fn checked_labels(
     for chord in event.chords {
       bounds = stands[labels.size].bounds.moved(left, 0)
       free = labels.last().map(last => last.bounds.right + staff.space) else left
-      if not is_over(event, slots[index], chord.delay, bounds.left) {
+      if not is_over(staff, event, slots[index], chord.delay, bounds.left) {
         panic("a name is over the place where it starts")
       }
 

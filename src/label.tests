@@ -117,14 +117,13 @@ test "every name reads back over the place where it starts, and ends before its 
       next = min(limit, notes.get(name.note - done + 1)?.x else limit)
       expect onset < box.left < next
 
-      // The note's own room ends at the bar line, or else at most three spaces before the next
-      // note, where an accidental begins. After a split bar's last note, a name may have overhung.
+      // The note's own room ends at the bar line or with the staff, or else at most three spaces
+      // before the next note, where an accidental begins.
       (length, delay) = (composer.ticks(note.denominator, note.dots), name.delay)
       expect 4 * length * (next - box.left) >= 3 * (length - delay) * (next - onset - 1)
-      if name.note + 1 < done + notes.size or note.ends_bar {
-        span = next - onset - if note.ends_bar { 1 } else { 3 * space }
-        expect 4 * length * (box.left - onset) >= 3 * delay * span
-      }
+      ends_line = name.note + 1 == done + notes.size
+      span = next - onset - if note.ends_bar { 1 } else if ends_line { 0 } else { 3 * space }
+      expect 4 * length * (box.left - onset) >= 3 * delay * span
     }
 
     done += notes.size

@@ -143,6 +143,16 @@ test "a name keeps its beat where a bar is split" {
   expect 2 * (line.labels[0].bounds.left - notes[3].left) >= end - notes[3].left
 }
 
+test "a name keeps its beat in the odd columns that a line's last note is left with" {
+  text = """
+    key G time 24/32 [Fb@8] D4/4.. [D6/9@17.5] C4/8. A4/8 [B##dim@5] B3/8. [D#badddim@10] A4/8.
+    """
+  page = Page(parse.parse(text), Staff.fit(33), 362)
+  line = page.lines[1]
+  onset = page.notes_on(line)[1].left
+  expect (line.labels[1].bounds.left - onset, line.bar_lines()[0].left - onset) == (62, 163)
+}
+
 fn numbered(text: Str, height: StaffHeight, width: Width, number_every: NumberEvery) -> Page {
   Page(parse.parse(text), Staff.fit(height), width, number_every)
 }
