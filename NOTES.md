@@ -11,11 +11,11 @@
 5. No part of a tie touches a notehead, a stem, a beam or any other symbol, and its crown never merges with a staff line. Staff, ledger and bar lines aren't symbols.
 6. All my notes are on the page, in order. Nothing is cut off at an edge, and no note runs into another.
 7. Every tie bends away from its first note's stem, from end to end, wherever the lines wrap.
-8. Every chord name reads as I wrote it, over the place where it starts, at any size and wherever the lines wrap.
+8. Every chord name reads as I wrote it, and stands at its beat, roughly in proportion, at any size and wherever the lines wrap.
 9. No name touches another name, a bar number or any of the music, or is cut off.
 10. A melody without names or numbers gives exactly the page that it gave before there were names, unless it has a misplaced sharp.
 11. Every bar number is legible, and is the true count of the bar that it marks, at any size and wherever the lines wrap.
-12. Without `--number-every`, every melody gives exactly the page that it gave before there were numbers, unless it has a misplaced sharp.
+12. Without `--number-every`, every melody gives exactly the page that it gave before there were numbers, unless it has a misplaced sharp, or a name stood ahead of its beat there.
 13. `--out` never destroys my melody, however I pass it in.
 
 ## Other rules
@@ -28,14 +28,14 @@
 - A tie goes by its first note's stem as that's drawn on its own line, even where a break splits a beam. In a chain, each tie goes by its own first note.
 - A tie that arrives on its note's stem side stops short of the notehead. For ties, a whole note counts as having the stem that a half note would.
 - An accidental lasts to the end of its bar, even if the bar is split between lines. A tied-over note doesn't repeat it. A note gets a reminder after the same letter was altered in another octave, or by a tie from the bar before.
-- A line ends at a bar line. A bar is split only if it's wider than a line, and a beam only if it's wider too. Those widths count the room that chord names and bar numbers need. If even one note can't fit with its names and number, the command says what width it needs.
+- A line ends at a bar line. A bar is split only if it's wider than a line, and a beam only if it's wider too. Those widths count the room that chord names and bar numbers need. A line doesn't end at a note whose later names wouldn't fit there at their beats. It ends sooner or later, inside a beam if it must. If there's no such way to wrap the melody, the command says what width it needs.
 - Lines are stretched to the margin, but the last by no more than a third. Room for names and numbers is added only where they don't fit the stretched line, and is shared by the notes under them. The rest of the line is then stretched less, if it has to be.
 - A rest that has a bar to itself is centered, unless it's a pickup, and keeps the duration that was written.
 - A chord name's 24 characters don't count its square brackets or its beat. Its round brackets needn't pair up. A beat may end in zeros, as `@3.0` and `@2.50` do.
 - A bar line or a setting may come between a name and its note. A beat in the first bar is judged when that bar ends, since it may be a pickup, so a later mistake in that bar is reported first.
 - A name's capitals are two spaces tall, but at least 9 pixels. Its characters all look different, keep their holes open, and have white between them.
 - A name's left edge is at its notehead's or rest's. One that starts later begins before the next note's accidental, and past its own notehead if that takes no spreading and leaves it roughly in proportion. Over a centered rest, the first beat is where a note would stand.
-- A name that starts under a held note stands in exact proportion if it can. To make way for another name or a bar line, it may give up a quarter of its distance from either end of the note's room, and only then are the notes spread.
+- A name that starts under a held note stands in exact proportion if it can. To make way for another name or a bar line, it may give up a quarter of its distance from either end of the note's room, to within a pixel, and only then are the notes spread. Where a line ends inside a bar, its last note's or rest's room runs to the end of the staff.
 - Names are at least a space apart. Each ends a pixel or more before its bar line, or before the end of the staff if the bar is split.
 - A line's names share the lowest baseline that leaves half a space of white over the music beneath each, and a space over the staff. That's measured from a name's lowest ink, such as the tail of a j, and music within a quarter of a space to either side counts as beneath it. So does a bar number that's less than two spaces to either side, which might otherwise read as part of the name. Two spaces of white or more part names and numbers from the line above.
 - Bar 1 is the first that isn't a pickup, and silent bars and a short last bar count like any other. A melody that's only a pickup, as `C4/4 |` is, has no number. A split bar is numbered once, where it begins.

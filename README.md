@@ -51,7 +51,7 @@ A rule marked † is proved of the step that places the thing. That the finished
 - **Stems.** Every half or black notehead has one stem, and there are no others. It starts at the notehead's side, within a quarter of a space of its middle, and reaches at least two spaces from there. Which way it points is only tested.
 - **Beams.** No beam leaves a sliver against a staff line: any white between them is at least a quarter of a space, and at least one pixel. Each beamed stem ends inside its beam.† Which notes are beamed, how far second and third bars run, and the slant are only tested.
 - **Ties.** Every tie, and each half of a split one, is at least two spaces wide less a pixel, and is tall enough to bend. It never crosses a staff line, and there's white between its crown and those lines. That every tie is drawn, reaches its notes, touches no symbol and bends the right way is only tested.
-- **Chord names.** The page has all of the melody's names, and no others, in order. Each starts while its note or rest lasts, and later than the one before. It has at least a space of white over the staff, and half a space over the music beneath it.† That it's over its note is checked at run time. That it stands at its beat under a held note, and is no higher than it has to be, is only tested.
+- **Chord names.** The page has all of the melody's names, and no others, in order. Each starts while its note or rest lasts, and later than the one before. It has at least a space of white over the staff, and half a space over the music beneath it.† That it's over its note, and not far ahead of its beat, is checked at run time. That it isn't far behind its beat, and is no higher than it has to be, is only tested.
 - **Bar numbers.** The page has the numbers of bar 1 and every Nth bar after it, in order, and no others. Without the option it has none. Each is the true count of its bar, leaving out a pickup. It's at least a space above the staff, with half a space of white between it and the music.† A name that's less than two spaces to either side is at least half a space above it.† That a number stands where its bar opens, on the right line of music and no higher than it has to be, is only tested. Its room is checked at run time.
 
 **Saving.** No file is written but the one that `--out` names. If that's an ordinary file that isn't empty when it's checked, just after the melody is read, it's only replaced if it begins as a PNG does. The exit codes, and that old pages, empty files, devices and pipes are written, are only tested.
@@ -61,7 +61,7 @@ The made-up melodies have pickups, and any key and time signature. Their staves 
 - On those pages, pixel by pixel: staff lines are solid and even, stems meet the ink of their noteheads and beams, beams leave no slivers, ties and beams touch no symbol, symbols stay apart, and the margins are white. The saved file has all of those parts and nothing else.
 - On the same pages: each tie, and each half of a split one, bends away from its first note's stem, and stops short of a stem on its own side. Stems point the right way, beams follow the beats, dots are in their spaces, and a line ends at a bar line if it has one.
 - A separate sight-reader gets every pitch, duration, tie and bar line back from the symbols and lines on those pages, and the time signature too.
-- Chord names are read back from the pixels of those pages. Each is over its note, or roughly in proportion under a held one, and ends before its bar line. The test lets a name stand too early under the last note on a line that splits a bar, and it can (see REVIEWS.md). Their baseline is as low as it may be, no line ends early, and the width that's asked for is just enough.
+- Chord names are read back from the pixels of those pages. Each is over its note, or roughly in proportion under a held one, and ends before its bar line. Where a line ends inside a bar, its last note's room runs to the end of the staff. Their baseline is as low as it may be, no line ends early, and the width that's asked for is just enough, and no more than the best way of breaking the lines would need.
 - Bar numbers are read back from the pixels of those pages, and of a melody of 1,100 of the narrowest bars. Each matches a count of the bar lines that are drawn, starts where its bar opens, has white all around, and is as low as it may be. A single digit moves no note.
 - At 22 sizes, the characters of names and of numbers all differ, keep their holes open and have white between them.
 - By examples: that notes are only spread where names or numbers need it, reading the text, the places of rests, flags and stubs, saving a page whole or not at all, and sparing the melody however the shell passes it in. The PNG is read back by a plain decoder, and by Python's zlib.
@@ -69,6 +69,6 @@ The made-up melodies have pickups, and any key and time signature. Their staves 
 
 ## What's checked at run time
 - Nothing that's painted is cut off at the page's edge.
-- The search for room for chord names isn't proved, so its answer is checked on every line. Each name begins at its notehead or rest, or between that and the next if it starts later, or inside the bar of a centered rest. It's a space or more after the name before, and ends before its bar line and the margin. Each character fills just the box that was left for it.
+- The search for room for chord names isn't proved, so its answer is checked on every line. Each name begins at its notehead or rest, or where a note would stand in the bar of a centered rest. One that starts later begins inside that note's room, and at least three quarters as far through it as its beat is. It's a space or more after the name before, and ends before its bar line and the margin. Each character fills just the box that was left for it.
 - The room for bar numbers is checked on every line too. Each is a space or more after the one before, and ends before the staff does.
 - Each glyph is from a staff line's thickness to four spaces wide, and only eighths and shorter notes are beamed. The proofs rely on both.

@@ -8,19 +8,25 @@ data Stand { event: Int, bounds: Rect, ideal: Int }
 // The events from `first` up to `end` have to grow by at least this many pixels between them.
 data Lack { first: Int, end: Int, pixels: Int }
 
-// A line with room for its words, in columns from its first event's start. A name may reach past
-// the last event of a split bar, so `width` can be more than the extents add up to.
+// A line with room for its words, in columns from its first event's start. A name that starts with
+// its note may reach past the last event of a split bar, so `width` can be more than the extents
+// add up to.
 data Row {
   extents: List<Extent>,
   stands: List<Stand>,
   width: Int,
-  widths_so_far: List<Int>,  // If the line has words, its width had each event been the last.
+  // If the line has words, its width up to each event, whose names are let overhang. No line that
+  // goes at least that far is narrower.
+  widths_so_far: List<Int>,
 }
 
 // Whether the line has any names or numbers.
 fn has_words(line: [Event]) -> Bool {
   line.any(event => not event.chords.is_empty() or event.bar_number is not none)
 }
+
+// Whether a name starts partway through the event.
+fn has_later_name(event: Event) -> Bool { event.chords.any(chord => chord.delay > 0) }
 
 // Shares `stretch` among all of the gaps, and then widens those whose words still don't fit.
 fn spread(font: Font, line: [Event], stretch: Int) -> Row {
@@ -47,8 +53,18 @@ fn spread(font: Font, line: [Event], stretch: Int) -> Row {
 
     (index, start) = (ends.size, ends.last() else 0)
     end = start + extents[index].total()
-    lacking = stand_names(font, line, index, start, extents[index], inks[index], edit stands)
+    var lacking = stand_names(font, line, index, start, extents[index], inks[index], edit stands)
       else lack_for_numbers(font.staff, line, ends, start, end)
+    if lacking is none {
+      if widths_so_far.size == index { widths_so_far.push(max(end, reach(stands))) }
+
+      // The last event's room runs to the end of the staff, so a name that's placed in proportion
+      // to that room can't overhang it.
+      if index + 1 == line.size and has_later_name(line[index]) and reach(stands) > end {
+        lacking = Lack { first: index, end: index + 1, pixels: reach(stands) - end }
+      }
+    }
+
     if lacking is some(lack) {
       // Widening moves any name that starts partway through a gap, so those events are done again.
       widen(edit extents[lack.first..lack.end], lack.pixels)
@@ -56,7 +72,6 @@ fn spread(font: Font, line: [Event], stretch: Int) -> Row {
       stands.truncate(stands.partition_point(stand => stand.event < lack.first))
     } else {
       ends.push(end)
-      if widths_so_far.size == index { widths_so_far.push(max(ends[index], reach(stands))) }
     }
   }
 
@@ -66,6 +81,12 @@ fn spread(font: Font, line: [Event], stretch: Int) -> Row {
 
 // The width that the names take, with a white column after them.
 fn reach(stands: [Stand]) -> Int { stands.last().map(last => last.bounds.right + 1) else 0 }
+
+// How near a name may come to an end of a note's room, if it's `share` of the note's `ticks` from
+// there. It may give up a quarter of its distance.
+fn least_distance(span: Int, share: Int, ticks: Int) -> Int {
+  (3 * span * share).ceil_div(4 * ticks)
+}
 
 // Adds the names of the event whose room begins at `start`, or says what's lacking for them.
 fn stand_names(
@@ -82,12 +103,11 @@ fn stand_names(
   (end, ticks) = (onset + span, event.length.ticks())
   var own_lack = 0  // Taking the worst for all of this event's names saves a round for each.
   for at, chord in event.chords {
-    // A later name may give up a quarter of its distance from either end.
-    least = onset + (3 * span * chord.delay).ceil_div(4 * ticks)
+    least = onset + least_distance(span, chord.delay, ticks)
     most = if chord.delay == 0 {
       onset
     } else {
-      end - (3 * span * (ticks - chord.delay)).ceil_div(4 * ticks)
+      end - least_distance(span, ticks - chord.delay, ticks)
     }
 
     var x = least
@@ -120,27 +140,48 @@ fn stand_names(
   none
 }
 
-// The row that's stretched the most, and still fits in `room` with its words.
+// The row that's stretched the most, and still fits in `room` with its words, if one is found.
 fn fullest_row(font: Font, line: [Event], room: Int) -> Row {
-  proved require least_width(font, line) <= room
+  proved require needed_width(font, line, line.size) <= room
   claim are_widened(font, line, result.extents)
-  claim total_width(result.extents) <= room
+  claim total_width(result.extents) <= result.width
+  claim if least_width(font, line) returns least { least > room or result.width <= room }
 
+  // Stretch can bring the last event's names into proportion, so a search that heeded that from the
+  // start could miss the fullest row.
+  row = stretch_to(font, line, room, each => each.widths_so_far.last() else each.width)
+  if row.width <= room { row } else { stretch_to(font, line, room, each => each.width) }
+}
+
+// Searches for the most stretch that keeps `measure` within `room`, or else gives none.
+fn stretch_to(font: Font, line: [Event], room: Int, measure: fn(Row) -> Int) -> Row {
   spare = room - natural_width(font, line)
   full = spread(font, line, spare)
-  if full.width <= room { return full }
+  if measure(full) <= room { return full }
 
   var best = spread(font, line, 0), fitting = 0, too_much = spare
-
-  // With no stretch, the row has the least width, which fits.
-  prove best.width == least_width(font, line)
   while too_much - fitting > 1 {
     stretch = (fitting + too_much) / 2
     row = spread(font, line, stretch)
-    if row.width <= room { (best, fitting) = (row, stretch) } else { too_much = stretch }
+    if measure(row) <= room { (best, fitting) = (row, stretch) } else { too_much = stretch }
   }
 
   best
+}
+
+// The last event's room takes any columns that are left over, so its names may have to start later.
+fn Row.stand_in_leftover(edit self, staff: Staff, line: [Event], room: Int) {
+  event = line.last() else return
+  last = @extents[line.size - 1]
+  span = last.body + last.gap + room - @extents.sum(each => each.total())
+  onset = room - last.bar_line - span
+  var free = onset
+  for at, chord in event.chords {
+    edit stand = @stands[@stands.size - event.chords.size + at]
+    least = max(free, onset + least_distance(span, chord.delay, event.length.ticks()))
+    stand.bounds = stand.bounds.moved(max(0, least - stand.bounds.left), 0)
+    free = stand.bounds.right + staff.space
+  }
 }
 
 // Moves each name toward its ideal column, as far as the next one lets it.

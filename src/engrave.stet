@@ -38,7 +38,7 @@ pub fn engrave(
   left: Int,
   right: Int,
 ) -> Drawing {
-  proved require spacing.least_width(font, line) <= right - heading.end
+  proved require spacing.fits(font, line, right - heading.end)
   proved require line.size > 0 and (arriving_tie is none or line[0].ends_tie)
   claim signs(result.marks()) == line.flat_map(event => signs_for(font.staff, event))
   claim are_in_order(font, result.marks(), heading.end, right)

@@ -1,7 +1,8 @@
 // The rules for chord names, judged by the pixels of made-up pages.
+import random
 import ./composer
 import ./drawing { Drawing }
-import ./font { Symbol }
+import ./font { Font, Symbol }
 import ./heading { Heading }
 import ./lettering
 import ./notation { Event }
@@ -164,6 +165,32 @@ test "the width that's asked for is just enough for the names and numbers" (seed
   }
 
   panic("one pixel can't be wide enough")
+}
+
+test "a melody is drawn at any width that some way of breaking its lines would fit" (seed: u32) {
+  set_time_limit(120s)
+  var rng = random.new(seed)
+  plain = composer.compose(edit rng, 8)
+  melody = parse.parse(composer.with_names(edit rng, plain).text)
+  font = Font(Staff { space: 4 + rng.below(3) })
+  (events, margin) = (notation.notate(melody), font.staff.space)
+
+  // The least width for the first so many events, over every place where their last line may begin.
+  var widths: List<Int> = [0]
+  for end in 1..=events.size {
+    ways = List.filled_by(end, first => {
+      start = Heading(font, melody.signature, margin, first == 0).end
+      max(widths[first], start + spacing.least_width(font, events[first..end]) + margin)
+    })
+
+    widths.push(ways.min() else panic("there's a way"))
+  }
+
+  needed = widths[events.size]
+  _ = Page(melody, font.staff, 1) catch :too_narrow(asked) { expect asked <= needed }
+  for extra in [0, 1, rng.below(needed)] {
+    expect Page(melody, font.staff, needed + extra) succeeds
+  }
 }
 
 test "a line ends early only if the next bar, beam or note wouldn't fit with its words" (

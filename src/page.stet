@@ -87,21 +87,6 @@ fn wrap(font: Font, melody: Melody, width: Width, number_every: NumberEvery?) ->
   first_heading = Heading(font, melody.signature, margin, true)
   later_heading = Heading(font, melody.signature, margin, false)
 
-  // If each event fits on a line by itself, then no line can come out empty.
-  var needed = 0
-  for index in 0..events.size {
-    invariant every at in 0..index {
-      spacing.least_width(font, events[at..at + 1]) returns _
-        and spacing.least_width(font, events[at..at + 1])
-          <= needed - margin - if at == 0 { first_heading.end } else { later_heading.end }
-    }
-
-    start = if index == 0 { first_heading.end } else { later_heading.end }
-    needed = max(needed, start + spacing.least_width(font, events[index..index + 1]) + margin)
-  }
-
-  if width < needed { fail LayoutError.too_narrow(needed) }
-
   var lines = List<Drawing>(), done = 0
   while done < events.size {
     invariant 0 <= done <= events.size and shows(font.staff, lines, events[..done])
@@ -109,11 +94,16 @@ fn wrap(font: Font, melody: Melody, width: Width, number_every: NumberEvery?) ->
     invariant if lines.last()?.leaving_tie is not none { done > 0 and events[done - 1].starts_tie }
     decreases events.size - done
 
-    prove events[done..][..1] == events[done..done + 1]
-    prove spacing.least_width(font, events[done..][..1]) returns _
     heading = if done == 0 { first_heading } else { later_heading }
     room = width - margin - heading.end
-    line = events[done..done + spacing.line_length(font, events[done..], room)]
+    length = spacing.line_length(font, events[done..], room)
+    if length == 0 {
+      fail LayoutError.too_narrow(
+        width_needed(font, events, first_heading.end + margin, later_heading.end + margin)
+      )
+    }
+
+    line = events[done..done + length]
     prove line.size > 0 and line == events[done..][..line.size]
     prove events[..done + line.size] == events[..done] + line
     done += line.size
@@ -124,6 +114,34 @@ fn wrap(font: Font, melody: Melody, width: Width, number_every: NumberEvery?) ->
   }
 
   lines
+}
+
+// The least width from which every page has room for these events. The margins and the heading take
+// `first` columns of the first line, and `later` of the others.
+fn width_needed(font: Font, events: [Event], first: Int, later: Int) -> Int {
+  // If each event can begin a line that fits, then no line can come out empty.
+  var needed = 0
+  for index in 0..events.size {
+    taken = if index == 0 { first } else { later }
+    needed = max(needed, taken + spacing.narrowest_line(font, events[index..]).width)
+  }
+
+  // A stretched line can fit where a tight one doesn't, so a little less may do.
+  while can_wrap(font, events, needed - 1 - first, needed - 1 - later) { needed -= 1 }
+
+  needed
+}
+
+fn can_wrap(font: Font, events: [Event], first_room: Int, later_room: Int) -> Bool {
+  var done = 0
+  while done < events.size {
+    length =
+      spacing.line_length(font, events[done..], if done == 0 { first_room } else { later_room })
+    if length == 0 { return false }
+    done += length
+  }
+
+  true
 }
 
 pub fn Page.paint(self, line: Drawing) -> Canvas {

@@ -153,6 +153,24 @@ test "a name keeps its beat in the odd columns that a line's last note is left w
   expect (line.labels[1].bounds.left - onset, line.bar_lines()[0].left - onset) == (62, 163)
 }
 
+test "a split bar isn't cut shorter if its last name is in proportion once the line is stretched" {
+  text = "key G time 24/32 [D#7(maj@1.5] [Dbmaj@4.5] C4/8 [F#@6.5] Gb4/16 [Db] E#3/8."
+  page = Page(parse.parse(text), Staff.fit(50), 437)
+  expect page.lines.map(line => page.notes_on(line).map(note => note.left)) == [[143, 312], [109]]
+}
+
+test "a width is enough if its line only fits when it's stretched" {
+  text = """
+    key G time 6/4 F4/16 A#4~ A#4 E4 D5/32 [Ab] [Fb@3.5] [B#aug@4] D3/2 [A#@5.5] G5/4. Cb3/32
+    """
+  (melody, staff) = (parse.parse(text), Staff.fit(21))
+  expect Page(melody, staff, 158).lines.map(line => line.stems.size) == [5, 2, 1]
+  _ = Page(melody, staff, 1) catch :too_narrow(needed) {
+    expect Page(melody, staff, needed - 1) fails :too_narrow(needed)
+    for width in needed..300 { expect Page(melody, staff, width) succeeds }
+  }
+}
+
 fn numbered(text: Str, height: StaffHeight, width: Width, number_every: NumberEvery) -> Page {
   Page(parse.parse(text), Staff.fit(height), width, number_every)
 }

@@ -134,6 +134,12 @@ pub fn least_width(font: Font, line: [Event]) -> Int {
   if has_words(line) { spread(font, line, 0).width } else { natural_width(font, line) }
 }
 
+// Whether these events can be a line of this width, with their names and numbers.
+pub fn fits(font: Font, line: [Event], room: Int) -> Bool {
+  natural_width(font, line) <= room
+    and (least_width(font, line) <= room or fullest_row(font, line, room).width <= room)
+}
+
 // The width of a last line that has room to spare, whose notes are only stretched by a third.
 pub fn loose_width(font: Font, line: [Event]) -> Int {
   max(least_width(font, line), spread(font, line, natural_width(font, line) / 3).width)
@@ -163,42 +169,65 @@ fn fitting_count(font: Font, events: [Event], room: Int) -> Int {
   events.size
 }
 
-// How many events go on the next line, which is 0 if not even one fits.
-pub fn line_length(font: Font, events: [Event], room: Int) -> Int {
-  claim 0 <= result <= events.size
-  claim if result > 0 { needed_width(font, events[..result], result) <= room }
-  claim if result > 0 { least_width(font, events[..result]) <= room }
-  claim if events.size > 0 and least_width(font, events[..1]) returns least {
-    least > room or result > 0
-  }
+pub data LineSize { length: Int, width: Int }
 
-  var count = fitting_count(font, events, room)
-  loop {
-    invariant every some_count in 1..=count {
-      needed_width(font, events[..some_count], some_count) <= room
-    }
+// The narrowest line that begins with these events. That's mostly the first alone, but a name that
+// starts partway through it may need less width if it can reach over the next ones.
+pub fn narrowest_line(font: Font, events: [Event]) -> LineSize {
+  require events.size > 0
+  claim 1 <= result.length <= events.size
+  claim least_width(font, events[..result.length]) == result.width
+  claim needed_width(font, events[..result.length], result.length) <= result.width
 
-    invariant if events.size > 0 and needed_width(font, events[..1], 1) <= room { count > 0 }
-
-    length = best_break(events[..count])
-    if not has_words(events[..length]) { return length }
+  var best = LineSize { length: 1, width: least_width(font, events[..1]) }
+  for length in 2..events.size + 1 {
+    last = events[length - 2]
+    if last.bar_line is not none or not has_later_name(last) { break }
     row = spread(font, events[..length], 0)
-    if row.width <= room { return length }
-    prove if least_width(font, events[..length]) returns least { least == row.width }
-    if length == 1 { return 0 }
-
-    // Try again without the events that pushed the line past its room.
-    count = row.widths_so_far.count(width => width <= room).clamp(1, length - 1)
+    if row.widths_so_far[length - 1] >= best.width { break }
+    if row.width < best.width { best = LineSize { length, width: row.width } }
   }
+
+  best
 }
 
-// A line ends at a bar line if it can, and failing that, between beams.
-fn best_break(fitting: [Event]) -> Int {
-  claim min(1, fitting.size) <= result <= fitting.size
+// Where a line can end, from the best place to the worst.
+type Break = at_bar_line | between_beams | inside_beam
 
-  if fitting.find_last_where(event => event.bar_line is not none) is some(last) { return last + 1 }
-  if fitting.find_last_where(event => not event.is_beamed_to_next) is some(last) { return last + 1 }
-  fitting.size
+fn break_after(event: Event) -> Break {
+  if event.bar_line is not none { return :at_bar_line }
+  if event.is_beamed_to_next { :inside_beam } else { :between_beams }
+}
+
+// How many events go on the next line, which is 0 if no line fits.
+pub fn line_length(font: Font, events: [Event], room: Int) -> Int {
+  require events.size > 0
+  claim 0 <= result <= events.size
+  claim if result > 0 { needed_width(font, events[..result], result) <= room }
+  claim if result > 0 { fits(font, events[..result], room) }
+  claim if narrowest_line(font, events) returns narrowest { narrowest.width > room or result > 0 }
+
+  var count = fitting_count(font, events, room)
+  for kind in Break.all {
+    for length in reverse 1..count + 1 {
+      if length > count or break_after(events[length - 1]) != kind { continue }
+      if not has_words(events[..length]) { return length }
+      row = spread(font, events[..length], 0)
+      if row.width <= room { return length }
+
+      // Leave out the events that pushed the line past its room. If none did, it's only ending
+      // here that takes too much, and a longer line may still fit.
+      fitting = row.widths_so_far.count(width => width <= room)
+      if fitting < length {
+        count = fitting
+      } else if fits(font, events[..length], room) {
+        return length
+      }
+    }
+  }
+
+  narrowest = narrowest_line(font, events)
+  if narrowest.width <= room { narrowest.length } else { 0 }
 }
 
 // A rest that has a bar to itself stands in the middle of it.
@@ -233,7 +262,7 @@ pub data Layout { slots: List<Slot>, labels: List<Label>, numerals: List<Numeral
 
 // Spreads a line's events over the columns from `left` up to `right`.
 pub fn justify(font: Font, line: [Event], left: Int, right: Int) -> Layout {
-  proved require least_width(font, line) <= right - left
+  proved require fits(font, line, right - left)
   claim fills(font, line, result.slots, left, right)
   claim result.labels.map(label => label.name) == names_in(line)
   claim are_apart(font.staff, result.labels, left, right)
@@ -242,6 +271,7 @@ pub fn justify(font: Font, line: [Event], left: Int, right: Int) -> Layout {
 
   var row = fullest_row(font, line, right - left)
   slots = slots_for(font, line, row.extents, left, right)
+  row.stand_in_leftover(font.staff, line, right - left)
   settle(font.staff, edit row.stands, right - left)
   labels = checked_labels(font.staff, line, slots, row.stands, left, right)
   Layout { slots, labels, numerals: checked_numerals(font.staff, line, slots, left, right) }

@@ -111,6 +111,15 @@ test "a line ends at the last bar line that fits with its names, or else the las
   }
 }
 
+test "a note whose name can't end a line takes the next notes along, even from inside a beam" {
+  font = Font(Staff { space: 6 })
+  events = events_of("time 12/8 [Bbmaj7(#11)@6] G4/2. A4/8 B4 C5 D5/4.")
+  narrowest = narrowest_line(font, events)
+  expect narrowest.length == 2 and narrowest.width < least_width(font, events[..1])
+  expect line_length(font, events, narrowest.width - 1) == 0
+  expect line_length(font, events, narrowest.width) >= 2
+}
+
 // The events of a melody from one bar on, where every bar is a single note.
 fn numbered_from(bar: Int, text: Str, number_every: notation.NumberEvery) -> List<Event> {
   notation.notate(parse.parse(text), number_every).split_off(bar - 1)
