@@ -72,6 +72,18 @@ test "a misplaced sharp is refused, and shown how it's written" with scenarios {
   })
 }
 
+test "a bar line after a wrong count is refused, and saves nothing" with scenarios {
+  with_tool(() => {
+    expect run_command("-o page.png", input: "C4/1 |\nC4/1 | D4 E4 F4 G4 | C4/1\n")
+      == refusal(1, "line 2: |: there's more than one bar between this bar line and the last")
+    expect run_command("-o page.png", input: "C4/1 | C4/4 D4 E4 F4 G4 |\n")
+      == refusal(1, "line 1: |: there's more than one bar between this bar line and the last")
+    expect run_command("-o page.png", input: "C4/1 | | D4/1\n")
+      == refusal(1, "line 1: |: there's no note or rest between this bar line and the last")
+    expect read_file_bytes("page.png") is none
+  })
+}
+
 test "bars are numbered at any step from 1 to 99, and any other is refused and saves nothing"
     with scenarios {
   with_tool(() => {

@@ -203,6 +203,15 @@ test "bar 1 comes after the pickup, and a silent bar counts" {
     == [0, 4, 8].map(at => line.bar_lines()[at].left)
 }
 
+test "bar lines on different lines of text may have any number of bars between them" {
+  page =
+    numbered("#Chorus, not #F4\n| G4/4 | C4/1 | # F4\n| D4/1 | E4\nF4 G4 | A4/2 |\n", 25, 600, 1)
+  expect page.numbers() == [[1, 2, 3, 4, 5, 6]]
+  line = page.lines[0]
+  expect page.notes_on(line).size == 7
+  expect line.numerals.map(each => each.bounds.left) == line.bar_lines()[..6].map(bar => bar.left)
+}
+
 test "the count carries on from line to line" {
   page = numbered("C4/1 D4 E4 F4 E4 D4 C4 D4 E4 F4 D4 C4", 17, 200, 1)
   expect page.numbers() == [[1, 2, 3, 4, 5, 6], [7, 8, 9, 10, 11, 12]]
