@@ -35,6 +35,13 @@ test mistake_in {
   "C4 key G"               => "late_setting at 1:key"
   "C4/2. D4/2"             => "crosses_bar at 1:D4/2"
   "C4/1 | D4/2 |\nE4"      => "short_bar at 1:|"
+  "| | C4"                 => "empty_bar at 1:|"
+  "| key G | C4"           => "empty_bar at 1:|"
+  "C4/1 | [C] | D4"        => "empty_bar at 1:|"
+  "C4/1 | D4/2 | |"        => "empty_bar at 1:|"
+  "C4/1 |\r| D4/1 | # |"   => "none"
+  "| C4/1 C4/32 |"         => "long_bar at 1:|"
+  "C4/4 | C4/1~ C4 | C4"   => "long_bar at 1:|"
   "C4~\nC#4"               => "bad_tie at 1:C4~"
   "C4~ r"                  => "bad_tie at 1:C4~"
   "r~ r"                   => "bad_tie at 1:r~"
@@ -113,6 +120,42 @@ test "every other word that begins with # starts a comment, which may hold anyth
       } else {
         expect parse(text) == parse("C4 E4")
       }
+    }
+  }
+}
+
+type Token = half | whole | bar_line | line_end
+
+// The first mistake in the count. It goes by the beats of 4/4 between bar lines, as their writer
+// would.
+fn miscount(tokens: [Token]) -> Text {
+  var line = 1, total = 0, since_bar_line: Int? = none, short_at: Int? = none
+  for token in tokens {
+    if token == :line_end {
+      (line, since_bar_line) = (line + 1, none)
+    } else if token == :bar_line {
+      if since_bar_line == 0 { return "empty_bar at {line}:|" }
+      if (since_bar_line else 0) > 4 { return "long_bar at {line}:|" }
+      if total == 2 { total = 4 } else if total % 4 != 0 { short_at = line }
+      since_bar_line = 0
+    } else {
+      if short_at is some(at) { return "short_bar at {at}:|" }
+      beats = if token == :whole { 4 } else { 2 }
+      if total % 4 + beats > 4 { return "crosses_bar at {line}:r/1" }
+      (total, since_bar_line) = (total + beats, since_bar_line.map(count => count + beats))
+    }
+  }
+
+  if total == 0 { "no_notes" } else { "none" }
+}
+
+test "two bar lines on a line of text pass just if they have one bar between them" {
+  for size in 0..=7 {
+    for number in 0..Token.all.size.pow(size) {
+      tokens =
+        List.filled_by(size, at => Token.all[number / Token.all.size.pow(at) % Token.all.size])
+      text = tokens.map(token => ["C4/2", "r/1", "|", "\n"][Int(token)]).join(" ")
+      expect (text, mistake_in(text)) == (text, miscount(tokens))
     }
   }
 }
