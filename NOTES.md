@@ -13,9 +13,9 @@
 7. Every tie bends away from its first note's stem, from end to end, wherever the lines wrap.
 8. Every chord name reads as I wrote it, and stands at its beat, roughly in proportion, at any size and wherever the lines wrap.
 9. No name touches another name, a bar number or any of the music, or is cut off.
-10. A melody without names or numbers gives exactly the page that it gave before there were names, unless it has a misplaced sharp.
+10. A melody without names or numbers gives exactly the page that it gave before there were names, unless it's refused for a misplaced sharp or for what's between two bar lines.
 11. Every bar number is legible, and is the true count of the bar that it marks, at any size and wherever the lines wrap.
-12. Without `--number-every`, every melody gives exactly the page that it gave before there were numbers, unless it has a misplaced sharp, or a name stood ahead of its beat there.
+12. Without `--number-every`, every melody gives exactly the page that it gave before there were numbers, unless it's refused for one of those, or a name stood ahead of its beat there.
 13. `--out` never destroys my melody, however I pass it in.
 
 ## Other rules
@@ -43,6 +43,7 @@
 - A number has one space of white under it, unless music comes within half a space of it there. Then it alone rises, to the lowest place that has that much white all around, which may be under a high accidental or tie.
 - A number may reach over later bars. It ends a space or more before the next number, and a pixel or more before the end of the staff. Notes are only spread where it needs more room than that.
 - A sliver is any white between a beam and a staff line that's thinner than a quarter of the distance between lines, or than one pixel.
+- A setting or a chord name doesn't fill a bar, so `| [C] |` is a mistake. So is `| |` at the start or the end of a melody.
 - A line of a melody's text ends at LF, CR LF, a lone CR, or Unicode's line or paragraph separator.
 - A file begins as a PNG does if it has all eight bytes of the signature. An empty file is written even if it can't be read. A name such as `/dev/stdout` is judged by the file that it leads to.
 - `--out` is also refused if it's the input itself, named or redirected with `<`, whatever that holds.

@@ -25,11 +25,17 @@ It exits with 1 if the melody has a mistake or can't fit the width, 2 for a wron
 | `r` | A rest. |
 | `C4/8`, `r/2.`, `D4/4..` | A duration of 1, 2, 4, 8, 16 or 32, with up to two dots. Without one, a note repeats the last duration, dots included, starting from a quarter. |
 | `C4/2~ C4/8` | A tie. A note can't run past the end of its bar, so tie it over. |
-| `\|` | A bar line. Bars end by themselves, so this only checks your count. An early first one makes a pickup, and the last bar may be short. |
+| `\|` | A bar line. Bars end by themselves, so this only checks your count. An early first one makes a pickup, and the last bar may be short. Two on the same line of text need at least one note or rest between them, and no more than one bar. |
 | `[Em] E4`, `[D7/F#] r`, `[N.C.] C4` | A chord name of up to 24 characters, which starts with the next note or rest, even a tied-over one. It's `N.C.`, or a root from A to G with perhaps `#` or `b`, then any run of `m`, `maj`, `dim`, `aug`, `sus`, `add`, `6/9`, digits, `#`, `b`, `+` and round brackets, and then perhaps `/` and a bass note. |
 | `[C] [G7@3] G4/1` | A name that starts on a whole or half beat of the bar, such as `@3` or `@2.5`, while the next note or rest lasts. Beats count the time signature's lower number, so 6/8 has six, and a pickup has its bar's last ones. Each name has to start later than the one before. |
 | `clef bass`, `key F#m`, `time 6/8` | Settings, before the first note. The defaults are `treble`, `C` and `4/4`. |
 | `# words` | A comment, to the end of the line. But one can't begin like `#F4` or `##F4`, with a letter from A to G and a digit, since that's taken for a misplaced sharp. `#Chorus` and `# F4` are comments. |
+
+Bar lines don't catch every wrong count. There's no warning for:
+- A bar that's too long by whole bars, or a last bar that's too long by any amount, unless it has a bar line on each side on the same line of text. `C4/1 | D4 E4 F4 G4`, with its `/4` forgotten, is drawn as five bars. To have every bar checked, begin and end each line of text with `|`.
+- An empty bar whose two bar lines are on different lines of text. They count as one, so write a rest for a silent bar.
+- A first or last bar that's too short. A note that's left out of the first makes it a pickup, and every bar number one lower.
+- Wrong durations that still add up to a bar.
 
 ## How it stays crisp
 - **Beams.** A white wedge opens where a slanted beam pulls away from a staff line. So each bar of a beam either touches a line all the way along, or stays a quarter of a space clear of it. The beam is moved or flattened as little as that takes.
@@ -64,6 +70,7 @@ The made-up melodies have pickups, and any key and time signature. Their staves 
 - Chord names are read back from the pixels of those pages. Each is over its note, or roughly in proportion under a held one, and ends before its bar line. Where a line ends inside a bar, its last note's room runs to the end of the staff. Their baseline is as low as it may be, no line ends early, and the width that's asked for is just enough, and no more than the best way of breaking the lines would need.
 - Bar numbers are read back from the pixels of those pages, and of a melody of 1,100 of the narrowest bars. Each matches a count of the bar lines that are drawn, starts where its bar opens, has white all around, and is as low as it may be. A single digit moves no note.
 - At 22 sizes, the characters of names and of numbers all differ, keep their holes open and have white between them.
+- Every run of up to seven half notes, whole rests, bar lines and line ends is accepted or refused as a plain count of its beats says. A sharp that's moved in front of any note of a made-up melody is refused.
 - By examples: that notes are only spread where names or numbers need it, reading the text, the places of rests, flags and stubs, saving a page whole or not at all, and sparing the melody however the shell passes it in. The PNG is read back by a plain decoder, and by Python's zlib.
 - What each symbol looks like. Eleven pages have to match the pictures in src/golden, which were checked by eye. The nine without numbers were drawn before there were any, and six of those before there were names.
 

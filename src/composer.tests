@@ -179,7 +179,8 @@ pub fn with_names(edit rng: Rng, piece: Piece) -> Piece {
       index += 1
     }
 
-    text.add("{word} ")
+    // Some bar lines are left out, so the others can't share a line of text.
+    text.add(if word == "|" { "|\n" } else { "{word} " })
   }
 
   Piece { ..piece, text, names }

@@ -49,7 +49,7 @@ test bar_numbers {
   "C4/2 C4 | r/1 | C4/1~ | C4/4", 1 => "1 - 2 3 4"
   "C4/8 C4 | C4/1 C4 C4 C4 C4", 2   => "- - 1 - 3 - 5"
   "r/4 | r/1 r", 99                 => "- 1 -"
-  "| C4/1 | | C4", 1                => "1 2"
+  "| C4/1 |\n| C4", 1               => "1 2"
   "C4/4", 1                         => "1"
   "C4/4 |", 1                       => "-"
 }

@@ -13,6 +13,8 @@ pub table Problem | message: Str {
   late_setting    | "the clef, key and time have to come before the first note"
   crosses_bar     | "this runs past the end of its bar, so split it there"
   short_bar       | "this bar line isn't at the end of a full bar"
+  empty_bar       | "there's no note or rest between this bar line and the last"
+  long_bar        | "there's more than one bar between this bar line and the last"
   bad_tie         | "a tie has to lead to a note of the same pitch"
   bad_name        | "expected a chord name of up to 24 characters, such as [Em], [D7/F#] or [N.C.]"
   bad_beat        | "expected a whole or half beat, such as @3 or @2.5"
@@ -42,11 +44,15 @@ fn Word.mistake(self, problem: Problem) -> ParseError {
 // A chord name that isn't on its note yet. Its beat is in half beats since the downbeat.
 data Cue { name: Text, half_beats: Int?, note: Int, place: Place }
 
+// A written bar line's line of text, and how many notes and rests came before it.
+data BarLine { line: Int, notes: Int }
+
 type Parser {
   melody: Melody = Melody {},
   length: Length = Length { value: :quarter },  // For a note that doesn't give its own.
   onset: Int = 0,
   is_in_first_bar: Bool = true,
+  last_bar_line: BarLine? = none,
   // Whether these are mistakes depends on what follows them.
   open_tie: ParseError? = none,
   short_bar: ParseError? = none,
@@ -132,8 +138,15 @@ fn Parser.set(edit self, name: Word, value: Word) {
 }
 
 // Bars end by themselves, so a written bar line only checks the count. But the first bar may be a
-// pickup, and the last may be short.
+// pickup, and the last may be short. Two on one line of text have just one bar between them.
 fn Parser.end_bar(edit self, word: Word) {
+  if @last_bar_line is some(last) and last.line == word.line {
+    between = @melody.notes[last.notes..]
+    if between.is_empty() { fail word.mistake(:empty_bar) }
+    if between[1..].any(note => note.onset == 0) { fail word.mistake(:long_bar) }
+  }
+
+  @last_bar_line = BarLine { line: word.line, notes: @melody.notes.size }
   if @onset == 0 { return }
   if not @is_in_first_bar {
     @short_bar = word.mistake(:short_bar)
