@@ -1,7 +1,7 @@
 # Notes
 
 ## Open questions
-- Which gives way, where a bar number and a chord name want the same place? Here the number stays by the staff, and the line's names rise over it, as they do over a high note. The other way, most numbers on a sheet with chords would be far from their bar lines.
+- Should `-o /dev/stdout >> log` be allowed, where log is an ordinary file that isn't a PNG? Here it's refused, since log could be the melody. Without `--out`, the shell's `>>` adds to it as ever.
 
 ## Rules that always hold
 1. My staff lines are solid black, equally thick, and the same whole number of pixels apart.
@@ -37,7 +37,7 @@
 - A name's left edge is at its notehead's or rest's. One that starts later begins before the next note's accidental, and past its own notehead if that takes no spreading and leaves it roughly in proportion. Over a centered rest, the first beat is where a note would stand.
 - A name that starts under a held note stands in exact proportion if it can. To make way for another name or a bar line, it may give up a quarter of its distance from either end of the note's room, to within a pixel, and only then are the notes spread. Where a line ends inside a bar, its last note's or rest's room runs to the end of the staff.
 - Names are at least a space apart. Each ends a pixel or more before its bar line, or before the end of the staff if the bar is split.
-- A line's names share the lowest baseline that leaves half a space of white over the music beneath each, and a space over the staff. That's measured from a name's lowest ink, such as the tail of a j, and music within a quarter of a space to either side counts as beneath it. So does a bar number that's less than two spaces to either side, which might otherwise read as part of the name. Two spaces of white or more part names and numbers from the line above.
+- A bar number stays by the staff, and the line's names rise over it. They share the lowest baseline that leaves half a space of white over the music beneath each, and a space over the staff. That's measured from a name's lowest ink, such as the tail of a j, and music within a quarter of a space to either side counts as beneath it. So does a bar number that's less than two spaces to either side, which might otherwise read as part of the name. Two spaces of white or more part names and numbers from the line above.
 - Bar 1 is the first that isn't a pickup, and silent bars and a short last bar count like any other. A melody that's only a pickup, as `C4/4 |` is, has no number. A split bar is numbered once, where it begins.
 - A number's left edge is at the left edge of the bar line that opens its bar, or just after the clef and signatures if the bar opens a line. Its digits are a space and a half tall, rounded up, but at least 9 pixels.
 - A number has one space of white under it, unless music comes within half a space of it there. Then it alone rises, to the lowest place that has that much white all around, which may be under a high accidental or tie.

@@ -10,7 +10,7 @@ Give it your screen's real width, and show the page unscaled. examples/sampler.t
 
 | Option | Meaning |
 |-|-|
-| `-s`, `--staff-height` | The pixels that the five lines may take, from 17 to 1000, and 25 by default. It's rounded down to put the lines whole pixels apart: 17, 21, 25, 29, 33 and so on. |
+| `-s`, `--staff-height` | The pixels that the five lines may take, from 17 to 1000, and 25 by default. It's rounded down to put the lines whole pixels apart: 17, 21, 25, 29, 33 and so on. Use 21 or more for a melody with many accidentals, since at 17 the staff lines hide parts of them. |
 | `-w`, `--width` | The page's width, up to 16384, and 600 by default. The page is as tall as the melody needs. |
 | `-n`, `--number-every` | Numbers bar 1 and every Nth bar after it, for N from 1 to 99, so `-n 4` gives 1, 5, 9 and so on. A pickup isn't counted. Without this, there are no numbers. |
 | `-o`, `--out` | Where to save the page, in place of standard output. It won't overwrite an ordinary file unless that's empty or begins as a PNG does, and it leaves alone one that it can't read. **The shell's own `>` and `>>` aren't protected:** `leadsheet song > song` destroys the melody. |

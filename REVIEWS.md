@@ -53,3 +53,6 @@ These follow README.md and NOTES.md, but could hurt, and none gives a warning.
 - About 45 odd command lines, with `..` through a link, a trailing slash, `/dev/fd`, names that aren't UTF-8 and a limit on file size. None harmed the melody.
 - Four runs saving to one file at once, which left one whole page. A run that's killed while it saves leaves the old page, and a hidden file that the next save removes.
 - Crowded names on the widest page, 100,000 notes on a very narrow one, and 1,000 beamed notes on the largest staff. None took over 6 s.
+
+## 2027-01-08, since those reviews
+Both bugs are fixed, and the owner has decided each of the questions above. README.md and NOTES.md say what holds now.
