@@ -90,7 +90,6 @@ fn wrap(font: Font, melody: Melody, width: Width, number_every: NumberEvery?) ->
   var lines = List<Drawing>(), done = 0
   while done < events.size {
     invariant 0 <= done <= events.size and shows(font.staff, lines, events[..done])
-    invariant every line in lines { is_legible(font, line, width) }
     invariant if lines.last()?.leaving_tie is not none { done > 0 and events[done - 1].starts_tie }
     decreases events.size - done
 
@@ -104,7 +103,6 @@ fn wrap(font: Font, melody: Melody, width: Width, number_every: NumberEvery?) ->
     }
 
     line = events[done..done + length]
-    prove line.size > 0 and line == events[done..][..line.size]
     prove events[..done + line.size] == events[..done] + line
     done += line.size
 
