@@ -60,7 +60,7 @@ A rule marked † is proved of the step that places the thing. That the finished
 - **Chord names.** The page has all of the melody's names, and no others, in order. Each starts while its note or rest lasts, and later than the one before. It has at least a space of white over the staff, and half a space over the music beneath it.† That it's over its note, and not far ahead of its beat, is checked at run time. That it isn't far behind its beat, and is no higher than it has to be, is only tested.
 - **Bar numbers.** The page has the numbers of bar 1 and every Nth bar after it, in order, and no others. Without the option it has none. Each is the true count of its bar, leaving out a pickup. It's at least a space above the staff, with half a space of white between it and the music.† A name that's less than two spaces to either side is at least half a space above it.† That a number stands where its bar opens, on the right line of music and no higher than it has to be, is only tested. Its room is checked at run time.
 
-**Saving.** No file is written but the one that `--out` names. If that's an ordinary file that isn't empty when it's checked, just after the melody is read, it's only replaced if it begins as a PNG does. The exit codes, and that old pages, empty files, devices and pipes are written, are only tested.
+**Saving.** No file is saved but the one that `--out` names. If that's an ordinary file that isn't empty when it's checked, just after the melody is read, it's only replaced if it begins as a PNG does. The exit codes, and that old pages, empty files, devices and pipes are written, are only tested.
 
 ## What's only tested
 The made-up melodies have pickups, and any key and time signature. Their staves are up to 95 pixels tall, and some of their pages are narrow and full of ties, chord names or bar numbers.

@@ -63,6 +63,11 @@ draw("clef bass [Ebmaj7(#11)/Bb] C0/32 B9 [Gdim] C0 B9~ [N.C.] B9/8", 1000, 1638
 CROWD = "".join(f"[Ebmaj7(#11)sus4add13/Bb@{1 + half / 2}] " for half in range(112))
 draw("time 56/32 " + f"{CROWD} C4/1.. " * 20, 17, 16384)
 
+# Long bars with a long name partway through every note, so that each line ends under one.
+LATE = "".join(f"[Ebmaj7(#11)sus4add13/Bb@{beat}.5] G4/8 " for beat in range(1, 100))
+for width in [400, 16384]:
+    draw("time 99/8 " + LATE * 100, 25, width)
+
 # Bar numbers: six digits over the narrowest bars, and one between the highest note and its name.
 draw("time 1/32 " + "B4/32 " * 120_000, 17, 16384, "-n", "1")
 draw("clef bass [Ebmaj7(#11)/Bb] B9/32 C0 [Gdim] C0 B9~ [N.C.] B9/8", 1000, 16384, "-n", "1")
