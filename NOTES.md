@@ -1,6 +1,7 @@
 # Notes
 
 ## Open questions
+- Where a held note's chord name can't stand at its beat at the end of a line, and the whole beam after it won't fit there either, should the beam be split? Here it is, so that the page is drawn. The other way, the command would ask for more width.
 - Should `-o /dev/stdout >> log` be allowed, where log is an ordinary file that isn't a PNG? Here it's refused, since log could be the melody. Without `--out`, the shell's `>>` adds to it as ever.
 
 ## Rules that always hold
@@ -28,7 +29,7 @@
 - A tie goes by its first note's stem as that's drawn on its own line, even where a break splits a beam. In a chain, each tie goes by its own first note.
 - A tie that arrives on its note's stem side stops short of the notehead. For ties, a whole note counts as having the stem that a half note would.
 - An accidental lasts to the end of its bar, even if the bar is split between lines. A tied-over note doesn't repeat it. A note gets a reminder after the same letter was altered in another octave, or by a tie from the bar before.
-- A line ends at a bar line. A bar is split only if it's wider than a line, and a beam only if it's wider too. Those widths count the room that chord names and bar numbers need. A line doesn't end at a note whose later names wouldn't fit there at their beats. It ends sooner or later, inside a beam if it must. If there's no such way to wrap the melody, the command says what width it needs.
+- A line ends at a bar line. A bar is split only if it's wider than a line, and a beam only if the line has nowhere else to end. Those widths count the room that chord names and bar numbers need. A line doesn't end at a note whose later names wouldn't fit there at their beats. It ends sooner or later, inside a beam if it must. If there's no such way to wrap the melody, the command says what width it needs.
 - Lines are stretched to the margin, but the last by no more than a third. Room for names and numbers is added only where they don't fit the stretched line, and is shared by the notes under them. The rest of the line is then stretched less, if it has to be.
 - A rest that has a bar to itself is centered, unless it's a pickup, and keeps the duration that was written.
 - A chord name's 24 characters don't count its square brackets or its beat. Its round brackets needn't pair up. A beat may end in zeros, as `@3.0` and `@2.50` do.

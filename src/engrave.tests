@@ -1,6 +1,7 @@
 // The conventions in NOTES.md for dots, rests, stems, flags, beams and bar lines.
 import random
 import ./composer { Piece, Written }
+import ./notation
 import ./page { Page }
 import ./parse
 import ./rules { any_page, layer }
@@ -262,7 +263,16 @@ test "beams follow the beats, and a line ends at the best break that it has" (se
       expect piece.notes[done..end].all(note => not note.ends_bar)
     }
 
-    if joins[end - 1] { expect not joins[done..end].has(false) }
+    // Nor can it end at a note whose later name wouldn't fit there at its beat.
+    for at in done..end {
+      if joins[at] or not joins[end - 1] { continue }
+      melody = parse.parse(piece.text)
+      events = notation.notate(melody, piece.number_every)
+      start = Heading(sheet.font, melody.signature, sheet.font.staff.space, done == 0).end
+      expect piece.names.any(name => name.note == at and name.delay > 0)
+      expect spacing.least_width(sheet.font, events[done..at + 1]) > line.lines[0].right - start
+    }
+
     done = end
   }
 }
