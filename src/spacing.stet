@@ -181,6 +181,9 @@ pub fn narrowest_line(font: Font, events: [Event]) -> LineSize {
 
   var best = LineSize { length: 1, width: least_width(font, events[..1]) }
   for length in 2..events.size + 1 {
+    invariant 1 <= best.length <= events.size
+    invariant least_width(font, events[..best.length]) == best.width
+
     last = events[length - 2]
     if last.bar_line is not none or not has_later_name(last) { break }
     row = spread(font, events[..length], 0)
