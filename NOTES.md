@@ -29,7 +29,7 @@
 - A tie goes by its first note's stem as that's drawn on its own line, even where a break splits a beam. In a chain, each tie goes by its own first note.
 - A tie that arrives on its note's stem side stops short of the notehead. For ties, a whole note counts as having the stem that a half note would.
 - An accidental lasts to the end of its bar, even if the bar is split between lines. A tied-over note doesn't repeat it. A note gets a reminder after the same letter was altered in another octave, or by a tie from the bar before.
-- A line ends at a bar line. A bar is split only if it's wider than a line, and a beam only if the line has nowhere else to end. Those widths count the room that chord names and bar numbers need. A line doesn't end at a note whose later names wouldn't fit there at their beats. It ends sooner or later, inside a beam if it must. If there's no such way to wrap the melody, the command says what width it needs.
+- A line ends at a bar line. A bar is split only if it's wider than a line, and a beam only if the line has nowhere else to end. Those widths count the room that chord names and bar numbers need. A line doesn't end at a note whose later names wouldn't fit there at their beats. It ends at an earlier or a later note instead, inside a beam if it must. If there's no such way to wrap the melody, the command says what width it needs.
 - Lines are stretched to the margin, but the last by no more than a third. Room for names and numbers is added only where they don't fit the stretched line, and is shared by the notes under them. The rest of the line is then stretched less, if it has to be.
 - A rest that has a bar to itself is centered, unless it's a pickup, and keeps the duration that was written.
 - A chord name's 24 characters don't count its square brackets or its beat. Its round brackets needn't pair up. A beat may end in zeros, as `@3.0` and `@2.50` do.
@@ -38,7 +38,7 @@
 - A name's left edge is at its notehead's or rest's. One that starts later begins before the next note's accidental, and past its own notehead if that takes no spreading and leaves it roughly in proportion. Over a centered rest, the first beat is where a note would stand.
 - A name that starts under a held note stands in exact proportion if it can. To make way for another name or a bar line, it may give up a quarter of its distance from either end of the note's room, to within a pixel, and only then are the notes spread. Where a line ends inside a bar, its last note's or rest's room runs to the end of the staff.
 - Names are at least a space apart. Each ends a pixel or more before its bar line, or before the end of the staff if the bar is split.
-- A bar number stays by the staff, and the line's names rise over it. They share the lowest baseline that leaves half a space of white over the music beneath each, and a space over the staff. That's measured from a name's lowest ink, such as the tail of a j, and music within a quarter of a space to either side counts as beneath it. So does a bar number that's less than two spaces to either side, which might otherwise read as part of the name. Two spaces of white or more part names and numbers from the line above.
+- A bar number stays by the staff, and the line's names rise over it. A line's names share the lowest baseline that leaves half a space of white over the music beneath each, and a space over the staff. That's measured from a name's lowest ink, such as the tail of a j, and music within a quarter of a space to either side counts as beneath it. So does a bar number that's less than two spaces to either side, which might otherwise read as part of the name. Two spaces of white or more part names and numbers from the line above.
 - Bar 1 is the first that isn't a pickup, and silent bars and a short last bar count like any other. A melody that's only a pickup, as `C4/4 |` is, has no number. A split bar is numbered once, where it begins.
 - A number's left edge is at the left edge of the bar line that opens its bar, or just after the clef and signatures if the bar opens a line. Its digits are a space and a half tall, rounded up, but at least 9 pixels.
 - A number has one space of white under it, unless music comes within half a space of it there. Then it alone rises, to the lowest place that has that much white all around, which may be under a high accidental or tie.
