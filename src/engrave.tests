@@ -199,6 +199,17 @@ test stubs {
   "C5/16 C5/32 C5/8 C5/32"           => "o < o <<"
 }
 
+test "a bar of 7/8 has its signatures, its accidentals, three beamed pairs and a rest" {
+  text = "clef bass key Cm time 7/8 C3/8 Eb3 E3 G3 Bbb2/8.. F##3/32 r/8 |"
+  (sheet, line) = only_line(text, Staff.fit(28).space)
+  expect sheet.font.staff.height() == 25
+  expect line.symbols.map(symbol => symbol.glyph.name).join(" ")
+    == "bass_clef flat flat flat seven eight black_head black_head natural black_head black_head "
+      + "double_flat black_head dot dot double_sharp black_head eighth_rest"
+  expect stem_groups(sheet, line).map(group => group.size) == [2, 2, 2]
+  expect stubs(text) == "o o o o o <<"
+}
+
 // One long bar of short notes has rhythms that the usual made-up melodies seldom do.
 test "wherever a beam has a second or third bar, it has the ones before that too" (seed: u32) {
   var rng = random.new(seed), text = "time 99/{each(4, 8)}"

@@ -84,6 +84,42 @@ test "a bar line after a wrong count is refused, and saves nothing" with scenari
   })
 }
 
+test "a wrong count on a later line of text, or a melody that's all comment, saves nothing"
+    with scenarios {
+  with_tool(() => {
+    expect run_command("-o page.png", input: "time 3/4 C4/2\nD4/2\n")
+      == refusal(1, "line 2: D4/2: this runs past the end of its bar, so split it there")
+    expect run_command("-o page.png", input: "C4/1 |\nD4/2 |\nE4/1\n")
+      == refusal(1, "line 2: |: this bar line isn't at the end of a full bar")
+    expect run_command("-o page.png", input: "key G # C4 D4\n")
+      == refusal(1, "there are no notes to draw")
+    expect read_file_bytes("page.png") is none
+  })
+}
+
+test "a melody is drawn at the width that it asks for, and not at a pixel less" with scenarios {
+  melody = "time 12/8 [Bbmaj7(#11)@6] G4/2. A4/8 B4 C5 D5/4.\n"
+  with_tool(() => {
+    expect run_command("-w 175 -o page.png", input: melody)
+      == refusal(1, "at this staff height, the melody needs a width of 176 or more")
+    expect read_file_bytes("page.png") is none
+    expect run_command("-w 176 -o page.png", input: melody) == CommandResult {}
+  })
+}
+
+test "a melody's file may have CR LF, and one that's missing or can't be saved is reported"
+    with scenarios {
+  with_tool(() => {
+    expect run_command("missing.txt -o page.png")
+      == refusal(2, "\"missing.txt\": no such file or folder")
+    write_file("song.txt", "clef bass key Cm time 7/8\r\nC3/8 Eb3 E3 G3 Bbb2/8.. F##3/32 r/8 |\r\n")
+    unsaved = run_command("song.txt -o nowhere/page.png")
+    expect unsaved.exit_code == 3 and unsaved.stderr.contains("couldn't write the page")
+    expect read_file_bytes("page.png") is none
+    expect run_command("song.txt -s 28 -o page.png") == CommandResult {}
+  })
+}
+
 test "bars are numbered at any step from 1 to 99, and any other is refused and saves nothing"
     with scenarios {
   with_tool(() => {

@@ -143,6 +143,13 @@ test "a name keeps its beat where a bar is split" {
   expect 2 * (line.labels[0].bounds.left - notes[3].left) >= end - notes[3].left
 }
 
+test "a name that can't end its line takes the whole of the next beam along, if that fits" {
+  page = page_of("time 12/8 [Bbmaj7(#11)@6] G4/2. A4/8 B4 C5 D5/4.", 176)
+  expect page.lines.map(line => page.notes_on(line).size) == [4, 1]
+  notes = page.notes_on(page.lines[0])
+  expect notes[0].right < page.lines[0].labels[0].bounds.left < notes[1].left
+}
+
 test "a name keeps its beat in the odd columns that a line's last note is left with" {
   text = """
     key G time 24/32 [Fb@8] D4/4.. [D6/9@17.5] C4/8. A4/8 [B##dim@5] B3/8. [D#badddim@10] A4/8.
