@@ -33,9 +33,9 @@ fn spread(font: Font, line: [Event], stretch: Int) -> Row {
   require stretch >= 0
   claim are_widened(font, line, result.extents)
   claim total_width(result.extents) <= result.width
-  claim needed_width(font, line, line.size) <= result.width
+  claim bare_width_up_to(font, line, line.size) <= result.width
   claim if stretch == 0 and not has_words(line) {
-    result.width == needed_width(font, line, line.size)
+    result.width == bare_width_up_to(font, line, line.size)
   }
 
   var extents = List.filled_by(line.size, index => extent(font, line, index))
@@ -142,10 +142,10 @@ fn stand_names(
 
 // The row that's stretched the most, and still fits in `room` with its words, if one is found.
 fn fullest_row(font: Font, line: [Event], room: Int) -> Row {
-  proved require needed_width(font, line, line.size) <= room
+  proved require bare_width_up_to(font, line, line.size) <= room
   claim are_widened(font, line, result.extents)
   claim total_width(result.extents) <= result.width
-  claim if least_width(font, line) returns least { least > room or result.width <= room }
+  claim if unstretched_width(font, line) returns width { width > room or result.width <= room }
 
   // Stretch can bring the last event's names into proportion, so a search that heeded that from the
   // start could miss the fullest row.
@@ -155,7 +155,7 @@ fn fullest_row(font: Font, line: [Event], room: Int) -> Row {
 
 // Searches for the most stretch that keeps `measure` within `room`, or else gives none.
 fn stretch_to(font: Font, line: [Event], room: Int, measure: fn(Row) -> Int) -> Row {
-  spare = room - natural_width(font, line)
+  spare = room - bare_width(font, line)
   full = spread(font, line, spare)
   if measure(full) <= room { return full }
 

@@ -98,7 +98,7 @@ fn wrap(font: Font, melody: Melody, width: Width, number_every: NumberEvery?) ->
     length = spacing.line_length(font, events[done..], room)
     if length == 0 {
       fail LayoutError.too_narrow(
-        width_needed(font, events, first_heading.end + margin, later_heading.end + margin)
+        width_to_ask_for(font, events, first_heading.end + margin, later_heading.end + margin)
       )
     }
 
@@ -106,7 +106,7 @@ fn wrap(font: Font, melody: Melody, width: Width, number_every: NumberEvery?) ->
     prove events[..done + line.size] == events[..done] + line
     done += line.size
 
-    used = if done == events.size { min(room, spacing.loose_width(font, line)) } else { room }
+    used = if done == events.size { min(room, spacing.last_line_width(font, line)) } else { room }
     arriving_tie = lines.last()?.leaving_tie
     lines.push(engrave.engrave(font, heading, line, arriving_tie, margin, heading.end + used))
   }
@@ -116,12 +116,12 @@ fn wrap(font: Font, melody: Melody, width: Width, number_every: NumberEvery?) ->
 
 // The least width from which every page has room for these events. The margins and the heading take
 // `first` columns of the first line, and `later` of the others.
-fn width_needed(font: Font, events: [Event], first: Int, later: Int) -> Int {
+fn width_to_ask_for(font: Font, events: [Event], first: Int, later: Int) -> Int {
   // If each event can begin a line that fits, then no line can come out empty.
   var needed = 0
   for index in 0..events.size {
     taken = if index == 0 { first } else { later }
-    needed = max(needed, taken + spacing.narrowest_line(font, events[index..]).width)
+    needed = max(needed, taken + spacing.fallback_line(font, events[index..]).width)
   }
 
   // A stretched line can fit where a tight one doesn't, so a little less may do.

@@ -13,9 +13,9 @@ test "every line but a short last one reaches the right margin" {
 
 test "a short last line is stretched by a third" {
   page = page_of("G4 A4 B4 C5", 600)
-  natural = spacing.natural_width(page.font, notation.notate(parse.parse("G4 A4 B4 C5")))
+  bare = spacing.bare_width(page.font, notation.notate(parse.parse("G4 A4 B4 C5")))
   heading = Heading(page.font, Melody {}.signature, 6, true)
-  expect page.lines[0].lines[0].right == heading.end + natural + natural / 3
+  expect page.lines[0].lines[0].right == heading.end + bare + bare / 3
 }
 
 test "a screen that's too narrow is told the width that works" {

@@ -111,15 +111,14 @@ fn widen(edit extents: [Extent], pixels: Int) {
   }
 }
 
-// The least width that a line's first `count` events need, apart from their names and numbers.
-pub spec fn needed_width(font: Font, line: [Event], count: Int) -> Int {
+// What `bare_width` means, for just the first `count` events of the line.
+pub spec fn bare_width_up_to(font: Font, line: [Event], count: Int) -> Int {
   range_list(0, min(count, line.size)).sum(index => extent(font, line, index).total())
 }
 
-// The least width that these events need as a line of their own, apart from their names and
-// numbers.
-pub fn natural_width(font: Font, line: [Event]) -> Int {
-  claim result == needed_width(font, line, line.size)
+// The width of these events as a line of their own, with no stretch, no names and no numbers.
+pub fn bare_width(font: Font, line: [Event]) -> Int {
+  claim result == bare_width_up_to(font, line, line.size)
 
   var width = 0
   for index in 0..line.size { width += extent(font, line, index).total() }
@@ -127,41 +126,42 @@ pub fn natural_width(font: Font, line: [Event]) -> Int {
   width
 }
 
-// The least width that these events need as a line of their own, with their names and numbers.
-pub fn least_width(font: Font, line: [Event]) -> Int {
-  claim result >= needed_width(font, line, line.size)
+// The width of these events as a line of their own, with their names and numbers but no stretch.
+// A line may fit in a little less than this, since stretch can bring its names into proportion.
+pub fn unstretched_width(font: Font, line: [Event]) -> Int {
+  claim result >= bare_width_up_to(font, line, line.size)
 
-  if has_words(line) { spread(font, line, 0).width } else { natural_width(font, line) }
+  if has_words(line) { spread(font, line, 0).width } else { bare_width(font, line) }
 }
 
 // Whether these events can be a line of this width, with their names and numbers.
 pub fn fits(font: Font, line: [Event], room: Int) -> Bool {
-  natural_width(font, line) <= room
-    and (least_width(font, line) <= room or fullest_row(font, line, room).width <= room)
+  bare_width(font, line) <= room
+    and (unstretched_width(font, line) <= room or fullest_row(font, line, room).width <= room)
 }
 
 // The width of a last line that has room to spare, whose notes are only stretched by a third.
-pub fn loose_width(font: Font, line: [Event]) -> Int {
-  max(least_width(font, line), spread(font, line, natural_width(font, line) / 3).width)
+pub fn last_line_width(font: Font, line: [Event]) -> Int {
+  max(unstretched_width(font, line), spread(font, line, bare_width(font, line) / 3).width)
 }
 
 // How many events would fit in `room` without their names and numbers. An event's extent may depend
 // on whether the line ends there.
-fn fitting_count(font: Font, events: [Event], room: Int) -> Int {
+fn bare_count_within(font: Font, events: [Event], room: Int) -> Int {
   claim 0 <= result <= events.size
-  claim every count in 1..=result { needed_width(font, events[..count], count) <= room }
-  claim result == events.size or needed_width(font, events[..result + 1], result + 1) > room
+  claim every count in 1..=result { bare_width_up_to(font, events[..count], count) <= room }
+  claim result == events.size or bare_width_up_to(font, events[..result + 1], result + 1) > room
 
   var used = 0
   for index in 0..events.size {
-    invariant used == needed_width(font, events, index)
-    invariant every count in 1..=index { needed_width(font, events[..count], count) <= room }
+    invariant used == bare_width_up_to(font, events, index)
+    invariant every count in 1..=index { bare_width_up_to(font, events[..count], count) <= room }
 
     prove every at in 0..index {
       extent(font, events[..index + 1], at) == extent(font, events, at)
     }
 
-    prove needed_width(font, events[..index + 1], index) == used
+    prove bare_width_up_to(font, events[..index + 1], index) == used
     if used + extent(font, events[..index + 1], index).total() > room { return index }
     used += extent(font, events, index).total()
   }
@@ -171,18 +171,19 @@ fn fitting_count(font: Font, events: [Event], room: Int) -> Int {
 
 pub data LineSize { length: Int, width: Int }
 
-// The narrowest line that begins with these events. That's mostly the first alone, but a name that
-// starts partway through it may need less width if it can reach over the next ones.
-pub fn narrowest_line(font: Font, events: [Event]) -> LineSize {
+// The line to try when no usual one fits, which is the narrowest that begins with these events.
+// That's mostly the first alone, but a name that starts partway through it may need less width if
+// it can reach over the next ones.
+pub fn fallback_line(font: Font, events: [Event]) -> LineSize {
   require events.size > 0
   claim 1 <= result.length <= events.size
-  claim least_width(font, events[..result.length]) == result.width
-  claim needed_width(font, events[..result.length], result.length) <= result.width
+  claim unstretched_width(font, events[..result.length]) == result.width
+  claim bare_width_up_to(font, events[..result.length], result.length) <= result.width
 
-  var best = LineSize { length: 1, width: least_width(font, events[..1]) }
+  var best = LineSize { length: 1, width: unstretched_width(font, events[..1]) }
   for length in 2..events.size + 1 {
     invariant 1 <= best.length <= events.size
-    invariant least_width(font, events[..best.length]) == best.width
+    invariant unstretched_width(font, events[..best.length]) == best.width
 
     last = events[length - 2]
     if last.bar_line is not none or not has_later_name(last) { break }
@@ -206,11 +207,11 @@ fn break_after(event: Event) -> Break {
 pub fn line_length(font: Font, events: [Event], room: Int) -> Int {
   require events.size > 0
   claim 0 <= result <= events.size
-  claim if result > 0 { needed_width(font, events[..result], result) <= room }
+  claim if result > 0 { bare_width_up_to(font, events[..result], result) <= room }
   claim if result > 0 { fits(font, events[..result], room) }
-  claim if narrowest_line(font, events) returns narrowest { narrowest.width > room or result > 0 }
+  claim if fallback_line(font, events) returns fallback { fallback.width > room or result > 0 }
 
-  var count = fitting_count(font, events, room)
+  var count = bare_count_within(font, events, room)
   for kind in Break.all {
     for length in reverse 1..count + 1 {
       if length > count or break_after(events[length - 1]) != kind { continue }
@@ -229,8 +230,8 @@ pub fn line_length(font: Font, events: [Event], room: Int) -> Int {
     }
   }
 
-  narrowest = narrowest_line(font, events)
-  if narrowest.width <= room { narrowest.length } else { 0 }
+  fallback = fallback_line(font, events)
+  if fallback.width <= room { fallback.length } else { 0 }
 }
 
 // A rest that has a bar to itself stands in the middle of it.

@@ -5,7 +5,7 @@ fn events_of(text: Str) -> List<Event> { notation.notate(parse.parse(text)) }
 test "a line ends at the last bar line that fits, and splits a bar only if none does" {
   font = Font(Staff { space: 6 })
   events = events_of("G4 A4 B4 C5 | G4 A4 B4 C5 | G4/1")
-  (one_bar, two_bars) = (natural_width(font, events[..4]), natural_width(font, events[..8]))
+  (one_bar, two_bars) = (bare_width(font, events[..4]), bare_width(font, events[..8]))
   rooms = [5, one_bar - 1, one_bar, two_bars - 1, two_bars, 1000]
   expect rooms.map(room => line_length(font, events, room)) == [0, 3, 4, 4, 8, 9]
 }
@@ -25,8 +25,8 @@ test "a stretched line ends exactly at the margin, with equal notes evenly space
 test "a beam is only split if it's wider than the line" {
   font = Font(Staff { space: 6 })
   events = events_of("G4/16 A4 B4 C5 G4 A4 B4 C5")
-  expect line_length(font, events, natural_width(font, events[..7])) == 4
-  expect line_length(font, events, natural_width(font, events[..3])) == 3
+  expect line_length(font, events, bare_width(font, events[..7])) == 4
+  expect line_length(font, events, bare_width(font, events[..3])) == 3
 }
 
 test "a rest that fills its bar is centered" {
@@ -46,7 +46,7 @@ fn layout_of(text: Str, width: Int) -> Layout {
 }
 
 fn tight_layout_of(text: Str) -> Layout {
-  layout_of(text, least_width(Font(Staff { space: 6 }), events_of(text)))
+  layout_of(text, unstretched_width(Font(Staff { space: 6 }), events_of(text)))
 }
 
 fn Layout.steps(self) -> List<Int> {
@@ -105,7 +105,7 @@ test "a line ends at the last bar line that fits with its names, or else the las
   font = Font(Staff { space: 6 })
   events = events_of("G4 A4 [Cmaj7(#11)] B4 C5 | [Dm7b5/Ab] G4 A4 B4 [G7sus4] C5 | G4/1")
   for (length, shorter) in [(3, 2), (4, 3), (8, 4), (9, 8)] {
-    room = least_width(font, events[..length])
+    room = unstretched_width(font, events[..length])
     expect line_length(font, events, room) == length
     expect line_length(font, events, room - 1) == shorter
   }
@@ -114,10 +114,10 @@ test "a line ends at the last bar line that fits with its names, or else the las
 test "a note whose name can't end a line takes the next notes along, even from inside a beam" {
   font = Font(Staff { space: 6 })
   events = events_of("time 12/8 [Bbmaj7(#11)@6] G4/2. A4/8 B4 C5 D5/4.")
-  narrowest = narrowest_line(font, events)
-  expect narrowest.length == 2 and narrowest.width < least_width(font, events[..1])
-  expect line_length(font, events, narrowest.width - 1) == 0
-  expect line_length(font, events, narrowest.width) >= 2
+  fallback = fallback_line(font, events)
+  expect fallback.length == 2 and fallback.width < unstretched_width(font, events[..1])
+  expect line_length(font, events, fallback.width - 1) == 0
+  expect line_length(font, events, fallback.width) >= 2
 }
 
 // The events of a melody from one bar on, where every bar is a single note.
@@ -127,7 +127,7 @@ fn numbered_from(bar: Int, text: Str, number_every: notation.NumberEvery) -> Lis
 
 fn tight_layout(line: [Event]) -> Layout {
   font = Font(Staff { space: 4 })
-  justify(font, line, 0, least_width(font, line))
+  justify(font, line, 0, unstretched_width(font, line))
 }
 
 fn unnumbered(line: [Event]) -> List<Event> {
@@ -163,7 +163,7 @@ test "a line ends at the last bar line that fits with its numbers" {
   font = Font(Staff { space: 4 })
   events = numbered_from(1001, narrow_bars(1006), each(1, 2))
   for length in 1..=6 {
-    room = least_width(font, events[..length])
+    room = unstretched_width(font, events[..length])
     expect line_length(font, events, room) == length
     expect line_length(font, events, room - 1) == length - 1
   }
