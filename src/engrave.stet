@@ -6,6 +6,7 @@ import ./font { Font, Symbol }
 import ./glyphs { Glyph }
 import ./heading { Heading }
 import ./label
+import ./measuring
 import ./music
 import ./notation { BarLine, Event }
 import ./numeral { Numeral }
@@ -170,7 +171,7 @@ fn Engraver.add_line(edit self, number: Int, left: Int, right: Int) {
 }
 
 fn Engraver.add_bar_line(edit self, kind: BarLine, end: Int) {
-  left = end - spacing.bar_line_width(@staff, kind)
+  left = end - measuring.bar_line_width(@staff, kind)
   thin = Rect { left, top: 0, right: left + @staff.thickness(), bottom: @staff.height() }
   @drawing.lines.push(thin)
   if kind == :final {
@@ -211,14 +212,14 @@ fn Engraver.add_ledger_lines(edit self, x: Int, head_width: Int, position: Int) 
 fn Engraver.accidental(self, index: Int) -> Symbol? {
   event = @line[index]
   position = try event.position
-  room = @staff.ledger_overhang(position) + spacing.accidental_room(@font, event)
+  room = @staff.ledger_overhang(position) + measuring.accidental_room(@font, event)
   @font.symbol(glyphs.accidental(try event.accidental), @slots[index].x - room, position)
 }
 
 // The dots of a note on a line go in the space above it. They're numbered from 1.
 fn Engraver.dot(self, index: Int, position: Int, number: Int) -> Symbol {
-  start = @slots[index].x + spacing.undotted_width(@font, @line, index)
-  x = start + number * spacing.dot_pitch(@font) - @font.width(:dot)
+  start = @slots[index].x + measuring.undotted_width(@font, @line, index)
+  x = start + number * measuring.dot_pitch(@font) - @font.width(:dot)
   @font.symbol(:dot, x, if position % 2 == 0 { position + 1 } else { position })
 }
 
@@ -251,7 +252,7 @@ fn Engraver.add_tie(edit self, index: Int, position: Int) {
   first = if has_dots_in_way { @wall(dots.right, head) } else { head }
   is_split = index + 1 == @line.size
   second = if is_split {
-    @wall(slot.end - spacing.bar_line_width(@staff, event.bar_line), head)
+    @wall(slot.end - measuring.bar_line_width(@staff, event.bar_line), head)
   } else {
     @obstacle_at_end(index + 1, position, direction)
   }

@@ -1,4 +1,5 @@
 import ./canvas { Rect }
+import ./measuring
 import ./parse
 import ./staff { Direction, StaffHeight }
 
@@ -13,7 +14,7 @@ test "every line but a short last one reaches the right margin" {
 
 test "a short last line is stretched by a third" {
   page = page_of("G4 A4 B4 C5", 600)
-  bare = spacing.bare_width(page.font, notation.notate(parse.parse("G4 A4 B4 C5")))
+  bare = measuring.bare_width(page.font, notation.notate(parse.parse("G4 A4 B4 C5")))
   heading = Heading(page.font, Melody {}.signature, 6, true)
   expect page.lines[0].lines[0].right == heading.end + bare + bare / 3
 }

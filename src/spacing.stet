@@ -3,128 +3,20 @@ part crowding, numbering
 
 import ./canvas { Rect }
 import ./font { Font }
-import ./glyphs
 import ./label { Label, are_apart }
 import ./lettering
-import ./notation { BarLine, BarNumber, Event }
+import ./measuring {
+  Extent, accidental_room, are_widened, bar_line_width, bare_count_within, bare_width,
+  bare_width_up_to, dot_pitch, extent, total_width, undotted_width, widen,
+}
+import ./notation { BarNumber, Event }
 import ./numeral { Numeral }
-import ./staff { Staff, toward_middle }
+import ./staff { Staff }
 import ./tie
-
-// The widths that an event takes up, from left to right.
-data Extent {
-  lead: Int,  // All that comes before the notehead or the rest.
-  body: Int,  // That, with its flag and dots.
-  gap: Int,   // White that shows its length. Only this stretches.
-  bar_line: Int,
-}
-
-fn Extent.total(self) -> Int { @lead + @body + @gap + @bar_line }
-
-spec fn total_width(extents: [Extent]) -> Int {
-  extents.sum(each => each.lead + each.body + each.gap + each.bar_line)
-}
 
 // An event's columns: where its room starts, where its notehead or rest does, and where its room
 // ends.
 pub data Slot { start: Int, x: Int, end: Int }
-
-pub fn bar_line_width(staff: Staff, bar_line: BarLine?) -> Int {
-  match bar_line {
-    none => 0
-    some(:single) => staff.thickness()
-    some(:final) => staff.thickness() + 2 * staff.percent(45)
-  }
-}
-
-pub fn accidental_room(font: Font, event: Event) -> Int {
-  alteration = event.accidental else return 0
-  font.width(glyphs.accidental(alteration)) + font.staff.clearance()
-}
-
-pub fn dot_pitch(font: Font) -> Int { font.staff.percent(35) + font.width(:dot) }
-
-// A beam doesn't carry on to the next line, so a note that's cut off from its beam gets flags.
-fn is_beamed(line: [Event], index: Int) -> Bool {
-  (index > 0 and line[index - 1].is_beamed_to_next)
-    or (index + 1 < line.size and line[index].is_beamed_to_next)
-}
-
-// The width of a rest, or of a notehead and the ledger lines or flag that stick out to its right.
-pub fn undotted_width(font: Font, line: [Event], index: Int) -> Int {
-  value = line[index].length.value
-  position = line[index].position else return font.width(glyphs.rest(value))
-  has_flag_beside =
-    value.flags > 0 and not is_beamed(line, index) and toward_middle(position) == :up
-  flag = if has_flag_beside { font.width(:short_flag_up) - font.staff.thickness() } else { 0 }
-  font.width(glyphs.head(value)) + max(flag, font.staff.ledger_overhang(position))
-}
-
-fn extent(font: Font, line: [Event], index: Int) -> Extent {
-  require 0 <= index < line.size
-  claim never panics
-  claim 0 <= result.lead <= 10 * font.staff.space and 0 < result.body <= 20 * font.staff.space
-  claim 3 <= result.gap <= 5 * font.staff.space and 0 <= result.bar_line <= 2 * font.staff.space
-
-  (staff, event) = (font.staff, line[index])
-  var lead = accidental_room(font, event)
-  if event.position is some(position) { lead += staff.ledger_overhang(position) }
-  if index == 0 or line[index - 1].bar_line is not none { lead += staff.space }
-
-  if index == 0 and event.ends_tie { lead = max(lead, tie.room(staff)) }
-
-  // A note that's four times as long gets twice the white.
-  gap = staff.percent((1000 * event.length.ticks()).isqrt())
-  Extent {
-    lead,
-    body: undotted_width(font, line, index) + event.length.dots * dot_pitch(font),
-    gap: if event.starts_tie { max(gap, tie.room(staff)) } else { gap },
-    bar_line: bar_line_width(staff, event.bar_line),
-  }
-}
-
-// Whether the two are the same, except that the first may have a wider gap.
-spec fn Extent.is_widened_from(self, other: Extent) -> Bool {
-  @lead == other.lead and @body == other.body and @bar_line == other.bar_line and @gap >= other.gap
-}
-
-spec fn are_widened(font: Font, line: [Event], extents: [Extent]) -> Bool {
-  extents.size == line.size
-    and every index, each in extents { each.is_widened_from(extent(font, line, index)) }
-}
-
-// Shares out pixels in proportion to the gaps.
-fn widen(edit extents: [Extent], pixels: Int) {
-  require pixels >= 0
-  proved require every each in extents { each.gap > 0 }
-  claim every index, each in extents { each.is_widened_from((old extents)[index]) }
-
-  var spare = pixels, gaps_left = extents.sum(each => each.gap)
-  for index in 0..extents.size {
-    invariant spare >= 0 and gaps_left == (old extents)[index..].sum(rest => rest.gap)
-
-    edit each = extents[index]
-    stretch = spare * each.gap / gaps_left
-    spare -= stretch
-    gaps_left -= each.gap
-    each.gap += stretch
-  }
-}
-
-// What `bare_width` means, for just the first `count` events of the line.
-pub spec fn bare_width_up_to(font: Font, line: [Event], count: Int) -> Int {
-  range_list(0, min(count, line.size)).sum(index => extent(font, line, index).total())
-}
-
-// The width of these events as a line of their own, with no stretch, no names and no numbers.
-pub fn bare_width(font: Font, line: [Event]) -> Int {
-  claim result == bare_width_up_to(font, line, line.size)
-
-  var width = 0
-  for index in 0..line.size { width += extent(font, line, index).total() }
-
-  width
-}
 
 // The width of these events as a line of their own, with their names and numbers but no stretch.
 // A line may fit in a little less than this, since stretch can bring its names into proportion.
@@ -143,30 +35,6 @@ pub fn fits(font: Font, line: [Event], room: Int) -> Bool {
 // The width of a last line that has room to spare, whose notes are only stretched by a third.
 pub fn last_line_width(font: Font, line: [Event]) -> Int {
   max(unstretched_width(font, line), spread(font, line, bare_width(font, line) / 3).width)
-}
-
-// How many events would fit in `room` without their names and numbers. An event's extent may depend
-// on whether the line ends there.
-fn bare_count_within(font: Font, events: [Event], room: Int) -> Int {
-  claim 0 <= result <= events.size
-  claim every count in 1..=result { bare_width_up_to(font, events[..count], count) <= room }
-  claim result == events.size or bare_width_up_to(font, events[..result + 1], result + 1) > room
-
-  var used = 0
-  for index in 0..events.size {
-    invariant used == bare_width_up_to(font, events, index)
-    invariant every count in 1..=index { bare_width_up_to(font, events[..count], count) <= room }
-
-    prove every at in 0..index {
-      extent(font, events[..index + 1], at) == extent(font, events, at)
-    }
-
-    prove bare_width_up_to(font, events[..index + 1], index) == used
-    if used + extent(font, events[..index + 1], index).total() > room { return index }
-    used += extent(font, events, index).total()
-  }
-
-  events.size
 }
 
 pub data LineSize { length: Int, width: Int }
@@ -208,6 +76,7 @@ pub fn line_length(font: Font, events: [Event], room: Int) -> Int {
   require events.size > 0
   claim 0 <= result <= events.size
   claim if result > 0 { bare_width_up_to(font, events[..result], result) <= room }
+
   claim if result > 0 { fits(font, events[..result], room) }
   claim if fallback_line(font, events) returns fallback { fallback.width > room or result > 0 }
 
