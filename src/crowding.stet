@@ -6,43 +6,43 @@ part of spacing
 data Stand { event: Int, bounds: Rect, ideal: Int }
 
 // The events from `first` up to `end` have to grow by at least this many pixels between them.
-data Lack { first: Int, end: Int, pixels: Int }
+data Shortfall { first: Int, end: Int, pixels: Int }
 
-// A line with room for its words, in columns from its first event's start. A name that starts with
-// its note may reach past the last event of a split bar, so `width` can be more than the extents
-// add up to.
-data Row {
+// A line with room for its names and numbers, in columns from its first event's start. A name that
+// starts with its note may reach past the last event of a split bar, so `width` can be more than
+// the extents add up to.
+data Spread {
   extents: List<Extent>,
   stands: List<Stand>,
   width: Int,
-  // If the line has words, its width up to each event, whose names are let overhang. No line that
+  // Unless the line is bare, its width up to each event, whose names are let overhang. No line that
   // goes at least that far is narrower.
   widths_so_far: List<Int>,
 }
 
-// Whether the line has any names or numbers.
-fn has_words(line: [Event]) -> Bool {
-  line.any(event => not event.chords.is_empty() or event.bar_number is not none)
+// Whether the line has no names and no numbers.
+fn is_bare(line: [Event]) -> Bool {
+  line.all(event => event.chords.is_empty() and event.bar_number is none)
 }
 
 // Whether a name starts partway through the event.
 fn has_later_name(event: Event) -> Bool { event.chords.any(chord => chord.delay > 0) }
 
-// Shares `stretch` among all of the gaps, and then widens those whose words still don't fit.
-fn spread(font: Font, line: [Event], stretch: Int) -> Row {
+// Shares `stretch` among all of the gaps, and then widens those that are still too narrow.
+fn spread(font: Font, line: [Event], stretch: Int) -> Spread {
   require stretch >= 0
   claim are_widened(font, line, result.extents)
   claim total_width(result.extents) <= result.width
   claim bare_width_up_to(font, line, line.size) <= result.width
-  claim if stretch == 0 and not has_words(line) {
+  claim if stretch == 0 and is_bare(line) {
     result.width == bare_width_up_to(font, line, line.size)
   }
 
   var extents = List.filled_by(line.size, index => extent(font, line, index))
   if stretch > 0 { widen(edit extents, stretch) }
-  if not has_words(line) {
+  if is_bare(line) {
     width = extents.sum(each => each.total())
-    return Row { extents, stands: [], width, widths_so_far: [] }
+    return Spread { extents, stands: [], width, widths_so_far: [] }
   }
 
   height = lettering.name_height(font.staff)
@@ -54,29 +54,29 @@ fn spread(font: Font, line: [Event], stretch: Int) -> Row {
     (index, start) = (ends.size, ends.last() else 0)
     end = start + extents[index].total()
     var lacking = stand_names(font, line, index, start, extents[index], inks[index], edit stands)
-      else lack_for_numbers(font.staff, line, ends, start, end)
+      else number_shortfall(font.staff, line, ends, start, end)
     if lacking is none {
       if widths_so_far.size == index { widths_so_far.push(max(end, reach(stands))) }
 
       // The last event's room runs to the end of the staff, so a name that's placed in proportion
       // to that room can't overhang it.
       if index + 1 == line.size and has_later_name(line[index]) and reach(stands) > end {
-        lacking = Lack { first: index, end: index + 1, pixels: reach(stands) - end }
+        lacking = Shortfall { first: index, end: index + 1, pixels: reach(stands) - end }
       }
     }
 
-    if lacking is some(lack) {
+    if lacking is some(shortfall) {
       // Widening moves any name that starts partway through a gap, so those events are done again.
-      widen(edit extents[lack.first..lack.end], lack.pixels)
-      ends.truncate(lack.first)
-      stands.truncate(stands.partition_point(stand => stand.event < lack.first))
+      widen(edit extents[shortfall.first..shortfall.end], shortfall.pixels)
+      ends.truncate(shortfall.first)
+      stands.truncate(stands.partition_point(stand => stand.event < shortfall.first))
     } else {
       ends.push(end)
     }
   }
 
   width = max(extents.sum(each => each.total()), reach(stands))
-  Row { extents, stands, width, widths_so_far }
+  Spread { extents, stands, width, widths_so_far }
 }
 
 // The width that the names take, with a white column after them.
@@ -97,7 +97,7 @@ fn stand_names(
   extent: Extent,
   inks: [Rect],
   edit stands: List<Stand>,
-) -> Lack? {
+) -> Shortfall? {
   // The columns from `onset` up to `end` stand for the time that the event lasts.
   (event, onset, span) = (line[index], start + extent.lead, extent.body + extent.gap)
   (end, ticks) = (onset + span, event.length.ticks())
@@ -115,7 +115,7 @@ fn stand_names(
       x = max(least, last.bounds.right + font.staff.space)
       if x > most and last.event < index {
         moving = if chord.delay == 0 { index } else { index + 1 }
-        return Lack { first: last.event, end: moving, pixels: x - most }
+        return Shortfall { first: last.event, end: moving, pixels: x - most }
       }
     }
 
@@ -128,33 +128,37 @@ fn stand_names(
   }
 
   if own_lack > 0 {
-    return Lack { first: index, end: index + 1, pixels: own_lack }
+    return Shortfall { first: index, end: index + 1, pixels: own_lack }
   }
 
   if event.bar_line is not none and edit stands.last() is some(last) {
     pixels = last.bounds.right + 1 - end
-    if pixels > 0 { return Lack { first: last.event, end: index + 1, pixels } }
+    if pixels > 0 {
+      return Shortfall { first: last.event, end: index + 1, pixels }
+    }
+
     last.ideal = min(last.ideal, last.bounds.left - pixels)
   }
 
   none
 }
 
-// The row that's stretched the most, and still fits in `room` with its words, if one is found.
-fn fullest_row(font: Font, line: [Event], room: Int) -> Row {
+// The spread that's stretched the most, and still fits in `room` with its names and numbers, if one
+// is found.
+fn fullest_spread(font: Font, line: [Event], room: Int) -> Spread {
   proved require bare_width_up_to(font, line, line.size) <= room
   claim are_widened(font, line, result.extents)
   claim total_width(result.extents) <= result.width
   claim if unstretched_width(font, line) returns width { width > room or result.width <= room }
 
   // Stretch can bring the last event's names into proportion, so a search that heeded that from the
-  // start could miss the fullest row.
-  row = stretch_to(font, line, room, each => each.widths_so_far.last() else each.width)
-  if row.width <= room { row } else { stretch_to(font, line, room, each => each.width) }
+  // start could miss the fullest spread.
+  tried = stretch_to(font, line, room, each => each.widths_so_far.last() else each.width)
+  if tried.width <= room { tried } else { stretch_to(font, line, room, each => each.width) }
 }
 
 // Searches for the most stretch that keeps `measure` within `room`, or else gives none.
-fn stretch_to(font: Font, line: [Event], room: Int, measure: fn(Row) -> Int) -> Row {
+fn stretch_to(font: Font, line: [Event], room: Int, measure: fn(Spread) -> Int) -> Spread {
   spare = room - bare_width(font, line)
   full = spread(font, line, spare)
   if measure(full) <= room { return full }
@@ -162,15 +166,15 @@ fn stretch_to(font: Font, line: [Event], room: Int, measure: fn(Row) -> Int) -> 
   var best = spread(font, line, 0), fitting = 0, too_much = spare
   while too_much - fitting > 1 {
     stretch = (fitting + too_much) / 2
-    row = spread(font, line, stretch)
-    if measure(row) <= room { (best, fitting) = (row, stretch) } else { too_much = stretch }
+    tried = spread(font, line, stretch)
+    if measure(tried) <= room { (best, fitting) = (tried, stretch) } else { too_much = stretch }
   }
 
   best
 }
 
 // The last event's room takes any columns that are left over, so its names may have to start later.
-fn Row.stand_in_leftover(edit self, staff: Staff, line: [Event], room: Int) {
+fn Spread.stand_in_leftover(edit self, staff: Staff, line: [Event], room: Int) {
   event = line.last() else return
   last = @extents[line.size - 1]
   span = last.body + last.gap + room - @extents.sum(each => each.total())

@@ -89,13 +89,13 @@ pub fn engrave(
   }
 
   engraver.add_stems()
-  (numerals, baseline) = raise_words(font, engraver.drawing, layout, right)
+  (numerals, baseline) = raise_over_music(font, engraver.drawing, layout, right)
   Drawing { ..engraver.drawing, labels: layout.labels, numerals, baseline }
 }
 
 // Returns the numbers over the music, and the names' baseline over both. They go by the music's ink
 // and not its boxes, so that they can come low over a slanted beam.
-fn raise_words(font: Font, bare: Drawing, layout: Layout, right: Int) -> (List<Numeral>, Int) {
+fn raise_over_music(font: Font, bare: Drawing, layout: Layout, right: Int) -> (List<Numeral>, Int) {
   if layout.labels.is_empty() and layout.numerals.is_empty() { return ([], 0) }
   var strip = Canvas(bare.strip(font, right + font.staff.space))
   bare.paint(font, edit strip)

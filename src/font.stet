@@ -79,10 +79,10 @@ fn Alphabet.new(height: Int, characters: Str) -> Alphabet {
   Alphabet { height, images }
 }
 
-fn Alphabet.paint(self, word: Str, left: Int, baseline: Int, edit strip: Canvas) {
+fn Alphabet.paint(self, text: Str, left: Int, baseline: Int, edit strip: Canvas) {
   var x = left
-  for character in word.bytes {
-    image = @images.get(character) else panic("the font has each character of a word")
+  for character in text.bytes {
+    image = @images.get(character) else panic("the font has each character of a name or a number")
     box = lettering.box(@height, character)
     if image.bounds != box { panic("a character fills the room that was left for it") }
     strip.stamp(image, x, baseline + box.top)

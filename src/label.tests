@@ -8,7 +8,7 @@ import ./lettering
 import ./notation { Event }
 import ./page { Page }
 import ./parse
-import ./rules { layer, page_with_words }
+import ./rules { layer, named_or_numbered_page }
 import ./spacing
 
 pub fn is_note(symbol: Symbol) -> Bool {
@@ -89,7 +89,7 @@ fn read_names(sheet: Page) -> List<List<Label>> {
 test "every name reads back over the place where it starts, and ends before its bar line" (
   seed: u32,
 ) {
-  (piece, sheet) = page_with_words(seed)
+  (piece, sheet) = named_or_numbered_page(seed)
   (space, starts) = (sheet.font.staff.space, composer.onsets(piece))
   signature = parse.parse(piece.text).signature
   var done = 0
@@ -135,7 +135,7 @@ test "a line's names are as low as leaves white over the music, the numbers and 
   seed: u32,
 ) {
   set_time_limit(120s)
-  (_, sheet) = page_with_words(seed)
+  (_, sheet) = named_or_numbered_page(seed)
   space = sheet.font.staff.space
   for index, names in read_names(sheet) {
     line = sheet.lines[index]
@@ -156,7 +156,7 @@ test "a line's names are as low as leaves white over the music, the numbers and 
 }
 
 test "the width that's asked for is just enough for the names and numbers" (seed: u32) {
-  (piece, sheet) = page_with_words(seed)
+  (piece, sheet) = named_or_numbered_page(seed)
   (melody, staff, step) = (parse.parse(piece.text), sheet.font.staff, piece.number_every)
   _ = Page(melody, staff, 1, step) catch :too_narrow(needed) {
     expect Page(melody, staff, needed - 1, step) fails :too_narrow(_)
@@ -193,11 +193,11 @@ test "a melody is drawn at any width that some way of breaking its lines would f
   }
 }
 
-test "a line ends early only if the next bar, beam or note wouldn't fit with its words" (
+test "a line ends early only if the next bar, beam or note wouldn't fit with all that's over it" (
   seed: u32,
 ) {
   set_time_limit(120s)
-  (piece, sheet) = page_with_words(seed)
+  (piece, sheet) = named_or_numbered_page(seed)
   melody = parse.parse(piece.text)
   (font, events) = (sheet.font, notation.notate(melody, piece.number_every))
   var done = 0

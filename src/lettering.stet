@@ -93,10 +93,10 @@ pub fn box(height: Int, character: u8) -> Rect {
   }.moved(0, -height)
 }
 
-// A word's ink, where row 0 is just under the baseline.
-pub fn bounds(height: Int, word: Str) -> Rect {
+// The ink of a name or a number, where row 0 is just under the baseline.
+pub fn bounds(height: Int, text: Str) -> Rect {
   var ink = Rect { left: 0, top: 0, right: 0, bottom: 0 }, x = 0
-  for character in word.bytes {
+  for character in text.bytes {
     ink = ink.union(box(height, character).moved(x, 0))
     x = ink.right + gap(height)
   }

@@ -108,7 +108,7 @@ test "any two characters differ, in as many pixels as half of a capital's uprigh
 }
 
 // Ink fills the image from side to side, in this many runs that are less than half a space apart.
-fn expect_one_word(staff: Staff, image: Canvas, size: Int) {
+fn expect_close_characters(staff: Staff, image: Canvas, size: Int) {
   area = image.bounds
   has_ink = List.filled_by(area.width(), column => {
     area.height().any_below(row => image.ink(area.left + column, area.top + row) > 0)
@@ -123,12 +123,12 @@ test "a name fills its bounds, with white between characters that's less than be
   staff = any_staff()
   var image = Canvas(bounds(name_height(staff), characters).moved(3, 5))
   Font(staff, has_letters: true).paint_name(characters, 3, 5, edit image)
-  expect_one_word(staff, image, characters.size)
+  expect_close_characters(staff, image, characters.size)
 }
 
 test "a number fills its bounds, with white between digits that's less than between numbers" {
   staff = any_staff()
   var image = Canvas(bounds(number_height(staff), "1234567890").moved(3, 5))
   Font(staff, has_digits: true).paint_number(1234567890, 3, 5, edit image)
-  expect_one_word(staff, image, 10)
+  expect_close_characters(staff, image, 10)
 }

@@ -9,23 +9,23 @@ fn number_column(staff: Staff, index: Int, start: Int) -> Int {
 
 // What's lacking to keep the last number clear of the next event's number, or of the staff's end.
 // `ends` has the events before that one, and its room runs from `start` up to `end`.
-fn lack_for_numbers(staff: Staff, line: [Event], ends: [Int], start: Int, end: Int) -> Lack? {
+fn number_shortfall(staff: Staff, line: [Event], ends: [Int], start: Int, end: Int) -> Shortfall? {
   index = ends.size
   if line[index].bar_number is not none {
     limit = number_column(staff, index, start) - staff.space
-    if overrun(staff, line[..index], ends, limit) is some(lack) { return lack }
+    if overrun(staff, line[..index], ends, limit) is some(found) { return found }
   }
 
   if index + 1 == line.size { overrun(staff, line, ends, end - 1) } else { none }
 }
 
 // What the events under the last of these numbers lack, if it runs past `limit`.
-fn overrun(staff: Staff, events: [Event], ends: [Int], limit: Int) -> Lack? {
+fn overrun(staff: Staff, events: [Event], ends: [Int], limit: Int) -> Shortfall? {
   for first, event in reverse events {
     bar = event.bar_number else continue
     x = number_column(staff, first, ends[..first].last() else 0)
     pixels = Numeral(staff, bar, x).bounds.right - limit
-    return if pixels > 0 { Lack { first, end: events.size, pixels } } else { none }
+    return if pixels > 0 { Shortfall { first, end: events.size, pixels } } else { none }
   }
 
   none

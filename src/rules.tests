@@ -62,7 +62,7 @@ pub fn numbered_page(seed: u32) -> (Piece, Page) {
   (piece, sheet)
 }
 
-pub fn page_with_words(seed: u32) -> (Piece, Page) {
+pub fn named_or_numbered_page(seed: u32) -> (Piece, Page) {
   if each(true, false) { named_page(seed) } else { numbered_page(seed) }
 }
 
@@ -70,7 +70,7 @@ pub fn any_page(seed: u32) -> (Piece, Page) {
   match each(0..3) {
     0 => made_up_page(seed)
     1 => tied_page(seed)
-    else => page_with_words(seed)
+    else => named_or_numbered_page(seed)
   }
 }
 

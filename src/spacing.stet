@@ -23,13 +23,13 @@ pub data Slot { start: Int, x: Int, end: Int }
 pub fn unstretched_width(font: Font, line: [Event]) -> Int {
   claim result >= bare_width_up_to(font, line, line.size)
 
-  if has_words(line) { spread(font, line, 0).width } else { bare_width(font, line) }
+  if is_bare(line) { bare_width(font, line) } else { spread(font, line, 0).width }
 }
 
 // Whether these events can be a line of this width, with their names and numbers.
 pub fn fits(font: Font, line: [Event], room: Int) -> Bool {
   bare_width(font, line) <= room
-    and (unstretched_width(font, line) <= room or fullest_row(font, line, room).width <= room)
+    and (unstretched_width(font, line) <= room or fullest_spread(font, line, room).width <= room)
 }
 
 // The width of a last line that has room to spare, whose notes are only stretched by a third.
@@ -55,9 +55,9 @@ pub fn fallback_line(font: Font, events: [Event]) -> LineSize {
 
     last = events[length - 2]
     if last.bar_line is not none or not has_later_name(last) { break }
-    row = spread(font, events[..length], 0)
-    if row.widths_so_far[length - 1] >= best.width { break }
-    if row.width < best.width { best = LineSize { length, width: row.width } }
+    tried = spread(font, events[..length], 0)
+    if tried.widths_so_far[length - 1] >= best.width { break }
+    if tried.width < best.width { best = LineSize { length, width: tried.width } }
   }
 
   best
@@ -84,13 +84,13 @@ pub fn line_length(font: Font, events: [Event], room: Int) -> Int {
   for kind in Break.all {
     for length in reverse 1..count + 1 {
       if length > count or break_after(events[length - 1]) != kind { continue }
-      if not has_words(events[..length]) { return length }
-      row = spread(font, events[..length], 0)
-      if row.width <= room { return length }
+      if is_bare(events[..length]) { return length }
+      tried = spread(font, events[..length], 0)
+      if tried.width <= room { return length }
 
       // Leave out the events that pushed the line past its room. If none did, it's only ending
       // here that takes too much, and a longer line may still fit.
-      fitting = row.widths_so_far.count(width => width <= room)
+      fitting = tried.widths_so_far.count(width => width <= room)
       if fitting < length {
         count = fitting
       } else if fits(font, events[..length], room) {
@@ -142,11 +142,11 @@ pub fn justify(font: Font, line: [Event], left: Int, right: Int) -> Layout {
   claim result.numerals.map(each => each.bar) == numbers_in(line)
   claim numeral.are_apart(font.staff, result.numerals, left, right)
 
-  var row = fullest_row(font, line, right - left)
-  slots = slots_for(font, line, row.extents, left, right)
-  row.stand_in_leftover(font.staff, line, right - left)
-  settle(font.staff, edit row.stands, right - left)
-  labels = checked_labels(font.staff, line, slots, row.stands, left, right)
+  var fullest = fullest_spread(font, line, right - left)
+  slots = slots_for(font, line, fullest.extents, left, right)
+  fullest.stand_in_leftover(font.staff, line, right - left)
+  settle(font.staff, edit fullest.stands, right - left)
+  labels = checked_labels(font.staff, line, slots, fullest.stands, left, right)
   Layout { slots, labels, numerals: checked_numerals(font.staff, line, slots, left, right) }
 }
 
