@@ -83,6 +83,13 @@ pub spec fn are_widened(font: Font, line: [Event], extents: [Extent]) -> Bool {
     and every index, each in extents { each.is_widened_from(extent(font, line, index)) }
 }
 
+// The events from `first` up to `end` have to grow by at least this many pixels between them.
+pub data Shortfall { first: Int, end: Int, pixels: Int }
+
+pub fn Shortfall.if_any(first: Int, end: Int, pixels: Int) -> Shortfall? {
+  if pixels > 0 { Shortfall { first, end, pixels } } else { none }
+}
+
 // Shares out pixels in proportion to the gaps.
 pub fn widen(edit extents: [Extent], pixels: Int) {
   require pixels >= 0

@@ -23,6 +23,11 @@ pub data Event {
   chords: List<Chord>,
 }
 
+// A rest that has a bar to itself stands in the middle of it.
+pub fn Event.is_silent_bar(self) -> Bool {
+  @position is none and @onset == 0 and @bar_line is not none
+}
+
 // Readers differ on whether an accidental also alters the same letter in other octaves.
 pub type Habit = own_octave | every_octave
 

@@ -24,8 +24,7 @@ fn overrun(staff: Staff, events: [Event], ends: [Int], limit: Int) -> Shortfall?
   for first, event in reverse events {
     bar = event.bar_number else continue
     x = number_column(staff, first, ends[..first].last() else 0)
-    pixels = Numeral(staff, bar, x).bounds.right - limit
-    return if pixels > 0 { Shortfall { first, end: events.size, pixels } } else { none }
+    return Shortfall.if_any(first, events.size, Numeral(staff, bar, x).bounds.right - limit)
   }
 
   none

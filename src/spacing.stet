@@ -4,11 +4,11 @@ part crowding, numbering
 import ./canvas { Rect }
 import ./font { Font }
 import ./label { Label, are_apart }
-import ./lettering
 import ./measuring {
-  Extent, accidental_room, are_widened, bar_line_width, bare_count_within, bare_width,
+  Extent, Shortfall, accidental_room, are_widened, bar_line_width, bare_count_within, bare_width,
   bare_width_up_to, dot_pitch, extent, total_width, undotted_width, widen,
 }
+import ./naming { Names, Span }
 import ./notation { BarNumber, Event }
 import ./numeral { Numeral }
 import ./staff { Staff }
@@ -103,11 +103,6 @@ pub fn line_length(font: Font, events: [Event], room: Int) -> Int {
   if fallback.width <= room { fallback.length } else { 0 }
 }
 
-// A rest that has a bar to itself stands in the middle of it.
-fn is_silent_bar(event: Event) -> Bool {
-  event.position is none and event.onset == 0 and event.bar_line is not none
-}
-
 // Whether the slot holds all that's drawn for the event, with white after it, and room for its
 // ties.
 pub spec fn has_room(font: Font, line: [Event], index: Int, slot: Slot) -> Bool {
@@ -142,11 +137,10 @@ pub fn justify(font: Font, line: [Event], left: Int, right: Int) -> Layout {
   claim result.numerals.map(each => each.bar) == numbers_in(line)
   claim numeral.are_apart(font.staff, result.numerals, left, right)
 
-  var fullest = fullest_spread(font, line, right - left)
+  fullest = fullest_spread(font, line, right - left)
   slots = slots_for(font, line, fullest.extents, left, right)
-  fullest.stand_in_leftover(font.staff, line, right - left)
-  settle(font.staff, edit fullest.stands, right - left)
-  labels = checked_labels(font.staff, line, slots, fullest.stands, left, right)
+  names = fullest.names.settle(font, line, fullest.extents, right - left)
+  labels = checked_labels(font.staff, line, slots, names, left, right)
   Layout { slots, labels, numerals: checked_numerals(font.staff, line, slots, left, right) }
 }
 
@@ -168,7 +162,7 @@ fn slots_for(font: Font, line: [Event], extents: [Extent], left: Int, right: Int
     prove total_width(extents[index..])
       == total_width(extents[index + 1..]) + each.lead + each.body + each.gap + each.bar_line
     end = if index + 1 == extents.size { right } else { start + each.total() }
-    x = if is_silent_bar(line[index]) {
+    x = if line[index].is_silent_bar() {
       (start + end - each.bar_line - each.body) / 2
     } else {
       start + each.lead
