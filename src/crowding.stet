@@ -47,8 +47,8 @@ fn spread(font: Font, line: [Event], stretch: Int) -> Spread {
     end = start + extents[index].total()
     span = Span(line, index, extents[index], start)
     names.place(span)
-    var lacking =
-      names.shortfall(line[index], span) else number_shortfall(font.staff, line, ends, start, end)
+    var lacking = names.shortfall(line[index], span)
+      else numbering.shortfall(font.staff, line, ends, start, end)
     if lacking is none {
       if widths_so_far.size == index { widths_so_far.push(max(end, names.reach())) }
 
@@ -101,53 +101,4 @@ fn stretch_to(font: Font, line: [Event], room: Int, measure: fn(Spread) -> Int) 
   }
 
   best
-}
-
-pub spec fn names_in(events: [Event]) -> [Text] {
-  events.flat_map(event => event.chords.map(chord => chord.name))
-}
-
-// Whether a name that begins in column `x` reads as starting with its event, or else is at least
-// three quarters as far through the event's room as its beat is.
-fn is_over(staff: Staff, event: Event, slot: Slot, delay: Int, x: Int) -> Bool {
-  onset = if event.is_silent_bar() { slot.start + staff.space } else { slot.x }
-  if delay == 0 { return x == onset }
-  end = slot.end - bar_line_width(staff, event.bar_line)
-  x < end and 4 * event.length.ticks() * (x - onset) >= 3 * delay * (end - onset)
-}
-
-// The search for room isn't proved, so this checks each name's place against the slots.
-fn checked_labels(
-  staff: Staff,
-  line: [Event],
-  slots: [Slot],
-  names: [Rect],
-  left: Int,
-  right: Int,
-) -> List<Label> {
-  claim result.map(label => label.name) == names_in(line)
-  claim are_apart(staff, result, left, right)
-
-  var labels = List<Label>()
-  for index, event in line {
-    invariant labels.map(label => label.name) == names_in(line[..index])
-
-    for chord in event.chords {
-      bounds = names[labels.size].moved(left, 0)
-      free = labels.last().map(last => last.bounds.right + staff.space) else left
-      if not is_over(staff, event, slots[index], chord.delay, bounds.left) {
-        panic("a name is over the place where it starts")
-      }
-
-      if bounds.left < max(left, free) or bounds.right >= right { panic("a name has room") }
-      labels.push(Label { name: chord.name, bounds })
-    }
-
-    if event.bar_line is not none and labels.last() is some(last) {
-      bar_line = slots[index].end - bar_line_width(staff, event.bar_line)
-      if last.bounds.right >= bar_line { panic("a name ends before its bar line") }
-    }
-  }
-
-  labels
 }

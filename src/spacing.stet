@@ -1,5 +1,5 @@
 // Breaks a melody into lines, and gives each note a whole-pixel column in its line.
-part crowding, numbering
+part crowding
 
 import ./canvas { Rect }
 import ./font { Font }
@@ -10,6 +10,7 @@ import ./measuring {
 }
 import ./naming { Names, Span }
 import ./notation { BarNumber, Event }
+import ./numbering
 import ./numeral { Numeral }
 import ./staff { Staff }
 import ./tie
@@ -175,4 +176,83 @@ fn slots_for(font: Font, line: [Event], extents: [Extent], left: Int, right: Int
   }
 
   slots
+}
+
+pub spec fn names_in(events: [Event]) -> [Text] {
+  events.flat_map(event => event.chords.map(chord => chord.name))
+}
+
+// Whether a name that begins in column `x` reads as starting with its event, or else is at least
+// three quarters as far through the event's room as its beat is.
+fn is_over(staff: Staff, event: Event, slot: Slot, delay: Int, x: Int) -> Bool {
+  onset = if event.is_silent_bar() { slot.start + staff.space } else { slot.x }
+  if delay == 0 { return x == onset }
+  end = slot.end - bar_line_width(staff, event.bar_line)
+  x < end and 4 * event.length.ticks() * (x - onset) >= 3 * delay * (end - onset)
+}
+
+// The search for room isn't proved, so this checks each name's place against the slots.
+fn checked_labels(
+  staff: Staff,
+  line: [Event],
+  slots: [Slot],
+  names: [Rect],
+  left: Int,
+  right: Int,
+) -> List<Label> {
+  claim result.map(label => label.name) == names_in(line)
+  claim are_apart(staff, result, left, right)
+
+  var labels = List<Label>()
+  for index, event in line {
+    invariant labels.map(label => label.name) == names_in(line[..index])
+
+    for chord in event.chords {
+      bounds = names[labels.size].moved(left, 0)
+      free = labels.last().map(last => last.bounds.right + staff.space) else left
+      if not is_over(staff, event, slots[index], chord.delay, bounds.left) {
+        panic("a name is over the place where it starts")
+      }
+
+      if bounds.left < max(left, free) or bounds.right >= right { panic("a name has room") }
+      labels.push(Label { name: chord.name, bounds })
+    }
+
+    if event.bar_line is not none and labels.last() is some(last) {
+      bar_line = slots[index].end - bar_line_width(staff, event.bar_line)
+      if last.bounds.right >= bar_line { panic("a name ends before its bar line") }
+    }
+  }
+
+  labels
+}
+
+pub spec fn numbers_in(events: [Event]) -> [BarNumber] {
+  events.filter_map(event => event.bar_number)
+}
+
+// The search for room isn't proved, so this checks that each number has some.
+fn checked_numerals(
+  staff: Staff,
+  line: [Event],
+  slots: [Slot],
+  left: Int,
+  right: Int,
+) -> List<Numeral> {
+  claim result.map(each => each.bar) == numbers_in(line)
+  claim numeral.are_apart(staff, result, left, right)
+
+  var numerals = List<Numeral>()
+  for index, event in line {
+    bar = event.bar_number else continue
+    next = Numeral(staff, bar, numbering.column(staff, index, slots[index].start))
+    free = numerals.last().map(last => last.bounds.right + staff.space) else left
+    if next.bounds.left < max(left, free) or next.bounds.right >= right {
+      panic("a number has room")
+    }
+
+    numerals.push(next)
+  }
+
+  numerals
 }
