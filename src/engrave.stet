@@ -2,6 +2,7 @@
 import ./beam { Beam, Segment, Stem }
 import ./canvas { Canvas, Rect }
 import ./drawing { Drawing, are_in_order, has_stem, pair_up, signs, signs_for }
+import ./fitting
 import ./font { Font, Symbol }
 import ./glyphs { Glyph }
 import ./heading { Heading }
@@ -39,7 +40,7 @@ pub fn engrave(
   left: Int,
   right: Int,
 ) -> Drawing {
-  proved require spacing.fits(font, line, right - heading.end)
+  proved require fitting.fits(font, line, right - heading.end)
   proved require line.size > 0 and (arriving_tie is none or line[0].ends_tie)
   claim signs(result.marks()) == line.flat_map(event => signs_for(font.staff, event))
   claim are_in_order(font, result.marks(), heading.end, right)

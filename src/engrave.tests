@@ -281,7 +281,7 @@ test "beams follow the beats, and a line ends at the best break that it has" (se
       events = notation.notate(melody, piece.number_every)
       start = Heading(sheet.font, melody.signature, sheet.font.staff.space, done == 0).end
       expect piece.names.any(name => name.note == at and name.delay > 0)
-      expect spacing.unstretched_width(sheet.font, events[done..at + 1])
+      expect fitting.unstretched_width(sheet.font, events[done..at + 1])
         > line.lines[0].right - start
     }
 

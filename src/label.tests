@@ -2,6 +2,7 @@
 import random
 import ./composer
 import ./drawing { Drawing }
+import ./fitting
 import ./font { Font, Symbol }
 import ./heading { Heading }
 import ./lettering
@@ -9,7 +10,6 @@ import ./notation { Event }
 import ./page { Page }
 import ./parse
 import ./rules { layer, named_or_numbered_page }
-import ./spacing
 
 pub fn is_note(symbol: Symbol) -> Bool {
   symbol.glyph.name.cut_last('_').1 is some("head" | "rest")
@@ -180,7 +180,7 @@ test "a melody is drawn at any width that some way of breaking its lines would f
   for end in 1..=events.size {
     ways = List.filled_by(end, first => {
       start = Heading(font, melody.signature, margin, first == 0).end
-      max(widths[first], start + spacing.unstretched_width(font, events[first..end]) + margin)
+      max(widths[first], start + fitting.unstretched_width(font, events[first..end]) + margin)
     })
 
     widths.push(ways.min() else panic("there's a way"))
@@ -207,7 +207,7 @@ test "a line ends early only if the next bar, beam or note wouldn't fit with all
     end = done + line.symbols.count(is_note)
     for longer in end + 1..=events.size {
       is_as_good = break_rank(events[longer - 1]) >= break_rank(events[end - 1])
-      expect not is_as_good or spacing.unstretched_width(font, events[done..longer]) > room
+      expect not is_as_good or fitting.unstretched_width(font, events[done..longer]) > room
     }
 
     done = end

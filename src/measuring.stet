@@ -108,6 +108,16 @@ pub fn widen(edit extents: [Extent], pixels: Int) {
   }
 }
 
+// The line's extents, with `stretch` shared among their gaps.
+pub fn stretched_extents(font: Font, line: [Event], stretch: Int) -> List<Extent> {
+  require stretch >= 0
+  claim are_widened(font, line, result)
+
+  var extents = List.filled_by(line.size, index => extent(font, line, index))
+  if stretch > 0 { widen(edit extents, stretch) }
+  extents
+}
+
 // What `bare_width` means, for just the first `count` events of the line.
 pub spec fn bare_width_up_to(font: Font, line: [Event], count: Int) -> Int {
   range_list(0, min(count, line.size)).sum(index => extent(font, line, index).total())

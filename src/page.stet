@@ -2,6 +2,7 @@
 import ./canvas { Canvas }
 import ./drawing { Drawing, are_in_order, signs, signs_for }
 import ./engrave
+import ./fitting
 import ./font { Font }
 import ./heading { Heading }
 import ./label
@@ -106,7 +107,7 @@ fn wrap(font: Font, melody: Melody, width: Width, number_every: NumberEvery?) ->
     prove events[..done + line.size] == events[..done] + line
     done += line.size
 
-    used = if done == events.size { min(room, spacing.last_line_width(font, line)) } else { room }
+    used = if done == events.size { min(room, fitting.last_line_width(font, line)) } else { room }
     arriving_tie = lines.last()?.leaving_tie
     lines.push(engrave.engrave(font, heading, line, arriving_tie, margin, heading.end + used))
   }
@@ -121,7 +122,7 @@ fn width_to_ask_for(font: Font, events: [Event], first: Int, later: Int) -> Int 
   var needed = 0
   for index in 0..events.size {
     taken = if index == 0 { first } else { later }
-    needed = max(needed, taken + spacing.fallback_line(font, events[index..]).width)
+    needed = max(needed, taken + fitting.fallback_line(font, events[index..]).width)
   }
 
   // A stretched line can fit where a tight one doesn't, so a little less may do.

@@ -1,14 +1,12 @@
 // Breaks a melody into lines, and gives each note a whole-pixel column in its line.
-part crowding
-
 import ./canvas { Rect }
+import ./fitting { fits }
 import ./font { Font }
 import ./label { Label, are_apart }
 import ./measuring {
-  Extent, Shortfall, accidental_room, are_widened, bar_line_width, bare_count_within, bare_width,
-  bare_width_up_to, dot_pitch, extent, total_width, undotted_width, widen,
+  Extent, accidental_room, are_widened, bar_line_width, bare_count_within, bare_width_up_to,
+  dot_pitch, extent, total_width, undotted_width,
 }
-import ./naming { Names, Span }
 import ./notation { BarNumber, Event }
 import ./numbering
 import ./numeral { Numeral }
@@ -18,51 +16,6 @@ import ./tie
 // An event's columns: where its room starts, where its notehead or rest does, and where its room
 // ends.
 pub data Slot { start: Int, x: Int, end: Int }
-
-// The width of these events as a line of their own, with their names and numbers but no stretch.
-// A line may fit in a little less than this, since stretch can bring its names into proportion.
-pub fn unstretched_width(font: Font, line: [Event]) -> Int {
-  claim result >= bare_width_up_to(font, line, line.size)
-
-  if is_bare(line) { bare_width(font, line) } else { spread(font, line, 0).width }
-}
-
-// Whether these events can be a line of this width, with their names and numbers.
-pub fn fits(font: Font, line: [Event], room: Int) -> Bool {
-  bare_width(font, line) <= room
-    and (unstretched_width(font, line) <= room or fullest_spread(font, line, room).width <= room)
-}
-
-// The width of a last line that has room to spare, whose notes are only stretched by a third.
-pub fn last_line_width(font: Font, line: [Event]) -> Int {
-  max(unstretched_width(font, line), spread(font, line, bare_width(font, line) / 3).width)
-}
-
-pub data LineSize { length: Int, width: Int }
-
-// The line to try when no usual one fits, which is the narrowest that begins with these events.
-// That's mostly the first alone, but a name that starts partway through it may need less width if
-// it can reach over the next ones.
-pub fn fallback_line(font: Font, events: [Event]) -> LineSize {
-  require events.size > 0
-  claim 1 <= result.length <= events.size
-  claim unstretched_width(font, events[..result.length]) == result.width
-  claim bare_width_up_to(font, events[..result.length], result.length) <= result.width
-
-  var best = LineSize { length: 1, width: unstretched_width(font, events[..1]) }
-  for length in 2..events.size + 1 {
-    invariant 1 <= best.length <= events.size
-    invariant unstretched_width(font, events[..best.length]) == best.width
-
-    last = events[length - 2]
-    if last.bar_line is not none or not has_later_name(last) { break }
-    tried = spread(font, events[..length], 0)
-    if tried.widths_so_far[length - 1] >= best.width { break }
-    if tried.width < best.width { best = LineSize { length, width: tried.width } }
-  }
-
-  best
-}
 
 // Where a line can end, from the best place to the worst.
 type Break = at_bar_line | between_beams | inside_beam
@@ -79,28 +32,23 @@ pub fn line_length(font: Font, events: [Event], room: Int) -> Int {
   claim if result > 0 { bare_width_up_to(font, events[..result], result) <= room }
 
   claim if result > 0 { fits(font, events[..result], room) }
-  claim if fallback_line(font, events) returns fallback { fallback.width > room or result > 0 }
+  claim if fitting.fallback_line(font, events) returns fallback {
+    fallback.width > room or result > 0
+  }
 
   var count = bare_count_within(font, events, room)
   for kind in Break.all {
     for length in reverse 1..count + 1 {
       if length > count or break_after(events[length - 1]) != kind { continue }
-      if is_bare(events[..length]) { return length }
-      tried = spread(font, events[..length], 0)
-      if tried.width <= room { return length }
-
-      // Leave out the events that pushed the line past its room. If none did, it's only ending
-      // here that takes too much, and a longer line may still fit.
-      fitting = tried.widths_so_far.count(width => width <= room)
-      if fitting < length {
-        count = fitting
-      } else if fits(font, events[..length], room) {
-        return length
+      match fitting.judge(font, events[..length], room) {
+        :fits => return length
+        :overflows_after(fewer) => count = fewer
+        :cannot_close => {}
       }
     }
   }
 
-  fallback = fallback_line(font, events)
+  fallback = fitting.fallback_line(font, events)
   if fallback.width <= room { fallback.length } else { 0 }
 }
 
@@ -138,7 +86,7 @@ pub fn justify(font: Font, line: [Event], left: Int, right: Int) -> Layout {
   claim result.numerals.map(each => each.bar) == numbers_in(line)
   claim numeral.are_apart(font.staff, result.numerals, left, right)
 
-  fullest = fullest_spread(font, line, right - left)
+  fullest = fitting.fullest_spread(font, line, right - left)
   slots = slots_for(font, line, fullest.extents, left, right)
   names = fullest.names.settle(font, line, fullest.extents, right - left)
   labels = checked_labels(font.staff, line, slots, names, left, right)

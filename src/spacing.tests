@@ -1,3 +1,5 @@
+import ./fitting { fallback_line, unstretched_width }
+import ./measuring { bare_width }
 import ./parse
 
 fn events_of(text: Str) -> List<Event> { notation.notate(parse.parse(text)) }
