@@ -1,4 +1,5 @@
 // Wraps a melody to the screen's width, and paints it one line at a time.
+import ./breaking
 import ./canvas { Canvas }
 import ./drawing { Drawing, are_in_order, signs, signs_for }
 import ./engrave
@@ -96,10 +97,15 @@ fn wrap(font: Font, melody: Melody, width: Width, number_every: NumberEvery?) ->
 
     heading = if done == 0 { first_heading } else { later_heading }
     room = width - margin - heading.end
-    length = spacing.line_length(font, events[done..], room)
+    length = breaking.line_length(font, events[done..], room)
     if length == 0 {
       fail LayoutError.too_narrow(
-        width_to_ask_for(font, events, first_heading.end + margin, later_heading.end + margin)
+        breaking.width_to_ask_for(
+          font,
+          events,
+          first_heading.end + margin,
+          later_heading.end + margin,
+        )
       )
     }
 
@@ -113,34 +119,6 @@ fn wrap(font: Font, melody: Melody, width: Width, number_every: NumberEvery?) ->
   }
 
   lines
-}
-
-// The least width from which every page has room for these events. The margins and the heading take
-// `first` columns of the first line, and `later` of the others.
-fn width_to_ask_for(font: Font, events: [Event], first: Int, later: Int) -> Int {
-  // If each event can begin a line that fits, then no line can come out empty.
-  var needed = 0
-  for index in 0..events.size {
-    taken = if index == 0 { first } else { later }
-    needed = max(needed, taken + fitting.fallback_line(font, events[index..]).width)
-  }
-
-  // A stretched line can fit where a tight one doesn't, so a little less may do.
-  while can_wrap(font, events, needed - 1 - first, needed - 1 - later) { needed -= 1 }
-
-  needed
-}
-
-fn can_wrap(font: Font, events: [Event], first_room: Int, later_room: Int) -> Bool {
-  var done = 0
-  while done < events.size {
-    length =
-      spacing.line_length(font, events[done..], if done == 0 { first_room } else { later_room })
-    if length == 0 { return false }
-    done += length
-  }
-
-  true
 }
 
 pub fn Page.paint(self, line: Drawing) -> Canvas {

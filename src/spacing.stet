@@ -1,11 +1,11 @@
-// Breaks a melody into lines, and gives each note a whole-pixel column in its line.
+// Gives each note, name and number of a line its whole-pixel column.
 import ./canvas { Rect }
 import ./fitting { fits }
 import ./font { Font }
 import ./label { Label, are_apart }
 import ./measuring {
-  Extent, accidental_room, are_widened, bar_line_width, bare_count_within, bare_width_up_to,
-  dot_pitch, extent, total_width, undotted_width,
+  Extent, accidental_room, are_widened, bar_line_width, dot_pitch, extent, total_width,
+  undotted_width,
 }
 import ./notation { BarNumber, Event }
 import ./numbering
@@ -16,41 +16,6 @@ import ./tie
 // An event's columns: where its room starts, where its notehead or rest does, and where its room
 // ends.
 pub data Slot { start: Int, x: Int, end: Int }
-
-// Where a line can end, from the best place to the worst.
-type Break = at_bar_line | between_beams | inside_beam
-
-fn break_after(event: Event) -> Break {
-  if event.bar_line is not none { return :at_bar_line }
-  if event.is_beamed_to_next { :inside_beam } else { :between_beams }
-}
-
-// How many events go on the next line, which is 0 if no line fits.
-pub fn line_length(font: Font, events: [Event], room: Int) -> Int {
-  require events.size > 0
-  claim 0 <= result <= events.size
-  claim if result > 0 { bare_width_up_to(font, events[..result], result) <= room }
-
-  claim if result > 0 { fits(font, events[..result], room) }
-  claim if fitting.fallback_line(font, events) returns fallback {
-    fallback.width > room or result > 0
-  }
-
-  var count = bare_count_within(font, events, room)
-  for kind in Break.all {
-    for length in reverse 1..count + 1 {
-      if length > count or break_after(events[length - 1]) != kind { continue }
-      match fitting.judge(font, events[..length], room) {
-        :fits => return length
-        :overflows_after(fewer) => count = fewer
-        :cannot_close => {}
-      }
-    }
-  }
-
-  fallback = fitting.fallback_line(font, events)
-  if fallback.width <= room { fallback.length } else { 0 }
-}
 
 // Whether the slot holds all that's drawn for the event, with white after it, and room for its
 // ties.

@@ -1,16 +1,7 @@
-import ./fitting { fallback_line, unstretched_width }
-import ./measuring { bare_width }
+import ./fitting { unstretched_width }
 import ./parse
 
-fn events_of(text: Str) -> List<Event> { notation.notate(parse.parse(text)) }
-
-test "a line ends at the last bar line that fits, and splits a bar only if none does" {
-  font = Font(Staff { space: 6 })
-  events = events_of("G4 A4 B4 C5 | G4 A4 B4 C5 | G4/1")
-  (one_bar, two_bars) = (bare_width(font, events[..4]), bare_width(font, events[..8]))
-  rooms = [5, one_bar - 1, one_bar, two_bars - 1, two_bars, 1000]
-  expect rooms.map(room => line_length(font, events, room)) == [0, 3, 4, 4, 8, 9]
-}
+pub fn events_of(text: Str) -> List<Event> { notation.notate(parse.parse(text)) }
 
 test "a stretched line ends exactly at the margin, with equal notes evenly spaced" {
   font = Font(Staff { space: 6 })
@@ -22,13 +13,6 @@ test "a stretched line ends exactly at the margin, with equal notes evenly space
     expect steps[3] - steps[0] <= 1
     expect right - slots[4].x > steps[3]
   }
-}
-
-test "a beam is only split if it's wider than the line" {
-  font = Font(Staff { space: 6 })
-  events = events_of("G4/16 A4 B4 C5 G4 A4 B4 C5")
-  expect line_length(font, events, bare_width(font, events[..7])) == 4
-  expect line_length(font, events, bare_width(font, events[..3])) == 3
 }
 
 test "a rest that fills its bar is centered" {
@@ -103,27 +87,8 @@ test "a crowded name gives up a quarter of its distance from either end, and no 
   expect kept == (3 * span * share).ceil_div(32)
 }
 
-test "a line ends at the last bar line that fits with its names, or else the last note" {
-  font = Font(Staff { space: 6 })
-  events = events_of("G4 A4 [Cmaj7(#11)] B4 C5 | [Dm7b5/Ab] G4 A4 B4 [G7sus4] C5 | G4/1")
-  for (length, shorter) in [(3, 2), (4, 3), (8, 4), (9, 8)] {
-    room = unstretched_width(font, events[..length])
-    expect line_length(font, events, room) == length
-    expect line_length(font, events, room - 1) == shorter
-  }
-}
-
-test "a note whose name can't end a line takes the next notes along, even from inside a beam" {
-  font = Font(Staff { space: 6 })
-  events = events_of("time 12/8 [Bbmaj7(#11)@6] G4/2. A4/8 B4 C5 D5/4.")
-  fallback = fallback_line(font, events)
-  expect fallback.length == 2 and fallback.width < unstretched_width(font, events[..1])
-  expect line_length(font, events, fallback.width - 1) == 0
-  expect line_length(font, events, fallback.width) >= 2
-}
-
 // The events of a melody from one bar on, where every bar is a single note.
-fn numbered_from(bar: Int, text: Str, number_every: notation.NumberEvery) -> List<Event> {
+pub fn numbered_from(bar: Int, text: Str, number_every: notation.NumberEvery) -> List<Event> {
   notation.notate(parse.parse(text), number_every).split_off(bar - 1)
 }
 
@@ -136,7 +101,7 @@ fn unnumbered(line: [Event]) -> List<Event> {
   line.map(event => Event { ..event, bar_number: none })
 }
 
-fn narrow_bars(count: Int) -> Text { "time 1/32 " + "B4/32 ".repeat(count) }
+pub fn narrow_bars(count: Int) -> Text { "time 1/32 " + "B4/32 ".repeat(count) }
 
 test "a number begins at its bar line or at the line's start, and moves no note if it has room" {
   line = numbered_from(1, "C4/4 | C4/2 D4 | r/1 | C4/8", 1)[1..]
@@ -159,14 +124,4 @@ test "narrow bars are widened until their numbers are a space apart, and inside 
     layout.numerals.map(each => each.bounds)[..] else panic("there are three")
   expect (second.left - first.right, third.left - second.right) == (4, 4)
   expect third.right == layout.slots[2].end - 1
-}
-
-test "a line ends at the last bar line that fits with its numbers" {
-  font = Font(Staff { space: 4 })
-  events = numbered_from(1001, narrow_bars(1006), each(1, 2))
-  for length in 1..=6 {
-    room = unstretched_width(font, events[..length])
-    expect line_length(font, events, room) == length
-    expect line_length(font, events, room - 1) == length - 1
-  }
 }
