@@ -1,5 +1,5 @@
 // Chooses where each line of a melody ends, and what width to ask for if one can't.
-import ./fitting { fallback_line, fits }
+import ./fitting { fallback_line, fits, unstretched_width }
 import ./font { Font }
 import ./measuring { bare_count_within, bare_width_up_to }
 import ./notation { Event }
@@ -17,9 +17,11 @@ pub fn line_length(font: Font, events: [Event], room: Int) -> Int {
   require events.size > 0
   claim 0 <= result <= events.size
   claim if result > 0 { bare_width_up_to(font, events[..result], result) <= room }
-
   claim if result > 0 { fits(font, events[..result], room) }
   claim if fallback_line(font, events) returns fallback { fallback.width > room or result > 0 }
+
+  // A line is found whenever the first event fits alone.
+  claim if unstretched_width(font, events[..1]) returns alone { alone > room or result > 0 }
 
   var count = bare_count_within(font, events, room)
   for kind in Break.all {

@@ -1,4 +1,3 @@
-import ./fitting { unstretched_width }
 import ./measuring { bare_width }
 import ./spacing { events_of, narrow_bars, numbered_from }
 import ./staff { Staff }

@@ -17,10 +17,12 @@ pub type OpenLine {
   width_after: List<Int> = [],
 }
   claim are_widened(@font, @events, @extents)
+  claim @width_after.size <= @events.size
 
 // Shares `stretch` among all of the gaps, and then widens those that are still too narrow.
 pub fn OpenLine.new(font: Font, events: [Event], stretch: Int) -> OpenLine {
   require stretch >= 0
+  claim identical(result.font, font) and identical(result.events, events)
 
   extents = measuring.stretched_extents(font, events, stretch)
   var line = OpenLine { font, events, extents, names: Names(font.staff, events) }

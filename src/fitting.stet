@@ -30,6 +30,10 @@ fn ends_under_later_name(line: [Event]) -> Bool {
 }
 
 fn close(take open: OpenLine) -> Spread {
+  claim are_widened((old open).font, (old open).events, result.extents)
+  claim total_width(result.extents) <= result.width
+  claim bare_width_up_to((old open).font, (old open).events, (old open).events.size) <= result.width
+
   while ends_under_later_name(open.events) and open.overhang() > 0 {
     open.widen_last(open.overhang())
   }
@@ -44,8 +48,8 @@ fn spread(font: Font, line: [Event], stretch: Int) -> Spread {
   claim are_widened(font, line, result.extents)
   claim total_width(result.extents) <= result.width
   claim bare_width_up_to(font, line, line.size) <= result.width
-  claim if stretch == 0 and is_bare(line) {
-    result.width == bare_width_up_to(font, line, line.size)
+  claim if is_bare(line) {
+    result.width <= bare_width_up_to(font, line, line.size) + stretch
   }
 
   if not is_bare(line) { return close(OpenLine(font, line, stretch)) }
@@ -88,8 +92,12 @@ pub fn fullest_spread(font: Font, line: [Event], room: Int) -> Spread {
 
 // Searches below `too_much` for the most stretch that still fits, or else gives 0.
 fn most_stretch(too_much: Int, still_fits: fn(Int) -> Bool) -> Int {
+  claim result == 0 or still_fits(result)
+
   var low = 0, high = too_much
   while high - low > 1 {
+    invariant low == 0 or still_fits(low)
+
     middle = (low + high) / 2
     if still_fits(middle) { low = middle } else { high = middle }
   }
@@ -105,13 +113,14 @@ pub fn fits(font: Font, line: [Event], room: Int) -> Bool {
 
 pub type Fit =
   | fits
-  | overflows_after(Int)  // The events after this many pushed the line past its room.
-  | cannot_close          // Only ending here takes too much, so a longer line may still fit.
+  | overflows_after(Size)  // The events after this many pushed the line past its room.
+  | cannot_close           // Only ending here takes too much, so a longer line may still fit.
 
 // Judges a line whose events would fit in `room` without their names and numbers.
 pub fn judge(font: Font, line: [Event], room: Int) -> Fit {
   proved require bare_width_up_to(font, line, line.size) <= room
   claim if result == :fits { fits(font, line, room) }
+  claim if result is :overflows_after(count) { count <= line.size }
 
   if is_bare(line) { return :fits }
   open = OpenLine(font, line, 0)
@@ -127,12 +136,15 @@ pub fn fallback_line(font: Font, events: [Event]) -> LineSize {
   require events.size > 0
   claim 1 <= result.length <= events.size
   claim unstretched_width(font, events[..result.length]) == result.width
+  claim result.width <= unstretched_width(font, events[..1])
   claim bare_width_up_to(font, events[..result.length], result.length) <= result.width
 
   var best = LineSize { length: 1, width: unstretched_width(font, events[..1]) }
   for length in 2..events.size + 1 {
     invariant 1 <= best.length <= events.size
     invariant unstretched_width(font, events[..best.length]) == best.width
+    invariant bare_width_up_to(font, events[..best.length], best.length) <= best.width
+    invariant best.width <= unstretched_width(font, events[..1])
 
     if not ends_under_later_name(events[..length - 1]) { break }
     open = OpenLine(font, events[..length], 0)

@@ -95,10 +95,12 @@ pub fn widen(edit extents: [Extent], pixels: Int) {
   require pixels >= 0
   proved require every each in extents { each.gap > 0 }
   claim every index, each in extents { each.is_widened_from((old extents)[index]) }
+  claim total_width(extents) <= total_width(old extents) + pixels
 
   var spare = pixels, gaps_left = extents.sum(each => each.gap)
   for index in 0..extents.size {
     invariant spare >= 0 and gaps_left == (old extents)[index..].sum(rest => rest.gap)
+    invariant total_width(extents) + spare == total_width(old extents) + pixels
 
     edit each = extents[index]
     stretch = spare * each.gap / gaps_left
@@ -112,6 +114,7 @@ pub fn widen(edit extents: [Extent], pixels: Int) {
 pub fn stretched_extents(font: Font, line: [Event], stretch: Int) -> List<Extent> {
   require stretch >= 0
   claim are_widened(font, line, result)
+  claim total_width(result) <= bare_width_up_to(font, line, line.size) + stretch
 
   var extents = List.filled_by(line.size, index => extent(font, line, index))
   if stretch > 0 { widen(edit extents, stretch) }
