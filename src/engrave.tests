@@ -1,13 +1,11 @@
 // The conventions in NOTES.md for dots, rests, stems, flags, beams and bar lines.
 import random
 import ./composer { Piece, Written }
+import ./looking { is_flag, is_head, is_head_or_rest, is_rest, layer }
 import ./notation
 import ./page { Page }
 import ./parse
-import ./rules { any_page, layer }
-
-fn is_head(symbol: Symbol) -> Bool { symbol.glyph.name.ends_with("_head") }
-fn is_rest(symbol: Symbol) -> Bool { symbol.glyph.name.ends_with("_rest") }
+import ./rules { any_page }
 
 // Counts lines and spaces from the top line down to the middle of a box.
 fn steps_down(staff: Staff, box: Rect) -> Int {
@@ -18,7 +16,7 @@ test "a dot is in its note's space, or in the space above its note's line" (seed
   (_, sheet) = any_page(seed)
   staff = sheet.font.staff
   for line in sheet.lines {
-    notes = line.symbols.filter(symbol => is_head(symbol) or is_rest(symbol))
+    notes = line.symbols.filter(is_head_or_rest)
     for dot in line.symbols.filter(symbol => symbol.glyph == :dot) {
       note = notes.last_where(note => note.x < dot.x) else panic("a dot follows a note")
       steps = if is_rest(note) { 4 } else { steps_down(staff, sheet.font.bounds(note)) }
@@ -130,8 +128,7 @@ test "flags hang from the tip of their stem toward its note, a space apart" {
   space = each(4..=12)
   (sheet, line) = only_line("G4/8 r G4/16 r G4/32 r D5/8 r D5/16 r D5/32", space)
   for index, note in stem_groups(sheet, line).flatten() {
-    flags =
-      line.symbols.filter(flag => flag.glyph.name.contains("flag") and flag.x == note.stem.left)
+    flags = line.symbols.filter(flag => is_flag(flag) and flag.x == note.stem.left)
     expect flags.size == 1 + index % 3
     for number, flag in flags {
       box = sheet.font.bounds(flag)
@@ -163,7 +160,7 @@ test "no flag touches its notehead, at any pitch or size" {
   sheet = Page(parse.parse(text), Staff { space }, 100 * space)
   for line in sheet.lines {
     heads = line.symbols.filter(is_head).map(head => sheet.font.bounds(head))
-    for flag in line.symbols.filter(symbol => symbol.glyph.name.contains("flag")) {
+    for flag in line.symbols.filter(is_flag) {
       expect heads.all(head => head.is_apart_from(sheet.font.bounds(flag)))
     }
   }
@@ -261,7 +258,7 @@ test "beams follow the beats, and a line ends at the best break that it has" (se
   joins = expected_joins(piece)
   var done = 0
   for line in sheet.lines {
-    notes = line.symbols.filter(symbol => is_head(symbol) or is_rest(symbol))
+    notes = line.symbols.filter(is_head_or_rest)
     for at in 0..notes.size - 1 {
       (left, right) = (sheet.font.bounds(notes[at]), sheet.font.bounds(notes[at + 1]))
       is_joined = line.beams.any(bar => bar.left < left.right and right.left < bar.right)

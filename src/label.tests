@@ -3,63 +3,14 @@ import random
 import ./composer
 import ./drawing { Drawing }
 import ./fitting
-import ./font { Font, Symbol }
+import ./font { Font }
 import ./heading { Heading }
 import ./lettering
+import ./looking { added_ink, ink_in, is_head_or_rest, layer, recognize }
 import ./notation { Event }
 import ./page { Page }
 import ./parse
-import ./rules { layer, named_or_numbered_page }
-
-pub fn is_note(symbol: Symbol) -> Bool {
-  symbol.glyph.name.cut_last('_').1 is some("head" | "rest")
-}
-
-// The smallest box that holds all of the ink in an area.
-pub fn ink_in(image: Canvas, area: Rect) -> Rect? {
-  var found: Rect? = none
-  for y in area.top..area.bottom {
-    for x in area.left..area.right {
-      pixel = Rect { left: x, top: y, right: x + 1, bottom: y + 1 }
-      if image.ink(x, y) > 0 { found = (found else pixel).union(pixel) }
-    }
-  }
-
-  found
-}
-
-// The ink that the finished strip has beyond these parts, and a box for each run of its columns.
-pub fn added_ink(sheet: Page, line: Drawing, parts: Drawing) -> (Canvas, List<Rect>) {
-  (strip, music) = (sheet.paint(line), layer(sheet, line, parts))
-  var added = Canvas(strip.bounds), columns = List<Rect>()
-  for x in 0..sheet.width {
-    for y in strip.bounds.top..0 {
-      if music.ink(x, y) == 0 { added.darken(x, y, strip.ink(x, y)) }
-    }
-
-    column =
-      ink_in(added, Rect { left: x, top: strip.bounds.top, right: x + 1, bottom: 0 }) else continue
-    if edit columns.last() is some(last) and last.right == x {
-      last = last.union(column)
-    } else {
-      columns.push(column)
-    }
-  }
-
-  (added, columns)
-}
-
-// Which of the shapes this ink is, when it stands on the baseline.
-pub fn recognize(shapes: [Canvas], strip: Canvas, box: Rect, baseline: Int) -> Int {
-  var seen = List<u8>()
-  for y in box.top..box.bottom {
-    for x in box.left..box.right { seen.push(strip.ink(x, y)) }
-  }
-
-  place = box.moved(-box.left, -baseline)
-  shapes.find_where(shape => shape.bounds == place and shape.pixels == seen)
-    else panic("the ink is one character")
-}
+import ./rules { named_or_numbered_page }
 
 // Reads each line's names from the finished strip, given only where the music's own ink is. White
 // columns part the characters, and a space of them parts the names.
@@ -96,7 +47,7 @@ test "every name reads back over the place where it starts, and ends before its 
   for index, seen in read_names(sheet) {
     line = sheet.lines[index]
     heading = Heading(sheet.font, signature, space, index == 0)
-    notes = line.symbols.filter(is_note)
+    notes = line.symbols.filter(is_head_or_rest)
     bar_lines = line.lines.filter(rect => rect.height() > rect.width())
     written = piece.names.filter(name => done <= name.note < done + notes.size)
     expect seen.map(label => label.name) == written.map(name => name.text)
@@ -204,7 +155,7 @@ test "a line ends early only if the next bar, beam or note wouldn't fit with all
   for line in sheet.lines {
     heading = Heading(font, melody.signature, font.staff.space, done == 0)
     room = sheet.width - font.staff.space - heading.end
-    end = done + line.symbols.count(is_note)
+    end = done + line.symbols.count(is_head_or_rest)
     for longer in end + 1..=events.size {
       is_as_good = break_rank(events[longer - 1]) >= break_rank(events[end - 1])
       expect not is_as_good or fitting.unstretched_width(font, events[done..longer]) > room

@@ -3,11 +3,11 @@ import random
 import ./composer
 import ./drawing { Drawing }
 import ./heading { Heading }
-import ./label { added_ink, ink_in, is_note, recognize }
+import ./looking { added_ink, ink_in, is_head_or_rest, layer, recognize }
 import ./music { Signature }
 import ./page { Page }
 import ./parse
-import ./rules { layer, numbered_page }
+import ./rules { numbered_page }
 
 // Reads each line's numbers from the finished strip, given only where the other ink is. White
 // columns part the digits, and a space of them parts the numbers.
@@ -40,7 +40,7 @@ fn expect_true_numbers(sheet: Page, signature: Signature, has_pickup: Bool, step
     bar_lines = line.lines.filter(rect => rect.height() > rect.width())
     var opening = Heading(sheet.font, signature, sheet.font.staff.space, index == 0).end
     var expected = List<(Int, Int)>()
-    notes = line.symbols.filter(is_note)
+    notes = line.symbols.filter(is_head_or_rest)
     for at, note in notes {
       if is_bar_new and bar > 0 and bar % step == 1 % step { expected.push((bar, opening)) }
       next = notes.get(at + 1)?.x else sheet.width

@@ -1,4 +1,5 @@
 import ./canvas { Rect }
+import ./looking { is_head_or_rest }
 import ./measuring
 import ./parse
 import ./staff { Direction, StaffHeight }
@@ -71,9 +72,7 @@ test "a tie that isn't split is one curve" {
 
 // The boxes of a line's noteheads and rests.
 fn Page.notes_on(self, line: Drawing) -> List<Rect> {
-  line.symbols
-    .filter(symbol => symbol.glyph.name.ends_with("_head") or symbol.glyph.name.ends_with("_rest"))
-    .map(symbol => @font.bounds(symbol))
+  line.symbols.filter(is_head_or_rest).map(symbol => @font.bounds(symbol))
 }
 
 fn Drawing.names(self) -> Text { @labels.map(each => each.name).join(" ") }

@@ -4,8 +4,9 @@ import ./canvas { Canvas, Rect }
 import ./composer { Written }
 import ./drawing { Drawing }
 import ./font { Symbol }
+import ./looking { is_flag, is_head, layer }
 import ./page { Page }
-import ./rules { any_page, layer }
+import ./rules { any_page }
 
 const accidentals = ["double_flat", "flat", "natural", "sharp", "double_sharp"]
 const rests = ["whole", "half", "quarter", "eighth", "sixteenth", "thirty_second"]
@@ -41,7 +42,7 @@ fn denominator_of(line: Drawing, name: Str, head: Rect) -> Int {
   if name == "whole_head" { return 1 }
   if name == "half_head" { return 2 }
   stem = line.stems.first_where(stem => head.left <= stem.left < head.right) else panic("no stem")
-  flags = line.symbols.count(symbol => symbol.glyph.name.contains("flag") and symbol.x == stem.left)
+  flags = line.symbols.count(symbol => is_flag(symbol) and symbol.x == stem.left)
   4 << (flags + line.beams.count(segment => segment.left <= stem.left < segment.right))
 }
 
@@ -74,7 +75,7 @@ fn SightReader.read_line(edit self, sheet: Page, line: Drawing, key_size: Int) {
       @notes[@notes.size - 1].dots += 1
     } else if rests.find(name.trim_suffix("_rest")) is some(index) {
       @notes.push(Written { pitch: none, denominator: 1 << index })
-    } else if name.ends_with("_head") {
+    } else if is_head(symbol) {
       steps = steps_down(sheet, line, symbol)
       expect_ledger_lines(strip, sheet.font.staff.space, box, steps)
       is_held = @pass_over(line, last_x, symbol.x)

@@ -4,6 +4,7 @@ import ./canvas { Canvas, Rect }
 import ./composer { Piece, Written }
 import ./drawing { Drawing }
 import ./glyphs { Glyph }
+import ./looking { is_flag, is_head, layer }
 import ./page { Page }
 import ./parse
 import ./png { decode_grays }
@@ -74,25 +75,6 @@ pub fn any_page(seed: u32) -> (Piece, Page) {
   }
 }
 
-// Paints just some parts of a line. It doesn't call Drawing.paint, since the page is checked
-// against it.
-pub fn layer(sheet: Page, line: Drawing, parts: Drawing) -> Canvas {
-  var strip = Canvas(line.strip(sheet.font, sheet.width))
-  for tie in parts.ties { tie.paint(sheet.font.staff, edit strip) }
-  for segment in parts.beams { segment.paint(sheet.font.staff, edit strip) }
-  for symbol in parts.symbols { sheet.font.paint(symbol, edit strip) }
-  for rect in parts.stems + parts.lines { strip.fill(rect) }
-  for label in parts.labels {
-    sheet.font.paint_name(label.name, label.bounds.left, line.baseline, edit strip)
-  }
-
-  for number in parts.numerals {
-    sheet.font.paint_number(number.bar, number.bounds.left, number.bounds.bottom, edit strip)
-  }
-
-  strip
-}
-
 fn Canvas.darkest_in(self, area: Rect) -> u8 {
   var darkest = u8(0)
   for y in area.top..area.bottom {
@@ -155,7 +137,7 @@ test "every stem meets its notehead and each bar of its beam, and ends inside th
 ) {
   (_, sheet) = any_page(seed)
   for line in sheet.lines {
-    heads = line.symbols.filter(symbol => symbol.glyph is :half_head | :black_head)
+    heads = line.symbols.filter(symbol => is_head(symbol) and symbol.glyph != :whole_head)
     expect heads.size == line.stems.size
     head_layer = layer(sheet, line, Drawing { symbols: heads })
     for index, stem in line.stems {
@@ -230,7 +212,7 @@ data SeenNote { head: Rect, stem: Direction }
 
 // A whole note counts as having the stem that a half note would: up from below the middle line.
 fn seen_notes(sheet: Page, line: Drawing) -> List<SeenNote> {
-  heads = line.symbols.filter(symbol => symbol.glyph is :whole_head | :half_head | :black_head)
+  heads = line.symbols.filter(is_head)
   heads.map(symbol => {
     head = sheet.font.bounds(symbol)
     is_up = if symbol.glyph == :whole_head {
@@ -295,7 +277,7 @@ test "there's white between symbols, and between each of them and a bar line" (s
     for symbol in line.symbols {
       if Int(symbol.glyph) >= Int(Glyph.zero) { continue }
       box = sheet.font.bounds(symbol)
-      if symbol.glyph.name.contains("flag") {
+      if is_flag(symbol) {
         edit head = boxes.first_where(head => head.left <= box.left < head.right)
           else panic("a flag has a note")
         head = head.union(box)
