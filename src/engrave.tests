@@ -5,7 +5,7 @@ import ./looking { is_flag, is_head, is_head_or_rest, is_rest, layer }
 import ./notation
 import ./page { Page }
 import ./parse
-import ./rules { any_page }
+import ./samples { any_page }
 
 // Counts lines and spaces from the top line down to the middle of a box.
 fn steps_down(staff: Staff, box: Rect) -> Int {

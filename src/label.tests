@@ -10,7 +10,7 @@ import ./looking { added_ink, ink_in, is_head_or_rest, layer, recognize }
 import ./notation { Event }
 import ./page { Page }
 import ./parse
-import ./rules { named_or_numbered_page }
+import ./samples { made_up_page, width_asked_for }
 
 // Reads each line's names from the finished strip, given only where the music's own ink is. White
 // columns part the characters, and a space of them parts the names.
@@ -40,7 +40,7 @@ fn read_names(sheet: Page) -> List<List<Label>> {
 test "every name reads back over the place where it starts, and ends before its bar line" (
   seed: u32,
 ) {
-  (piece, sheet) = named_or_numbered_page(seed)
+  (piece, sheet) = made_up_page(seed, each(:named, :numbered))
   (space, starts) = (sheet.font.staff.space, composer.onsets(piece))
   signature = parse.parse(piece.text).signature
   var done = 0
@@ -86,7 +86,7 @@ test "a line's names are as low as leaves white over the music, the numbers and 
   seed: u32,
 ) {
   set_time_limit(120s)
-  (_, sheet) = named_or_numbered_page(seed)
+  (_, sheet) = made_up_page(seed, each(:named, :numbered))
   space = sheet.font.staff.space
   for index, names in read_names(sheet) {
     line = sheet.lines[index]
@@ -107,15 +107,11 @@ test "a line's names are as low as leaves white over the music, the numbers and 
 }
 
 test "the width that's asked for is just enough for the names and numbers" (seed: u32) {
-  (piece, sheet) = named_or_numbered_page(seed)
+  (piece, sheet) = made_up_page(seed, each(:named, :numbered))
   (melody, staff, step) = (parse.parse(piece.text), sheet.font.staff, piece.number_every)
-  _ = Page(melody, staff, 1, step) catch :too_narrow(needed) {
-    expect Page(melody, staff, needed - 1, step) fails :too_narrow(_)
-    expect Page(melody, staff, needed, step) succeeds
-    return
-  }
-
-  panic("one pixel can't be wide enough")
+  needed = width_asked_for(melody, staff, step)
+  expect Page(melody, staff, needed - 1, step) fails :too_narrow(_)
+  expect Page(melody, staff, needed, step) succeeds
 }
 
 test "a melody is drawn at any width that some way of breaking its lines would fit" (seed: u32) {
@@ -138,7 +134,7 @@ test "a melody is drawn at any width that some way of breaking its lines would f
   }
 
   needed = widths[events.size]
-  _ = Page(melody, font.staff, 1) catch :too_narrow(asked) { expect asked <= needed }
+  expect width_asked_for(melody, font.staff) <= needed
   for extra in [0, 1, rng.below(needed)] {
     expect Page(melody, font.staff, needed + extra) succeeds
   }
@@ -148,7 +144,7 @@ test "a line ends early only if the next bar, beam or note wouldn't fit with all
   seed: u32,
 ) {
   set_time_limit(120s)
-  (piece, sheet) = named_or_numbered_page(seed)
+  (piece, sheet) = made_up_page(seed, each(:named, :numbered))
   melody = parse.parse(piece.text)
   (font, events) = (sheet.font, notation.notate(melody, piece.number_every))
   var done = 0

@@ -7,7 +7,7 @@ import ./looking { added_ink, ink_in, is_head_or_rest, layer, recognize }
 import ./music { Signature }
 import ./page { Page }
 import ./parse
-import ./rules { numbered_page }
+import ./samples { made_up_page, page_at_least }
 
 // Reads each line's numbers from the finished strip, given only where the other ink is. White
 // columns part the digits, and a space of them parts the numbers.
@@ -55,7 +55,7 @@ fn expect_true_numbers(sheet: Page, signature: Signature, has_pickup: Bool, step
 }
 
 test "every number reads back as the count of its bar, at the place where that opens" (seed: u32) {
-  (piece, sheet) = numbered_page(seed)
+  (piece, sheet) = made_up_page(seed, :numbered)
   step = piece.number_every else panic("the page is numbered")
   expect_true_numbers(sheet, parse.parse(piece.text).signature, piece.first_onset > 0, step)
 }
@@ -63,15 +63,12 @@ test "every number reads back as the count of its bar, at the place where that o
 test "long numbers over the narrowest bars all read back, even on the narrowest page" {
   (step, width) = each((1, 1), (1, 300), (2, 170), (99, 600))
   (melody, staff) = (parse.parse("time 1/32 " + "B4/32 r ".repeat(550)), Staff { space: 4 })
-  sheet = Page(melody, staff, width, step) catch :too_narrow(needed) {
-    Page(melody, staff, needed, step)
-  }
-
+  sheet = page_at_least(melody, staff, width, step)
   expect_true_numbers(sheet, melody.signature, false, step)
 }
 
 test "a number has half a space of white all around, and is as low as that allows" (seed: u32) {
-  (_, sheet) = numbered_page(seed)
+  (_, sheet) = made_up_page(seed, :numbered)
   (space, white) = (sheet.font.staff.space, sheet.font.staff.space.ceil_div(2))
   for index, numbers in read_numbers(sheet) {
     line = sheet.lines[index]
@@ -94,7 +91,7 @@ test "a single digit fits any bar, so it moves no note and no name along its lin
   melody = parse.parse(composer.with_names(edit rng, short).text)
   staff = Staff { space: 4 + rng.below(6) }
   width = (60 + rng.below(60)) * staff.space
-  plain = Page(melody, staff, width) catch :too_narrow(needed) { Page(melody, staff, needed) }
+  plain = page_at_least(melody, staff, width)
   numbered = Page(melody, staff, plain.width, 1)
   expect numbered.lines.map(line => (line.symbols, line.lines, line.labels))
     == plain.lines.map(line => (line.symbols, line.lines, line.labels))

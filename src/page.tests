@@ -2,6 +2,7 @@ import ./canvas { Rect }
 import ./looking { is_head_or_rest }
 import ./measuring
 import ./parse
+import ./samples { width_asked_for }
 import ./staff { Direction, StaffHeight }
 
 fn page_of(text: Str, width: Width) -> Page { Page(parse.parse(text), Staff { space: 6 }, width) }
@@ -22,14 +23,9 @@ test "a short last line is stretched by a third" {
 
 test "a screen that's too narrow is told the width that works" {
   text = "key C# C4/8 Dbb6/16.. E4/2"
-  _ = page_of(text, 1) catch e {
-    :too_narrow(needed) = e else panic("the page is narrow, not tall")
-    expect page_of(text, needed - 1) fails :too_narrow(_)
-    expect page_of(text, needed) succeeds
-    return
-  }
-
-  panic("one pixel can't be wide enough")
+  needed = width_asked_for(parse.parse(text), Staff { space: 6 })
+  expect page_of(text, needed - 1) fails :too_narrow(_)
+  expect page_of(text, needed) succeeds
 }
 
 // Which way each tie bends, line by line.
@@ -172,10 +168,9 @@ test "a width is enough if its line only fits when it's stretched" {
     """
   (melody, staff) = (parse.parse(text), Staff.fit(21))
   expect Page(melody, staff, 158).lines.map(line => line.stems.size) == [5, 2, 1]
-  _ = Page(melody, staff, 1) catch :too_narrow(needed) {
-    expect Page(melody, staff, needed - 1) fails :too_narrow(needed)
-    for width in needed..300 { expect Page(melody, staff, width) succeeds }
-  }
+  needed = width_asked_for(melody, staff)
+  expect Page(melody, staff, needed - 1) fails :too_narrow(needed)
+  for width in needed..300 { expect Page(melody, staff, width) succeeds }
 }
 
 fn numbered(text: Str, height: StaffHeight, width: Width, number_every: NumberEvery) -> Page {

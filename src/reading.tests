@@ -6,7 +6,7 @@ import ./drawing { Drawing }
 import ./font { Symbol }
 import ./looking { is_flag, is_head, layer }
 import ./page { Page }
-import ./rules { any_page }
+import ./samples { any_page }
 
 const accidentals = ["double_flat", "flat", "natural", "sharp", "double_sharp"]
 const rests = ["whole", "half", "quarter", "eighth", "sixteenth", "thirty_second"]

@@ -1,79 +1,13 @@
 // The rules in NOTES.md, checked on whole pages of made-up melodies.
-import random
 import ./canvas { Canvas, Rect }
-import ./composer { Piece, Written }
 import ./drawing { Drawing }
 import ./glyphs { Glyph }
 import ./looking { is_flag, is_head, layer }
 import ./page { Page }
-import ./parse
 import ./png { decode_grays }
+import ./samples { any_page }
 import ./staff { Direction, Staff }
 import ./tie { Tie }
-
-// Most pages are small, where a pixel matters most. Some are so narrow that bars and beams split.
-fn made_up_page(seed: u32) -> (Piece, Page) {
-  var rng = random.new(seed)
-  piece = composer.compose(edit rng, 30)
-  space = 4 + rng.below(if rng.chance(0.8) { 6 } else { 20 })
-  width = 32 * space + rng.below(60 * space)
-  (piece, Page(parse.parse(piece.text), Staff { space }, width))
-}
-
-// Half of the notes are tied, and a line holds only a few, so ties split at every kind of break.
-fn tied_page(seed: u32) -> (Piece, Page) {
-  var rng = random.new(seed)
-  piece = composer.compose(edit rng, 30, tie_chance: 0.5)
-  staff = Staff { space: 4 + rng.below(if rng.chance(0.8) { 6 } else { 20 }) }
-  melody = parse.parse(piece.text)
-  sheet = Page(melody, staff, (14 + rng.below(26)) * staff.space) catch :too_narrow(needed) {
-    Page(melody, staff, needed)
-  }
-
-  (piece, sheet)
-}
-
-// Some have only a few chord names, and some are crowded and as narrow as their names allow.
-fn named_page(seed: u32) -> (Piece, Page) {
-  var rng = random.new(seed)
-  plain = composer.compose(edit rng, 20)
-  piece = composer.with_names(edit rng, plain)
-  staff = Staff { space: 4 + rng.below(if rng.chance(0.8) { 6 } else { 20 }) }
-  melody = parse.parse(piece.text)
-  sheet = Page(melody, staff, (20 + rng.below(130)) * staff.space) catch :too_narrow(needed) {
-    Page(melody, staff, needed)
-  }
-
-  (piece, sheet)
-}
-
-// Half have chord names too, and half have bars so short that their numbers may not fit.
-pub fn numbered_page(seed: u32) -> (Piece, Page) {
-  var rng = random.new(seed)
-  meter: (Int, Int)? = if rng.chance(0.5) { (1, 8 << rng.below(3)) } else { none }
-  var piece = composer.compose(edit rng, 20, meter: meter)
-  if rng.chance(0.5) { piece = composer.with_names(edit rng, piece) }
-  piece.number_every = if rng.chance(0.6) { 1 } else { 2 + rng.below(4) }
-  staff = Staff { space: 4 + rng.below(if rng.chance(0.8) { 6 } else { 20 }) }
-  (melody, width) = (parse.parse(piece.text), (10 + rng.below(80)) * staff.space)
-  sheet = Page(melody, staff, width, piece.number_every) catch :too_narrow(needed) {
-    Page(melody, staff, needed, piece.number_every)
-  }
-
-  (piece, sheet)
-}
-
-pub fn named_or_numbered_page(seed: u32) -> (Piece, Page) {
-  if each(true, false) { named_page(seed) } else { numbered_page(seed) }
-}
-
-pub fn any_page(seed: u32) -> (Piece, Page) {
-  match each(0..3) {
-    0 => made_up_page(seed)
-    1 => tied_page(seed)
-    else => named_or_numbered_page(seed)
-  }
-}
 
 fn Canvas.darkest_in(self, area: Rect) -> u8 {
   var darkest = u8(0)
