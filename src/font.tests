@@ -46,8 +46,10 @@ test "small symbols don't clog: hollow heads are open, and dots touch no line" {
 }
 
 test "no glyph has ink to the left of its origin" {
-  font = Font(Staff { space: each(4..=12) })
-  for glyph in Glyph.all { expect font.bounds(font.symbol(glyph, 0, 0)).left >= 0 }
+  (staff, origin) = (Staff { space: each(4..=12) }, each(0.0, 0.5))
+  for glyph in Glyph.all {
+    expect glyphs.draw(glyph, staff, origin).rasterize().bounds.left >= 0
+  }
 }
 
 test "a flag grows out of its stem, and is no wider than a notehead" {

@@ -150,16 +150,47 @@ test "a name keeps its beat in the odd columns that a line's last note is left w
   text = """
     key G time 24/32 [Fb@8] D4/4.. [D6/9@17.5] C4/8. A4/8 [B##dim@5] B3/8. [D#badddim@10] A4/8.
     """
-  page = Page(parse.parse(text), Staff.fit(33), 362)
+  melody = parse.parse(text)
+  page = Page(melody, Staff.fit(33), 362)
   line = page.lines[1]
   onset = page.notes_on(line)[1].left
-  expect (line.labels[1].bounds.left - onset, line.bar_lines()[0].left - onset) == (62, 163)
+  span = line.bar_lines()[0].left - onset
+
+  // The last name starts halfway through its note, and it's so long that it gives up a quarter of
+  // that distance. So it begins three eighths of the way along, rounded up.
+  expect line.labels[1].bounds.left - onset == (3 * span).ceil_div(8)
+
+  // It was first placed in the note's room as that was before the odd columns were added, where it
+  // could begin a pixel earlier.
+  events = notation.notate(melody)[3..]
+  room = line.lines[0].right - Heading(page.font, melody.signature, 8, false).end
+  last = fitting.fullest_spread(page.font, events, room).extents[1]
+  expect (last.body + last.gap, span) == (162, 163)
 }
 
 test "a split bar isn't cut shorter if its last name is in proportion once the line is stretched" {
-  text = "key G time 24/32 [D#7(maj@1.5] [Dbmaj@4.5] C4/8 [F#@6.5] Gb4/16 [Db] E#3/8."
-  page = Page(parse.parse(text), Staff.fit(50), 437)
-  expect page.lines.map(line => page.notes_on(line).map(note => note.left)) == [[143, 312], [109]]
+  melody =
+    parse.parse("key G time 24/32 [D#7(maj@1.5] [Dbmaj@4.5] C4/8 [F#@6.5] Gb4/16 [Db] E#3/8.")
+  page = Page(melody, Staff.fit(50), 437)
+  (font, events) = (page.font, notation.notate(melody))
+  starts = [true, false].map(is_first => Heading(font, melody.signature, 12, is_first).end)
+  staff_end = page.lines[0].lines[0].right
+
+  // The first two notes are too wide for a line until they're stretched, but they share one.
+  expect fitting.unstretched_width(font, events[..2]) > staff_end - starts[0]
+  notes = page.lines.map(line => page.notes_on(line).map(note => note.left))
+  expect notes.map(columns => columns.size) == [2, 1]
+
+  // A line's first note isn't stretched. A space and its ledger lines come before it, and any
+  // sharp.
+  lead = 12 + font.staff.percent(40)
+  expect notes[0][0] == starts[0] + lead
+  expect notes[1][0] == starts[1] + lead + font.width(:sharp) + font.staff.clearance()
+
+  // The line is stretched until F# only just fits before the end of the staff. That's how the G
+  // flat comes to column 312, and a line with less stretch would have it further left.
+  expect page.lines[0].labels[2].bounds.right == staff_end - 1
+  expect notes[0][1] == 312
 }
 
 test "a width is enough if its line only fits when it's stretched" {
