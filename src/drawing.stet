@@ -11,7 +11,9 @@ import ./tie { Tie }
 
 pub data Drawing {
   symbols: List<Symbol> = [],
-  lines: List<Rect> = [],  // Staff lines first, and then ledger lines and bar lines.
+  staff_lines: List<Rect> = [],  // From the top down.
+  ledger_lines: List<Rect> = [],
+  bar_lines: List<Rect> = [],  // From left to right. The final one is a thin one and a thick one.
   stems: List<Rect> = [],
   beams: List<Segment> = [],
   ties: List<Tie> = [],
@@ -105,7 +107,9 @@ pub fn Drawing.strip(self, font: Font, page_width: Int) -> Rect {
 }
 
 pub fn Drawing.paint(self, font: Font, edit strip: Canvas) {
-  for line in @lines { strip.fill(line) }
+  for line in @staff_lines { strip.fill(line) }
+  for line in @ledger_lines { strip.fill(line) }
+  for line in @bar_lines { strip.fill(line) }
   for stem in @stems { strip.fill(stem) }
   for symbol in @symbols { font.paint(symbol, edit strip) }
   for segment in @beams { segment.paint(font.staff, edit strip) }

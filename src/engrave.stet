@@ -63,7 +63,8 @@ pub fn engrave(
     drawing: Drawing { symbols: heading.symbols, heading_size: proof_only(heading.symbols.size) },
   }
 
-  for staff_line in 0..line_count { engraver.add_line(staff_line, left, right) }
+  engraver.drawing.staff_lines =
+    List.filled_by(line_count, number => level_line(font.staff, number, left, right))
   if arriving_tie is some(direction) { engraver.add_arriving_tie(direction) }
   for index, event in line {
     invariant signs(engraver.drawing.marks())
@@ -165,18 +166,18 @@ fn Engraver.add_symbol(edit self, symbol: Symbol) {
   @drawing.symbols.push(symbol)
 }
 
-// Ledger lines carry on the numbers of the staff's lines.
-fn Engraver.add_line(edit self, number: Int, left: Int, right: Int) {
-  top = @staff.line_top(number)
-  @drawing.lines.push(Rect { left, top, right, bottom: top + @staff.thickness() })
+// A staff line or a ledger line. Ledger lines carry on the numbers of the staff's lines.
+fn level_line(staff: Staff, number: Int, left: Int, right: Int) -> Rect {
+  top = staff.line_top(number)
+  Rect { left, top, right, bottom: top + staff.thickness() }
 }
 
 fn Engraver.add_bar_line(edit self, kind: BarLine, end: Int) {
   left = end - measuring.bar_line_width(@staff, kind)
   thin = Rect { left, top: 0, right: left + @staff.thickness(), bottom: @staff.height() }
-  @drawing.lines.push(thin)
+  @drawing.bar_lines.push(thin)
   if kind == :final {
-    @drawing.lines.push(Rect { ..thin, left: (thin.right + end) / 2, right: end })
+    @drawing.bar_lines.push(Rect { ..thin, left: (thin.right + end) / 2, right: end })
   }
 }
 
@@ -206,7 +207,7 @@ fn Engraver.add_ledger_lines(edit self, x: Int, head_width: Int, position: Int) 
   overhang = @staff.ledger_overhang(position)
   for distance in top_position + 2..=position.abs() by 2 {
     number = (top_position - position.sign() * distance) / 2
-    @add_line(number, x - overhang, x + head_width + overhang)
+    @drawing.ledger_lines.push(level_line(@staff, number, x - overhang, x + head_width + overhang))
   }
 }
 

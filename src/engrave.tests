@@ -1,7 +1,7 @@
 // The conventions in NOTES.md for dots, rests, stems, flags, beams and bar lines.
 import random
 import ./composer { Piece, Written }
-import ./looking { is_flag, is_head, is_head_or_rest, is_rest, layer }
+import ./looking { is_flag, is_head, is_head_or_rest, is_rest, layer, staff_end }
 import ./notation
 import ./page { Page }
 import ./parse
@@ -37,7 +37,7 @@ test "a whole rest hangs from the second line down, and a half rest sits on the 
   space = each(4..=16)
   (sheet, line) = only_line("r/1 | r/2 r/4 r/8 r/16 r/32", space)
   boxes = line.symbols.filter(is_rest).map(rest => sheet.font.bounds(rest))
-  (second, middle) = (line.lines[1], line.lines[2])
+  (second, middle) = (line.staff_lines[1], line.staff_lines[2])
   (whole, half) = (boxes[0], boxes[1])
   expect second.top <= whole.top <= second.bottom < whole.bottom < middle.top
   expect second.bottom < half.top < middle.top <= half.bottom <= middle.bottom
@@ -81,7 +81,7 @@ test "stems point toward the middle line from their farthest note, and down if i
         }
 
         // However far out its note is, a stem gets to about the middle line.
-        (middle, reach) = (line.lines[2], sheet.font.staff.space)
+        (middle, reach) = (line.staff_lines[2], sheet.font.staff.space)
         expect if is_up {
           note.stem.top < middle.bottom + reach
         } else {
@@ -110,7 +110,7 @@ test "a lone stem ends three and a half spaces from its note, and one more for e
 test "a ledger line sticks out as far on both sides of its notehead" {
   (sheet, line) = only_line(each("C4/1", "A5/2", "C4/8"), 10)
   head = sheet.font.bounds(line.symbols.first_where(is_head) else panic("there's a note"))
-  expect (line.lines[5].left, line.lines[5].right) == (head.left - 4, head.right + 4)
+  expect line.ledger_lines.map(rect => (rect.left, rect.right)) == [(head.left - 4, head.right + 4)]
 }
 
 test "a beam makes way for a tall accidental on its second note" {
@@ -278,8 +278,7 @@ test "beams follow the beats, and a line ends at the best break that it has" (se
       events = notation.notate(melody, piece.number_every)
       start = Heading(sheet.font, melody.signature, sheet.font.staff.space, done == 0).end
       expect piece.names.any(name => name.note == at and name.delay > 0)
-      expect fitting.unstretched_width(sheet.font, events[done..at + 1])
-        > line.lines[0].right - start
+      expect fitting.unstretched_width(sheet.font, events[done..at + 1]) > staff_end(line) - start
     }
 
     done = end
@@ -291,8 +290,8 @@ test "bar lines span the staff, the last is double, and other lines reach the ma
   staff = sheet.font.staff
   var bar_lines = List<Rect>()
   for index, line in sheet.lines {
-    expect line.lines[0].right == sheet.width - staff.space or index + 1 == sheet.lines.size
-    bar_lines.append(line.lines.filter(rect => rect.height() > rect.width()))
+    expect staff_end(line) == sheet.width - staff.space or index + 1 == sheet.lines.size
+    bar_lines.append(line.bar_lines)
   }
 
   expect bar_lines.size == piece.notes.count(note => note.ends_bar) + 1
@@ -300,5 +299,5 @@ test "bar lines span the staff, the last is double, and other lines reach the ma
   [.., thin, thick] = bar_lines[..] else panic("the last bar line is double")
   expect bar_lines[..bar_lines.size - 1].all(rect => rect.width() == staff.thickness())
   expect thin.right < thick.left and thick.width() > thin.width()
-  expect thick.right == sheet.lines[sheet.lines.size - 1].lines[0].right
+  expect thick.right == staff_end(sheet.lines[sheet.lines.size - 1])
 }

@@ -6,7 +6,7 @@ import ./fitting
 import ./font { Font }
 import ./heading { Heading }
 import ./lettering
-import ./looking { added_ink, ink_in, is_head_or_rest, layer, recognize }
+import ./looking { added_ink, ink_in, is_head_or_rest, layer, recognize, staff_end }
 import ./notation { Event }
 import ./page { Page }
 import ./parse
@@ -48,18 +48,17 @@ test "every name reads back over the place where it starts, and ends before its 
     line = sheet.lines[index]
     heading = Heading(sheet.font, signature, space, index == 0)
     notes = line.symbols.filter(is_head_or_rest)
-    bar_lines = line.lines.filter(rect => rect.height() > rect.width())
     written = piece.names.filter(name => done <= name.note < done + notes.size)
     expect seen.map(label => label.name) == written.map(name => name.text)
 
     for at, name in written {
       (box, note, x) = (seen[at].bounds, piece.notes[name.note], notes[name.note - done].x)
-      bar_line = bar_lines.first_where(rect => rect.left > x)?.left
-      limit = bar_line else line.lines[0].right
+      bar_line = line.bar_lines.first_where(rect => rect.left > x)?.left
+      limit = bar_line else staff_end(line)
       expect box.right < limit
 
       is_centered = note.pitch is none and starts[name.note] == 0 and note.ends_bar
-      bar_start = bar_lines.last_where(rect => rect.left < x)?.right else heading.end
+      bar_start = line.bar_lines.last_where(rect => rect.left < x)?.right else heading.end
       onset = if is_centered { bar_start + space } else { x }
       if name.delay == 0 {
         expect box.left == onset

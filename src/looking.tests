@@ -9,6 +9,23 @@ pub fn is_rest(symbol: Symbol) -> Bool { symbol.glyph.name.ends_with("_rest") }
 pub fn is_head_or_rest(symbol: Symbol) -> Bool { is_head(symbol) or is_rest(symbol) }
 pub fn is_flag(symbol: Symbol) -> Bool { symbol.glyph.name.contains("flag") }
 
+// Just the staff, ledger and bar lines.
+pub fn lines_of(line: Drawing) -> Drawing {
+  Drawing {
+    staff_lines: line.staff_lines,
+    ledger_lines: line.ledger_lines,
+    bar_lines: line.bar_lines,
+  }
+}
+
+// The parts of a line that would move if its notes did, in a form that can be compared.
+pub fn music_of(line: Drawing) -> (List<Symbol>, List<List<Rect>>) {
+  (line.symbols, [line.staff_lines, line.ledger_lines, line.bar_lines, line.stems])
+}
+
+// The column just past the staff.
+pub fn staff_end(line: Drawing) -> Int { line.staff_lines[0].right }
+
 // Paints just some parts of a line. It doesn't call Drawing.paint, since the page is checked
 // against it.
 pub fn layer(sheet: Page, line: Drawing, parts: Drawing) -> Canvas {
@@ -16,7 +33,10 @@ pub fn layer(sheet: Page, line: Drawing, parts: Drawing) -> Canvas {
   for tie in parts.ties { tie.paint(sheet.font.staff, edit strip) }
   for segment in parts.beams { segment.paint(sheet.font.staff, edit strip) }
   for symbol in parts.symbols { sheet.font.paint(symbol, edit strip) }
-  for rect in parts.stems + parts.lines { strip.fill(rect) }
+  for rect in parts.stems + parts.staff_lines + parts.ledger_lines + parts.bar_lines {
+    strip.fill(rect)
+  }
+
   for label in parts.labels {
     sheet.font.paint_name(label.name, label.bounds.left, line.baseline, edit strip)
   }

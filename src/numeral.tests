@@ -3,7 +3,7 @@ import random
 import ./composer
 import ./drawing { Drawing }
 import ./heading { Heading }
-import ./looking { added_ink, ink_in, is_head_or_rest, layer, recognize }
+import ./looking { added_ink, ink_in, is_head_or_rest, layer, music_of, recognize, staff_end }
 import ./music { Signature }
 import ./page { Page }
 import ./parse
@@ -37,20 +37,19 @@ fn expect_true_numbers(sheet: Page, signature: Signature, has_pickup: Bool, step
   var bar = if has_pickup { 0 } else { 1 }, is_bar_new = true
   for index, seen in read_numbers(sheet) {
     line = sheet.lines[index]
-    bar_lines = line.lines.filter(rect => rect.height() > rect.width())
     var opening = Heading(sheet.font, signature, sheet.font.staff.space, index == 0).end
     var expected = List<(Int, Int)>()
     notes = line.symbols.filter(is_head_or_rest)
     for at, note in notes {
       if is_bar_new and bar > 0 and bar % step == 1 % step { expected.push((bar, opening)) }
       next = notes.get(at + 1)?.x else sheet.width
-      closing = bar_lines.first_where(rect => note.x < rect.left < next)
+      closing = line.bar_lines.first_where(rect => note.x < rect.left < next)
       is_bar_new = closing is not none
       if closing is some(rect) { (bar, opening) = (bar + 1, rect.left) }
     }
 
     expect seen.map(number => (Int(number.bar), number.bounds.left)) == expected
-    expect seen.all(number => number.bounds.right < line.lines[0].right)
+    expect seen.all(number => number.bounds.right < staff_end(line))
   }
 }
 
@@ -93,6 +92,6 @@ test "a single digit fits any bar, so it moves no note and no name along its lin
   width = (60 + rng.below(60)) * staff.space
   plain = page_at_least(melody, staff, width)
   numbered = Page(melody, staff, plain.width, 1)
-  expect numbered.lines.map(line => (line.symbols, line.lines, line.labels))
-    == plain.lines.map(line => (line.symbols, line.lines, line.labels))
+  expect numbered.lines.map(line => (music_of(line), line.labels))
+    == plain.lines.map(line => (music_of(line), line.labels))
 }

@@ -1,5 +1,5 @@
 import ./canvas { Rect }
-import ./looking { is_head_or_rest }
+import ./looking { is_head_or_rest, music_of, staff_end }
 import ./measuring
 import ./parse
 import ./samples { width_asked_for }
@@ -9,7 +9,7 @@ fn page_of(text: Str, width: Width) -> Page { Page(parse.parse(text), Staff { sp
 
 test "every line but a short last one reaches the right margin" {
   page = page_of("G4 A4 B4 C5 ".repeat(5), 240)  // A bar needs 83 pixels, so two fit.
-  expect page.lines.map(line => line.lines[0].right == 234) == [true, true, false]
+  expect page.lines.map(line => staff_end(line) == 234) == [true, true, false]
   expect page.lines.map(line => line.stems.size) == [8, 8, 4]
   expect page.height == page.lines.sum(line => page.paint(line).bounds.height())
 }
@@ -18,7 +18,7 @@ test "a short last line is stretched by a third" {
   page = page_of("G4 A4 B4 C5", 600)
   bare = measuring.bare_width(page.font, notation.notate(parse.parse("G4 A4 B4 C5")))
   heading = Heading(page.font, Melody {}.signature, 6, true)
-  expect page.lines[0].lines[0].right == heading.end + bare + bare / 3
+  expect staff_end(page.lines[0]) == heading.end + bare + bare / 3
 }
 
 test "a screen that's too narrow is told the width that works" {
@@ -47,7 +47,7 @@ test "a half that arrives on its note's stem side stops short of the stem" {
 
 test "a half that leaves a line stops just short of the bar line" {
   line = page_of("r/2 F4/8 G4 A4 B4~ | B4/2 r", 170).lines[0]
-  expect line.lines[line.lines.size - 1].left - line.ties[0].bounds.right == 2
+  expect line.bar_lines[0].left - line.ties[0].bounds.right == 2
 }
 
 test "a split tie from a whole note bends as it would from a half note" {
@@ -72,7 +72,6 @@ fn Page.notes_on(self, line: Drawing) -> List<Rect> {
 }
 
 fn Drawing.names(self) -> Text { @labels.map(each => each.name).join(" ") }
-fn Drawing.bar_lines(self) -> List<Rect> { @lines.filter(rect => rect.height() > rect.width()) }
 
 test "names start over their notes, and a later one stands to the right of its note" {
   page = page_of(
@@ -89,7 +88,7 @@ test "a name that has room leaves the music just as it was" {
   named = page_of("[Cmaj7] C4/8 D4 E4 F4 G4/2", 600).lines[0]
   expect named.names() == "Cmaj7"
   plain = page_of("C4/8 D4 E4 F4 G4/2", 600).lines[0]
-  expect (named.symbols, named.lines, named.stems) == (plain.symbols, plain.lines, plain.stems)
+  expect music_of(named) == music_of(plain)
 }
 
 test "in a split bar, names go with their notes, and above the highest notes and ties" {
@@ -102,14 +101,14 @@ test "in a split bar, names go with their notes, and above the highest notes and
     == ["F#m7b5 B7(#9) Ebmaj7/Bb C6/9", "Gdim Aaug Dadd9 E+ N.C."]
   expect page.lines[0].baseline + page.lines[0].labels[3].bounds.bottom
     <= page.lines[0].ties[0].bounds.top - 2
-  expect page.lines[1].labels[4].bounds.left == page.lines[1].bar_lines()[0].right + 4
+  expect page.lines[1].labels[4].bounds.left == page.lines[1].bar_lines[0].right + 4
 }
 
 test "beats count from the end of a pickup, across a silent bar, and under a tied-over note" {
   text = "key Em time 6/8 [B7@6] B3/4 | [Em] [Am@4] r/2. | E4/4.~ [C@5.5] E4"
   page = Page(parse.parse(text), Staff.fit(33), 600)
   line = page.lines[0]
-  (notes, bars) = (page.notes_on(line), line.bar_lines())
+  (notes, bars) = (page.notes_on(line), line.bar_lines)
   expect line.names() == "B7 Em Am C"
   [b7, em, am, c] = line.labels.map(each => each.bounds)[..] else panic("there are four")
   expect notes[0].right < b7.left and b7.right < bars[0].left
@@ -122,7 +121,7 @@ test "beats count from the end of a pickup, across a silent bar, and under a tie
 
 test "a name starts with its bar over a centered rest, whatever its dots" {
   line = page_of("time 7/8 r/2.. | [G] r/2..", 600).lines[0]
-  expect line.labels[0].bounds.left == line.bar_lines()[0].right + 6
+  expect line.labels[0].bounds.left == line.bar_lines[0].right + 6
 }
 
 test "a name that can't keep its beat before the staff ends asks for the least width where it can" {
@@ -134,7 +133,7 @@ test "a name that can't keep its beat before the staff ends asks for the least w
 test "a name keeps its beat where a bar is split" {
   page = page_of("time 12/8 E4/8 F4 G4 [Am7@6] A4/4. G4/8 F4 E4 D4/4.", 180)
   (line, notes) = (page.lines[0], page.notes_on(page.lines[0]))
-  end = notes.get(4)?.left else line.lines[0].right
+  end = notes.get(4)?.left else staff_end(line)
   expect line.names() == "Am7"
   expect 2 * (line.labels[0].bounds.left - notes[3].left) >= end - notes[3].left
 }
@@ -154,7 +153,7 @@ test "a name keeps its beat in the odd columns that a line's last note is left w
   page = Page(melody, Staff.fit(33), 362)
   line = page.lines[1]
   onset = page.notes_on(line)[1].left
-  span = line.bar_lines()[0].left - onset
+  span = line.bar_lines[0].left - onset
 
   // The last name starts halfway through its note, and it's so long that it gives up a quarter of
   // that distance. So it begins three eighths of the way along, rounded up.
@@ -163,7 +162,7 @@ test "a name keeps its beat in the odd columns that a line's last note is left w
   // It was first placed in the note's room as that was before the odd columns were added, where it
   // could begin a pixel earlier.
   events = notation.notate(melody)[3..]
-  room = line.lines[0].right - Heading(page.font, melody.signature, 8, false).end
+  room = staff_end(line) - Heading(page.font, melody.signature, 8, false).end
   last = fitting.fullest_spread(page.font, events, room).extents[1]
   expect (last.body + last.gap, span) == (162, 163)
 }
@@ -174,10 +173,10 @@ test "a split bar isn't cut shorter if its last name is in proportion once the l
   page = Page(melody, Staff.fit(50), 437)
   (font, events) = (page.font, notation.notate(melody))
   starts = [true, false].map(is_first => Heading(font, melody.signature, 12, is_first).end)
-  staff_end = page.lines[0].lines[0].right
+  end = staff_end(page.lines[0])
 
   // The first two notes are too wide for a line until they're stretched, but they share one.
-  expect fitting.unstretched_width(font, events[..2]) > staff_end - starts[0]
+  expect fitting.unstretched_width(font, events[..2]) > end - starts[0]
   notes = page.lines.map(line => page.notes_on(line).map(note => note.left))
   expect notes.map(columns => columns.size) == [2, 1]
 
@@ -189,7 +188,7 @@ test "a split bar isn't cut shorter if its last name is in proportion once the l
 
   // The line is stretched until F# only just fits before the end of the staff. That's how the G
   // flat comes to column 312, and a line with less stretch would have it further left.
-  expect page.lines[0].labels[2].bounds.right == staff_end - 1
+  expect page.lines[0].labels[2].bounds.right == end - 1
   expect notes[0][1] == 312
 }
 
@@ -217,10 +216,10 @@ test "numbers stand a space over the staff at their bar lines, and leave the mus
   page = numbered(text, 25, 600, 1)
   expect page.numbers() == [[1, 2, 3, 4]]
   (line, plain) = (page.lines[0], page_of(text, 600).lines[0])
-  expect (line.symbols, line.lines, line.stems) == (plain.symbols, plain.lines, plain.stems)
+  expect music_of(line) == music_of(plain)
   expect line.numerals.map(each => each.bounds.left)
     == [Heading(page.font, Melody {}.signature, 6, true).end]
-      + line.bar_lines()[..3].map(bar => bar.left)
+      + line.bar_lines[..3].map(bar => bar.left)
   expect line.numerals.all(each => (each.bounds.top, each.bounds.bottom) == (-15, -6))
 }
 
@@ -232,8 +231,7 @@ test "bar 1 comes after the pickup, and a silent bar counts" {
   page = numbered(text, 33, 1024, 4)
   expect page.numbers() == [[1, 5, 9]]
   line = page.lines[0]
-  expect line.numerals.map(each => each.bounds.left)
-    == [0, 4, 8].map(at => line.bar_lines()[at].left)
+  expect line.numerals.map(each => each.bounds.left) == [0, 4, 8].map(at => line.bar_lines[at].left)
 }
 
 test "bar lines on different lines of text may have any number of bars between them" {
@@ -242,7 +240,7 @@ test "bar lines on different lines of text may have any number of bars between t
   expect page.numbers() == [[1, 2, 3, 4, 5, 6]]
   line = page.lines[0]
   expect page.notes_on(line).size == 7
-  expect line.numerals.map(each => each.bounds.left) == line.bar_lines()[..6].map(bar => bar.left)
+  expect line.numerals.map(each => each.bounds.left) == line.bar_lines[..6].map(bar => bar.left)
 }
 
 test "the count carries on from line to line" {

@@ -4,7 +4,7 @@ import ./canvas { Canvas, Rect }
 import ./composer { Written }
 import ./drawing { Drawing }
 import ./font { Symbol }
-import ./looking { is_flag, is_head, layer }
+import ./looking { is_flag, is_head, layer, lines_of }
 import ./page { Page }
 import ./samples { any_page }
 
@@ -22,7 +22,7 @@ type SightReader {
 
 // Counts lines and spaces from the top line down to a symbol.
 fn steps_down(sheet: Page, line: Drawing, symbol: Symbol) -> Int {
-  halves = symbol.y_in_halves - line.lines[0].top - line.lines[0].bottom
+  halves = symbol.y_in_halves - line.staff_lines[0].top - line.staff_lines[0].bottom
   expect halves % sheet.font.staff.space == 0
   halves / sheet.font.staff.space
 }
@@ -47,7 +47,7 @@ fn denominator_of(line: Drawing, name: Str, head: Rect) -> Int {
 }
 
 fn SightReader.read_line(edit self, sheet: Page, line: Drawing, key_size: Int) {
-  strip = layer(sheet, line, Drawing { lines: line.lines })
+  strip = layer(sheet, line, lines_of(line))
   symbols = line.symbols.sorted_by(symbol => symbol.x)
 
   // A treble clef marks G4, and a bass clef marks F3.
@@ -91,7 +91,7 @@ fn SightReader.read_line(edit self, sheet: Page, line: Drawing, key_size: Int) {
 }
 
 fn SightReader.pass_bar_lines(edit self, line: Drawing, from: Int, to: Int) {
-  if line.lines.any(rect => rect.height() > rect.width() and from < rect.left < to) {
+  if line.bar_lines.any(rect => from < rect.left < to) {
     @in_this_bar.clear()
     @notes[@notes.size - 1].ends_bar = true
   }

@@ -2,7 +2,7 @@
 import ./canvas { Canvas, Rect }
 import ./drawing { Drawing }
 import ./glyphs { Glyph }
-import ./looking { is_flag, is_head, layer }
+import ./looking { is_flag, is_head, layer, lines_of, staff_end }
 import ./page { Page }
 import ./png { decode_grays }
 import ./samples { any_page }
@@ -49,11 +49,13 @@ test "staff lines are solid, equally thick and evenly spaced, inside white margi
   (_, sheet) = any_page(seed)
   (space, thickness) = (sheet.font.staff.space, sheet.font.staff.thickness())
   for line in sheet.lines {
+    expect line.staff_lines.size == 5
+    expect line.ledger_lines.all(rect => rect.height() == thickness < rect.width())
     strip = sheet.paint(line)
     all = strip.bounds
     for y in all.top..all.bottom {
       if 0 <= y < 5 * space and y % space < thickness {
-        for x in space..line.lines[0].right { expect strip.ink(x, y) == 255 }
+        for x in space..staff_end(line) { expect strip.ink(x, y) == 255 }
       } else {
         expect strip.ink(space, y) == 0
       }
@@ -100,7 +102,7 @@ test "every stem meets its notehead and each bar of its beam, and ends inside th
 test "no white between beams, staff lines or ledger lines is a sliver" (seed: u32) {
   (_, sheet) = any_page(seed)
   for line in sheet.lines {
-    strip = layer(sheet, line, Drawing { lines: line.lines, beams: line.beams })
+    strip = layer(sheet, line, Drawing { ..lines_of(line), beams: line.beams })
     for segment in line.beams {
       for x in segment.left..segment.right {
         // These measure the white since the last solid pixel.
@@ -125,8 +127,9 @@ test "a tie touches no symbol, stem, beam or other tie, and a beam touches no sy
     ties = layer(sheet, line, Drawing { ties: line.ties })
 
     // A tie crosses bar lines, and on the smallest staff its tips may rest against the others.
-    lines = line.lines.filter(rect => rect.width() > rect.height() and sheet.font.staff.space > 4)
-    others = layer(sheet, line, Drawing { ..line, lines, ties: [] })
+    var parts = Drawing { ..line, bar_lines: [], ties: [] }
+    if sheet.font.staff.space == 4 { (parts.staff_lines, parts.ledger_lines) = ([], []) }
+    others = layer(sheet, line, parts)
     for index, tie in line.ties {
       expect tie.bounds.width() >= 2 * sheet.font.staff.space - 1
       expect not ties.touches(others, tie.bounds)
@@ -150,7 +153,7 @@ fn seen_notes(sheet: Page, line: Drawing) -> List<SeenNote> {
   heads.map(symbol => {
     head = sheet.font.bounds(symbol)
     is_up = if symbol.glyph == :whole_head {
-      head.top + head.bottom > line.lines[2].top + line.lines[2].bottom
+      head.top + head.bottom > line.staff_lines[2].top + line.staff_lines[2].bottom
     } else {
       stem =
         line.stems.first_where(stem => head.left <= stem.left < head.right) else panic("no stem")
@@ -207,7 +210,7 @@ test "there's white between symbols, and between each of them and a bar line" (s
   (_, sheet) = any_page(seed)
   for line in sheet.lines {
     // A time signature's digits are stacked, and a flag is part of its note.
-    var boxes = line.lines.filter(rect => rect.height() > rect.width())
+    var boxes = copy line.bar_lines
     for symbol in line.symbols {
       if Int(symbol.glyph) >= Int(Glyph.zero) { continue }
       box = sheet.font.bounds(symbol)
@@ -229,7 +232,7 @@ test "there's white between symbols, and between each of them and a bar line" (s
 test "stems and ledger lines keep clear of all but their own note" (seed: u32) {
   (_, sheet) = any_page(seed)
   for line in sheet.lines {
-    strokes = line.stems + line.lines[5..]
+    strokes = line.stems + line.ledger_lines + line.bar_lines
     boxes = strokes + line.symbols.map(symbol => sheet.font.bounds(symbol))
     for note in seen_notes(sheet, line) {
       // A note's stem, flags and ledger lines all share a column with its head.
