@@ -23,26 +23,24 @@ pub table Problem | message: Str {
   stray_name      | "this chord name has no note or rest to start on"
 }
 
-pub data Place { line: Int, word: Text }
-pub type ParseError = mistake(Problem, Place) | no_notes
+pub type ParseError = mistake(Problem, line: Int, word: Text) | no_notes
 
 pub ParseError is Shown {
   fn text(self) -> Text {
     match self {
-      :mistake(problem, place) => "line {place.line}: {place.word}: {problem.message}"
+      :mistake(problem, line, word) => "line {line}: {word}: {problem.message}"
       :no_notes => "there are no notes to draw"
     }
   }
 }
 
+// A piece of the melody's text between blanks, and the number of the line that it's on.
 data Word { line: Int, text: Str }
 
-fn Word.mistake(self, problem: Problem) -> ParseError {
-  :mistake(problem, Place { line: @line, word: @text })
-}
+fn Word.mistake(self, problem: Problem) -> ParseError { :mistake(problem, @line, @text) }
 
 // A chord name that isn't on its note yet. Its beat is in half beats since the downbeat.
-data Cue { name: Text, half_beats: Int?, note: Int, place: Place }
+data Cue { name: Text, half_beats: Int?, note: Int, word: Word }
 
 // A written bar line's line of text, and how many notes and rests came before it.
 data BarLine { line: Int, notes: Int }
@@ -96,8 +94,9 @@ pub fn parse(text: Str) -> Melody {
     every note in result.notes { has_chords_in_order(note) }
   }
 
+  source = with_line_feeds(text)
   var parser = Parser {}
-  for index, line in with_line_feeds(text).lines() {
+  for index, line in source.lines() {
     var setting: Word? = none
     for spelling in line.words() {
       word = Word { line: index + 1, text: spelling }
@@ -122,7 +121,7 @@ pub fn parse(text: Str) -> Melody {
 
   if parser.open_tie is some(mistake) { fail mistake }
   parser.start_chords()
-  if parser.cues.first() is some(cue) { fail ParseError.mistake(:stray_name, cue.place) }
+  if parser.cues.first() is some(cue) { fail cue.word.mistake(:stray_name) }
   if parser.melody.notes.is_empty() { fail ParseError.no_notes }
   parser.melody
 }
@@ -189,13 +188,13 @@ fn Parser.add_note(edit self, word: Word) {
 }
 
 fn Parser.add_cue(edit self, word: Word) {
+  from word
+
   inside = word.text.trim_prefix("[").strip_suffix("]") else fail word.mistake(:bad_name)
   (name, beat) = inside.cut('@')
   if not is_chord_name(name) { fail word.mistake(:bad_name) }
   half_beats = beat.map(text => parse_beat(text) else fail word.mistake(:bad_beat))
-
-  place = Place { line: word.line, word: word.text }
-  @cues.push(Cue { name, half_beats, note: @melody.notes.size, place })
+  @cues.push(Cue { name, half_beats, note: @melody.notes.size, word })
 }
 
 // Puts each name on its note, if that has been read.
@@ -205,9 +204,9 @@ fn Parser.start_chords(edit self) {
   for cue in @cues {
     edit note = @melody.notes.get(cue.note) else break
     delay = cue.half_beats.map(count => count * half_beat - note.onset) else 0
-    if not 0 <= delay < note.length.ticks() { fail ParseError.mistake(:beat_off_note, cue.place) }
+    if not 0 <= delay < note.length.ticks() { fail cue.word.mistake(:beat_off_note) }
     if note.chords.last() is some(last) and delay <= last.delay {
-      fail ParseError.mistake(:early_name, cue.place)
+      fail cue.word.mistake(:early_name)
     }
 
     note.chords.push(Chord { name: cue.name, delay })

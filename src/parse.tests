@@ -4,7 +4,7 @@ import ./composer
 fn mistake_in(text: Str) -> Text {
   _ = parse(text) catch e {
     return match e {
-      :mistake(problem, place) => "{problem.name} at {place.line}:{place.word}"
+      :mistake(problem, line, word) => "{problem.name} at {line}:{word}"
       :no_notes => "no_notes"
     }
   }
