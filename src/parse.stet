@@ -42,15 +42,15 @@ fn Word.mistake(self, problem: Problem) -> ParseError { :mistake(problem, @line,
 // A chord name that isn't on its note yet. Its beat is in half beats since the downbeat.
 data Cue { name: Text, half_beats: Int?, note: Int, word: Word }
 
-// A written bar line's line of text, and how many notes and rests came before it.
-data BarLine { line: Int, notes: Int }
+// A `|` in the text: the line that it's on, and how many notes and rests came before it.
+data WrittenBarLine { line: Int, notes: Int }
 
 type Parser {
   melody: Melody = Melody {},
   length: Length = Length { value: :quarter },  // For a note that doesn't give its own.
   onset: Int = 0,
   is_in_first_bar: Bool = true,
-  last_bar_line: BarLine? = none,
+  last_bar_line: WrittenBarLine? = none,
   // Whether these are mistakes depends on what follows them.
   open_tie: ParseError? = none,
   short_bar: ParseError? = none,
@@ -102,12 +102,12 @@ pub fn parse(text: Str) -> Melody {
       word = Word { line: index + 1, text: spelling }
       if has_early_sharp(spelling) { fail word.mistake(:early_sharp) }
       if spelling.starts_with("#") { break }
-      if setting.take() is some(name) {
-        parser.set(name, word)
+      if setting.take() is some(keyword) {
+        parser.set(keyword, word)
       } else if spelling is "clef" | "key" | "time" {
         setting = word
       } else if spelling == "|" {
-        parser.end_bar(word)
+        parser.add_bar_line(word)
       } else if spelling.starts_with("[") {
         parser.add_cue(word)
       } else {
@@ -115,8 +115,8 @@ pub fn parse(text: Str) -> Melody {
       }
     }
 
-    // A setting's name is never a valid value, so this reports the value that's missing.
-    if setting is some(name) { parser.set(name, name) }
+    // A setting's keyword is never a valid value, so this reports the value that's missing.
+    if setting is some(keyword) { parser.set(keyword, keyword) }
   }
 
   if parser.open_tie is some(mistake) { fail mistake }
@@ -126,10 +126,10 @@ pub fn parse(text: Str) -> Melody {
   parser.melody
 }
 
-fn Parser.set(edit self, name: Word, value: Word) {
-  if not @melody.notes.is_empty() { fail name.mistake(:late_setting) }
+fn Parser.set(edit self, keyword: Word, value: Word) {
+  if not @melody.notes.is_empty() { fail keyword.mistake(:late_setting) }
   edit signature = @melody.signature
-  match name.text {
+  match keyword.text {
     "clef" => signature.clef = Clef.from_name(value.text) else fail value.mistake(:bad_clef)
     "key" => signature.key = parse_key(value.text) else fail value.mistake(:bad_key)
     else => signature.meter = parse_meter(value.text) else fail value.mistake(:bad_meter)
@@ -137,21 +137,26 @@ fn Parser.set(edit self, name: Word, value: Word) {
 }
 
 // Bars end by themselves, so a written bar line only checks the count. But the first bar may be a
-// pickup, and the last may be short. Two on one line of text have just one bar between them.
-fn Parser.end_bar(edit self, word: Word) {
+// pickup, and the last may be short.
+fn Parser.add_bar_line(edit self, word: Word) {
+  @check_since_last_bar_line(word)
+  @last_bar_line = WrittenBarLine { line: word.line, notes: @melody.notes.size }
+  if @onset > 0 {
+    if @is_in_first_bar { @make_pickup() } else { @short_bar = word.mistake(:short_bar) }
+  }
+}
+
+// Two bar lines on one line of text have just one bar between them.
+fn Parser.check_since_last_bar_line(self, word: Word) {
   if @last_bar_line is some(last) and last.line == word.line {
     between = @melody.notes[last.notes..]
     if between.is_empty() { fail word.mistake(:empty_bar) }
     if between[1..].any(note => note.onset == 0) { fail word.mistake(:long_bar) }
   }
+}
 
-  @last_bar_line = BarLine { line: word.line, notes: @melody.notes.size }
-  if @onset == 0 { return }
-  if not @is_in_first_bar {
-    @short_bar = word.mistake(:short_bar)
-    return
-  }
-
+// Moves the notes so far to the end of their bar, and ends it.
+fn Parser.make_pickup(edit self) {
   missing = @melody.signature.meter.bar_ticks() - @onset
   for edit note in @melody.notes { note.onset += missing }
   @start_bar()
@@ -166,9 +171,9 @@ fn Parser.start_bar(edit self) {
 fn Parser.add_note(edit self, word: Word) {
   if @short_bar is some(mistake) { fail mistake }
   is_tied = word.text.ends_with("~")
-  (name, duration) = word.text.trim_suffix("~").cut('/')
-  pitch = parse_pitch(name)
-  if pitch is none and name != "r" { fail word.mistake(:bad_note) }
+  (pitch_text, duration) = word.text.trim_suffix("~").cut('/')
+  pitch = parse_pitch(pitch_text)
+  if pitch is none and pitch_text != "r" { fail word.mistake(:bad_note) }
   if duration is some(text) {
     @length = parse_length(text) else fail word.mistake(:bad_length)
   }
@@ -255,8 +260,8 @@ fn parse_beat(text: Str) -> Int? {
   }
 }
 
-// Reads a letter and its accidental, such as "F#".
-fn parse_name(text: [u8]) -> (Int, Alteration)? {
+// Reads a pitch without its octave, such as "F#".
+fn parse_letter_and_accidental(text: [u8]) -> (Int, Alteration)? {
   letter = try "CDEFGAB".bytes.find(try text.first())
   index = try ["bb", "b", "", "#", "##"].find_where(sign => sign.bytes == text[1..])
   (letter, index - 2)
@@ -264,7 +269,7 @@ fn parse_name(text: [u8]) -> (Int, Alteration)? {
 
 fn parse_pitch(text: [u8]) -> Pitch? {
   octave = try (try text.last()).to_digit(10)
-  (letter, alteration) = try parse_name(text[..text.size - 1])
+  (letter, alteration) = try parse_letter_and_accidental(text[..text.size - 1])
   Pitch { step: Int(octave) * music.letter_count + letter, alteration }
 }
 
@@ -280,7 +285,7 @@ fn parse_length(text: Str) -> Length? {
 }
 
 fn parse_key(text: Str) -> Sharps? {
-  (letter, alteration) = try parse_name(text.trim_suffix("m"))
+  (letter, alteration) = try parse_letter_and_accidental(text.trim_suffix("m"))
   music.key_of(letter, alteration, text.ends_with("m"))
 }
 
