@@ -1,23 +1,31 @@
 # leadsheet
 
-Draws a melody and its chord names as a grayscale PNG that stays crisp on a small screen. It uses no font: symbols are its own ellipses, strokes and curves, and staff lines, stems, beams and ties are fitted to the pixel grid.
+leadsheet is for reading a melody from a small screen, such as a tablet on a piano, where scaled notation turns muddy. You give it the notes and chord names as text, and it draws them as a grayscale PNG that's wrapped to the screen's width. It uses no font. Its symbols are its own ellipses, strokes and curves, and it fits staff lines, stems, beams and ties to the pixel grid.
+
+## Drawing a page
+Run these commands in this folder. They build the program, write four bars with a pickup and chord names, and draw them in tmp/song.png with a number on every bar.
 
     stet build -o tmp/leadsheet
-    tmp/leadsheet examples/greensleeves.txt --staff-height 25 --width 600 --out tmp/song.png
-    echo 'key G time 3/4 D4/4 | G4/4. A4/8 B4/4~ | B4/2' | tmp/leadsheet > tmp/tune.png
+    echo 'key G time 3/4 D4/4 |
+    | [G] G4/2 B4/8 G4 | [Em] B4/2 A4/4 |
+    | [C] [D7@3] E4/2. | [G] G4/2 |' > tmp/song.txt
+    tmp/leadsheet tmp/song.txt --staff-height 25 --width 600 --number-every 1 --out tmp/song.png
 
-Give it your screen's real width, and show the page unscaled. examples/sampler.txt and examples/chords.txt show most of what it can draw.
+Give it your screen's real width, and show the page unscaled. If you name no files, it reads the melody from standard input and writes the page to standard output. examples/greensleeves.txt is a whole song, and examples/sampler.txt and examples/chords.txt show most of what it can draw.
 
 | Option | Meaning |
 |-|-|
-| `-s`, `--staff-height` | The pixels that the five lines may take, from 17 to 1000, and 25 by default. It's rounded down to put the lines whole pixels apart: 17, 21, 25, 29, 33 and so on. Use 21 or more for a melody with many accidentals, since at 17 the staff lines hide parts of them. |
-| `-w`, `--width` | The page's width, up to 16384, and 600 by default. The page is as tall as the melody needs. |
-| `-n`, `--number-every` | Numbers bar 1 and every Nth bar after it, for N from 1 to 99, so `-n 4` gives 1, 5, 9 and so on. A pickup isn't counted. Without this, there are no numbers. |
-| `-o`, `--out` | Where to save the page, in place of standard output. It won't overwrite an ordinary file unless that's empty or begins as a PNG does, and it leaves alone one that it can't read. **The shell's own `>` and `>>` aren't protected:** `leadsheet song > song` destroys the melody. |
+| `-s`, `--staff-height` | This is how many pixels the five lines may take, from 17 to 1000, and 25 by default. It's rounded down to put the lines whole pixels apart: 17, 21, 25, 29, 33 and so on. Use 21 or more for a melody with many accidentals, since at 17 the staff lines hide parts of them. |
+| `-w`, `--width` | This is the page's width in pixels, up to 16384, and 600 by default. The page is as tall as the melody needs. |
+| `-n`, `--number-every` | This numbers bar 1 and every Nth bar after it, for N from 1 to 99, so `-n 4` gives 1, 5, 9 and so on. A pickup isn't counted. Without this, there are no numbers. |
+| `-o`, `--out` | This saves the page in a file, in place of standard output. It won't overwrite an ordinary file unless that's empty or begins as a PNG does, and it leaves alone one that it can't read. **The shell's own `>` and `>>` aren't protected:** `leadsheet song > song` destroys the melody. |
 
-It exits with 1 if the melody has a mistake or can't fit the width, 2 for a wrong option, an unreadable melody or a file that it won't overwrite, and 3 if the page can't be saved or the file in its place can't be read. A song takes about 10 ms, and a million notes take about 4 s and 300 MB, or 5 s and 400 MB with a name on every third. Numbering every bar takes about half as long again.
+It exits with 1 if the melody has a mistake or can't fit the width. It exits with 2 for a wrong option, an unreadable melody or a file that it won't overwrite, and with 3 if the page can't be saved or the file in its place can't be read.
+
+A song takes about 10 ms. A million notes take about 4 s and 300 MB, or 5 s and 400 MB with a name on every third. Numbering every bar takes about half as long again.
 
 ## Writing a melody
+A melody is plain text, with spaces or line breaks between its words.
 
 | Write | For |
 |-|-|
@@ -44,38 +52,64 @@ Bar lines don't catch every wrong count. There's no warning for:
 - **Chord names** have level and upright strokes on whole pixels, and real sharps and flats. A line's names share a baseline just clear of the music. One may reach over later notes, which are only spread where it needs more room than that.
 - **Bar numbers** have the same strokes, at a smaller size where the staff allows. Each stands a space over the staff at its bar line, or higher if music is in the way, and chord names rise over it. Bars are only widened where numbers would come within a space of each other, or run past the end of the staff.
 
-## What's proved
-These hold for every melody, staff and width that gives a page. They're about the places and sizes that are chosen, and start from the melody as it was read. So these jobs are only tested:
-- Reading the text, which includes finding the pickup, the end of each bar, and the note and beat of each name.
-- Turning places into pixels, with the right shape for each symbol, and drawing the clef, the signatures, flags, and staff, ledger and bar lines.
-- Never refusing a melody that fits.
+## What's proved, and what's only tested
+Each topic below says how sure its rules are, in up to three ways.
+- A rule that's **proved** holds for every melody, staff and width that gives a page. The proofs start from the melody as it was read, and they're about the places and sizes that are chosen, not the pixels.
+- A rule that's **checked at run time** is tested whenever a page is drawn, and the program stops if it's broken.
+- A rule that's **only tested** has held on examples, or on made-up melodies. Those have pickups, any key and time signature, and staves up to 95 pixels tall. Some of their pages are narrow and full of ties, chord names or bar numbers.
 
-A rule marked † is proved of the step that places the thing. That the finished page keeps it is only tested.
-- **The staff** is the largest with whole-pixel spacing that fits the height you gave. A note's height is exactly the middle of its line or space, with no rounding.
-- **Pitches.** Each note reads as its pitch, given the clef, the key and the earlier accidentals in its bar, which may be on the line above. That's so whether or not you carry accidentals into other octaves. A note that's tied over has the same pitch, and no accidental.
-- **Wrapping.** The page has all of the melody's accidentals, noteheads, rests and dots, and no others, in order and each at its height. They're inside the margins, with a white column between each and the next. Keeping flags, stems and ledger lines out of their way is only tested.
-- **Stems.** Every half or black notehead has one stem, and there are no others. It starts at the notehead's side, within a quarter of a space of its middle, and reaches at least two spaces from there. Which way it points is only tested.
-- **Beams.** No beam leaves a sliver against a staff line: any white between them is at least a quarter of a space, and at least one pixel. Each beamed stem ends inside its beam.† Which notes are beamed, how far second and third bars run, and the slant are only tested.
-- **Ties.** Every tie, and each half of a split one, is at least two spaces wide less a pixel, and is tall enough to bend. It never crosses a staff line, and there's white between its crown and those lines. That every tie is drawn, reaches its notes, touches no symbol and bends the right way is only tested.
-- **Chord names.** The page has all of the melody's names, and no others, in order. Each starts while its note or rest lasts, and later than the one before. It has at least a space of white over the staff, and half a space over the music beneath it.† That it's over its note, and not far ahead of its beat, is checked at run time. That it isn't far behind its beat, and is no higher than it has to be, is only tested.
-- **Bar numbers.** The page has the numbers of bar 1 and every Nth bar after it, in order, and no others. Without the option it has none. Each is the true count of its bar, leaving out a pickup. It's at least a space above the staff, with half a space of white between it and the music.† A name that's less than two spaces to either side is at least half a space above it.† That a number stands where its bar opens, on the right line of music and no higher than it has to be, is only tested. Its room is checked at run time.
+`stet prove --thorough` runs the proofs, and `stet test --thorough --scripts` runs the tests.
 
-**Saving.** No file is saved but the one that `--out` names. If that's an ordinary file that isn't empty when it's checked, just after the melody is read, it's only replaced if it begins as a PNG does. The exit codes, and that old pages, empty files, devices and pipes are written, are only tested.
+### Reading the text
+- **Proved:** A note that's tied over has the same pitch as the note before. Each chord name starts while its note or rest lasts, and later than the one before.
+- **Only tested:** The text is read as described above, which includes finding the pickup, the end of each bar, and the note and beat of each name. Every run of up to seven half notes, whole rests, bar lines and line ends is accepted or refused as a plain count of its beats says. A sharp that's moved in front of any note is refused.
 
-## What's only tested
-The made-up melodies have pickups, and any key and time signature. Their staves are up to 95 pixels tall, and some of their pages are narrow and full of ties, chord names or bar numbers.
-- On those pages, pixel by pixel: staff lines are solid and even, stems meet the ink of their noteheads and beams, beams leave no slivers, ties and beams touch no symbol, symbols stay apart, and the margins are white. The saved file has all of those parts and nothing else.
-- On the same pages: each tie, and each half of a split one, bends away from its first note's stem, and stops short of a stem on its own side. Stems point the right way, beams follow the beats, dots are in their spaces, and a line ends at a bar line if it has one.
-- A separate sight-reader gets every pitch, duration, tie and bar line back from the symbols and lines on those pages, and the time signature too.
-- Chord names are read back from the pixels of those pages. Each is over its note, or roughly in proportion under a held one, and ends before its bar line. Where a line ends inside a bar, its last note's room runs to the end of the staff. Their baseline is as low as it may be, no line ends early, and the width that's asked for is just enough, and no more than the best way of breaking the lines would need.
-- Bar numbers are read back from the pixels of those pages, and of a melody of 1,100 of the narrowest bars. Each matches a count of the bar lines that are drawn, starts where its bar opens, has white all around, and is as low as it may be. A single digit moves no note.
-- At 22 sizes, the characters of names and of numbers all differ, keep their holes open and have white between them.
-- Every run of up to seven half notes, whole rests, bar lines and line ends is accepted or refused as a plain count of its beats says. A sharp that's moved in front of any note of a made-up melody is refused.
-- By examples: that notes are only spread where names or numbers need it, reading the text, the places of rests, flags and stubs, saving a page whole or not at all, and sparing the melody however the shell passes it in. The PNG is read back by a plain decoder, and by Python's zlib.
-- What each symbol looks like. Eleven pages have to match the pictures in src/golden, which were checked by eye. The nine without numbers were drawn before there were any, and six of those before there were names.
+### The staff
+- **Proved:** The staff is the largest with whole-pixel spacing that fits the height you gave. A note's height is exactly the middle of its line or space, with no rounding.
+- **Only tested:** Staff lines are solid and even. The clef, the signatures, ledger lines and bar lines are drawn where they belong.
 
-## What's checked at run time
-- Nothing that's painted is cut off at the page's edge.
-- The search for room for chord names isn't proved, so its answer is checked on every line. Each name begins at its notehead or rest, or where a note would stand in the bar of a centered rest. One that starts later begins inside that note's room, and at least three quarters as far through it as its beat is. It's a space or more after the name before, and ends before its bar line and the margin. Each character fills just the box that was left for it.
-- The room for bar numbers is checked on every line too. Each is a space or more after the one before, and ends before the staff does.
-- Each glyph is from a staff line's thickness to four spaces wide, and only eighths and shorter notes are beamed. The proofs rely on both.
+### Pitches and durations
+- **Proved:** Each note reads as its pitch, given the clef, the key and the earlier accidentals in its bar, which may be on the line above. That's so whether or not you carry accidentals into other octaves. A note that's tied over has no accidental.
+- **Only tested:** A separate sight-reader gets every pitch, duration, tie and bar line back from the page's symbols and lines, and the time signature too. Dots are in their spaces, and rests and flags are in their places.
+
+### Wrapping
+- **Proved:** The page has all of the melody's accidentals, noteheads, rests and dots, and no others, in order and each at its height. They're inside the margins, with a white column between each and the next. The step that chooses where a line ends always finds a place, if the line's first note fits alone with its names and its number.
+- **Checked at run time:** Nothing that's painted is cut off at the page's edge. Each symbol is from a staff line's thickness to four spaces wide, which the proofs rely on.
+- **Only tested:** Flags, stems and ledger lines keep out of the way of other symbols, and the margins are white. A line ends at a bar line if it has one, and never ends early. A melody that fits isn't refused. The width that's asked for is just enough, and no more than the best way of breaking the lines would need.
+
+### Stems
+- **Proved:** Every half or black notehead has one stem, and there are no others. It starts at the notehead's side, within a quarter of a space of its middle, and reaches at least two spaces from there.
+- **Only tested:** A stem points the right way, and meets the ink of its notehead.
+
+### Beams
+- **Proved:** No beam leaves a sliver against a staff line, so any white between them is at least a quarter of a space, and at least one pixel. The step that adds a beam ends each of its stems inside it.
+- **Checked at run time:** Only eighths and shorter notes are beamed, which the proofs rely on.
+- **Only tested:** On the finished page, each stem still meets its beam, and the pixels show no sliver. Beams follow the beats, have the right slant and touch no symbol. Second and third bars run as far as they should.
+
+### Ties
+- **Proved:** Every tie, and each half of a split one, is at least two spaces wide less a pixel, and is tall enough to bend. It never crosses a staff line, and there's white between its crown and those lines.
+- **Only tested:** Every tie is drawn, reaches its notes and touches no symbol. It bends away from its first note's stem, and stops short of a stem on its own side.
+
+### Chord names
+- **Proved:** The page has all of the melody's names, and no others, in order. The step that chooses a line's baseline leaves each name at least a space of white over the staff, and half a space over the music beneath it. That step also puts it at least half a space above any bar number that's less than two spaces to either side.
+- **Checked at run time:** Each name begins at its notehead or rest, or where a note would stand in the bar of a centered rest. One that starts later begins inside that note's room, and at least three quarters as far through it as its beat is. It's a space or more after the name before, and ends before its bar line and the margin. Each character fills just the box that was left for it.
+- **Only tested:** Names read back from the pixels of the finished page, where they still have that white under them, and are no higher than they have to be. None is far behind its beat. Notes are only spread where names need it.
+
+### Bar numbers
+- **Proved:** The page has the numbers of bar 1 and every Nth bar after it, in order, and no others. Without the option it has none. Each is the true count of its bar, leaving out a pickup. The step that raises a number leaves it at least a space above the staff, with half a space of white between it and the music.
+- **Checked at run time:** Each number is a space or more after the one before, and ends before the staff does.
+- **Only tested:** Numbers read back from the pixels of the finished page, even over 1,100 of the narrowest bars. Each stands where its bar opens, on the right line of music. It still has that white all around, and is no higher than it has to be. Notes are only spread where numbers need it, and a single digit moves none.
+
+### What the page looks like
+- **Only tested:** Each symbol has the right shape, since eleven pages have to match the pictures in src/golden, which were checked by eye. At 22 sizes, the characters of names and of numbers all differ, keep their holes open and have white between them. The saved file has all of the page's parts and nothing else, and it's read back by a plain decoder and by Python's zlib.
+
+### Saving
+- **Proved:** No file is saved but the one that `--out` names. If that's an ordinary file that isn't empty when it's checked, just after the melody is read, it's only replaced if it begins as a PNG does.
+- **Only tested:** `--out` spares the melody, however the shell passes it in. A page is saved whole or not at all. Old pages, empty files, devices and pipes are written, and the exit codes are as described above.
+
+## Finding your way in the code
+src/main.stet is the command. parse.stet reads the text, notation.stet decides how each note is written, and page.stet wraps the result. For each line, breaking.stet chooses where it ends, spacing.stet gives its notes their columns, engrave.stet places every part, and drawing.stet paints them.
+
+A line's width is built up in three modules. measuring.stet measures the notes alone. crowding.stet widens them for the names and numbers that naming.stet and numbering.stet place. fitting.stet closes the line, and says whether it fits.
+
+The tests of whole pages get their pages from samples.tests, and look at them with looking.tests. NOTES.md has the finer rules of the notation.
