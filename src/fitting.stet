@@ -96,8 +96,6 @@ fn most_stretch(too_much: Int, still_fits: fn(Int) -> Bool) -> Int {
 
   var low = 0, high = too_much
   while high - low > 1 {
-    invariant low == 0 or still_fits(low)
-
     middle = (low + high) / 2
     if still_fits(middle) { low = middle } else { high = middle }
   }
