@@ -73,7 +73,7 @@ Each topic below says how sure its rules are, in up to three ways.
 - **Only tested:** A separate sight-reader gets every pitch, duration, tie and bar line back from the page's symbols and lines, and the time signature too. Dots are in their spaces, and rests and flags are in their places.
 
 ### Wrapping
-- **Proved:** The page has all of the melody's accidentals, noteheads, rests and dots, and no others, in order and each at its height. They're inside the margins, with a white column between each and the next. The step that chooses where a line ends always finds a place, if the line's first note fits alone with its names and its number.
+- **Proved:** The page has all of the melody's accidentals, noteheads, rests and dots, and no others, in order and each at its height. They're inside the margins, with a white column between each and the next. The step that chooses where a line ends always finds a place, if the line's first note fits alone, at the width that the program measures for it with its names and its number.
 - **Checked at run time:** Nothing that's painted is cut off at the page's edge. Each symbol is from a staff line's thickness to four spaces wide, which the proofs rely on.
 - **Only tested:** Flags, stems and ledger lines keep out of the way of other symbols, and the margins are white. A line ends at a bar line if it has one, and never ends early. A melody that fits isn't refused. The width that's asked for is just enough, and no more than the best way of breaking the lines would need.
 
