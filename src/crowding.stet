@@ -52,10 +52,8 @@ fn OpenLine.make_room(edit self) {
   while @ends.size < @events.size {
     (index, start) = (@ends.size, @ends.last() else 0)
     end = start + @extents[index].total()
-    span = Span(@events, index, @extents[index], start)
-    @names.place(span)
-    shortfall = @names.shortfall(@events[index], span)
-      else numbering.shortfall(@font.staff, @events, @ends, start, end)
+    shortfall =
+      @place_names(index, start) else numbering.shortfall(@font.staff, @events, @ends, start, end)
     if shortfall is some(found) {
       @make_up(found)
     } else {
@@ -63,6 +61,14 @@ fn OpenLine.make_room(edit self) {
       if @width_after.size == index { @width_after.push(max(end, @names.reach())) }
     }
   }
+}
+
+// Places the names of the event whose extent begins at `start`, and says what has to grow for them.
+inline fn OpenLine.place_names(edit self, index: Int, start: Int) -> Shortfall? {
+  if @names.is_empty() { return none }
+  span = Span(@events, index, @extents[index], start)
+  @names.place(span)
+  @names.shortfall(@events[index], span)
 }
 
 // Widening moves any name that starts partway through a gap, so those events are done again.

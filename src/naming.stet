@@ -56,6 +56,8 @@ pub fn Names.new(staff: Staff, line: [Event]) -> Names {
   Names { space: staff.space, all }
 }
 
+pub fn Names.is_empty(self) -> Bool { @all.is_empty() }
+
 fn Names.last_placed(self) -> read Name? { @all[..@placed].last() }
 
 // The width that the placed names take, with a white column after them.
@@ -95,8 +97,10 @@ fn shortfall_after_earlier(earlier: [Name], own: [Name], span: Span) -> Shortfal
 
 // An event's names may push one another too late. Taking the worst saves a round for each.
 fn shortfall_between(own: [Name], span: Span) -> Shortfall? {
-  worst = try own.max_by(name => name.lateness(span))
-  Shortfall.if_any(span.event, span.event + 1, worst.lateness(span))
+  var worst = 0
+  for name in own { worst = max(worst, name.lateness(span)) }
+
+  Shortfall.if_any(span.event, span.event + 1, worst)
 }
 
 // A bar's last name needs a white column before the bar line.
@@ -115,7 +119,7 @@ pub fn Names.settle(
   extents: [Extent],
   room: Int,
 ) -> List<Rect> {
-  if @all.is_empty() { return [] }
+  if @is_empty() { return [] }
   var spans = List<Span>(), used = 0
   for index, extent in extents {
     spans.push(Span(line, index, extent, used))
